@@ -1,6 +1,6 @@
 // What no change to a Collection may do. Each law compares the collection before and after, and is
 // proved of every method, including any that's added later. None of this code runs.
-import ./catalog { book_count }
+import ./catalog { book_count, title_count, title_of }
 import ./collection { Collection, Place }
 
 // A book stays where it is, or is passed on by one step. Only a van or a reader can take it to
@@ -18,5 +18,40 @@ spec fn is_one_step(from: Place, to: Place) -> Bool {
     (:shelf(_) | :cart(_, _), :van(_) | :reader(_)) => true
     (:van(_) | :reader(_), :cart(_, :returns)) => true
     else => false
+  }
+}
+
+// A request only joins a line at the back, and only leaves it from the front.
+pub spec fn lines_keep_their_order(was: Collection, now: Collection) -> Bool {
+  every title in 0..title_count {
+    (before, after) = (was.lines[title], now.lines[title])
+    has_joined = after.size > 0 and after[..after.size - 1] == before
+    has_left = before.size > 0 and after == before[1..]
+    after == before or has_joined or has_left
+  }
+}
+
+// A book is only ever held for the oldest request for its title, at the branch that they chose, and
+// that takes the request out of the line.
+pub spec fn holds_go_to_the_front_of_the_line(was: Collection, now: Collection) -> Bool {
+  every book in 0..book_count {
+    line = was.lines[title_of(book)]
+    if now.places[book] != was.places[book] and now.places[book] is :cart(branch, :held(reader)) {
+      line.size > 0
+        and (line[0].reader, line[0].pickup) == (reader, branch)
+        and now.lines[title_of(book)] == line[1..]
+    }
+  }
+}
+
+// A held book goes to its reader and nowhere else. No other copy is lent while anyone is waiting.
+pub spec fn nobody_jumps_the_line(was: Collection, now: Collection) -> Bool {
+  every book in 0..book_count {
+    if now.places[book] != was.places[book] {
+      match was.places[book] {
+        :cart(_, :held(reader)) => now.places[book] == :reader(reader)
+        else => now.places[book] is not :reader(_) or was.lines[title_of(book)].is_empty()
+      }
+    }
   }
 }
