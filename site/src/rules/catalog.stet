@@ -23,6 +23,12 @@ pub type Title = Int where 0 <= it < title_count
 // A book is one copy of a title.
 pub type Book = Int where 0 <= it < book_count
 
+pub fn books() -> List<Book> {
+  claim result.size == book_count and every book in 0..book_count { result[book] == book }
+
+  List.filled_by(book_count, book => book)
+}
+
 pub fn title_of(book: Book) -> Title { book / copies_per_title }
 
 pub fn subject_of(title: Title) -> Subject { Subject.all[title / titles_per_subject] }

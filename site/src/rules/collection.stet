@@ -1,8 +1,8 @@
 // Where every book is, and who is waiting for each title. Other modules can only change a
 // Collection through these methods, so the laws in laws.stet hold whatever they do.
-import ./catalog { Book, Title, book_count, title_count, title_of }
+import ./catalog { Book, Title, book_count, copies_of, title_count, title_of }
 import ./laws
-import ./network { Branch, Reader, Tick, Van }
+import ./network { Branch, Reader, Tick, Van, van_room }
 
 pub type Place = shelf(Branch) | cart(Branch, Cart) | van(Van) | reader(Reader)
 
@@ -20,6 +20,10 @@ pub type Collection { pub readonly places: List<Place>, pub readonly lines: List
   claim every method { laws.lines_keep_their_order(old self, self) }
   claim every method { laws.holds_go_to_the_front_of_the_line(old self, self) }
   claim every method { laws.nobody_jumps_the_line(old self, self) }
+  claim every method { laws.books_are_pulled_only_for_requests(old self, self) }
+  claim every method { laws.spares_leave_only_an_overflowing_branch(old self, self) }
+  claim every method { laws.last_copies_go_last(old self, self) }
+  claim every van: Van { @places.count(place => place == :van(van)) <= van_room }
 
 pub fn Collection.new(home_of: fn(Book) -> Branch) -> Collection {
   Collection {
@@ -99,4 +103,79 @@ pub fn Collection.fill(edit self, book: Book) -> Request? {
   if @places[book] != :cart(first.pickup, :pulled) { return none }
   @places[book] = :cart(first.pickup, :held(first.reader))
   @lines[title_of(book)].remove(0)
+}
+
+// ## Vans
+
+pub fn Collection.load_of(self, van: Van) -> Size { @places.count(place => place == :van(van)) }
+
+// Puts a pulled book on a van, if there's room.
+pub fn Collection.load(edit self, book: Book, van: Van) -> Bool {
+  claim result == (old @places[book] is :cart(_, :pulled) and old @load_of(van) < van_room)
+  claim if result { @places[book] == :van(van) } else { identical(self, old self) }
+
+  if @places[book] is not :cart(_, :pulled) or @load_of(van) == van_room { return false }
+  @places[book] = :van(van)
+  true
+}
+
+pub fn Collection.unload(edit self, book: Book, branch: Branch) {
+  claim if old @places[book] is :van(_) { @places[book] == :cart(branch, :returns) }
+
+  if @places[book] is :van(_) { @places[book] = :cart(branch, :returns) }
+}
+
+// ## Rebalancing
+
+// How many more books a branch has room for. It's negative if the branch is overflowing.
+pub fn Collection.room_at(self, branch: Branch) -> Int {
+  branch.room - @places.count(place => place.stocked_at() == branch)
+}
+
+// Whether a branch has another copy of this book's title in stock.
+fn Collection.has_twin_at(self, book: Book, branch: Branch) -> Bool {
+  claim result == any other in 0..book_count {
+    other != book and title_of(other) == title_of(book) and @places[other].stocked_at() == branch
+  }
+
+  copies_of(title_of(book)).any(other => other != book and @places[other].stocked_at() == branch)
+}
+
+pub fn Collection.stock_at(self, branch: Branch) -> List<Book> {
+  claim every book in result { @places[book].stocked_at() == branch }
+  claim every book in 0..book_count {
+    if @places[book].stocked_at() == branch { result.has(book) }
+  }
+
+  catalog.books().filter(book => @places[book].stocked_at() == branch)
+}
+
+// The duplicate with the least appeal, or failing that, the last copy with the least.
+fn Collection.choose_spare(self, branch: Branch, appeal: [Int]) -> Book? {
+  require appeal.size == book_count
+  claim (result is none) == @stock_at(branch).is_empty()
+  claim if result is some(spare) { @places[spare].stocked_at() == branch }
+  claim if result is some(spare) and not @has_twin_at(spare, branch) {
+    not laws.has_duplicates(self, branch)
+  }
+
+  stock = @stock_at(branch)
+  duplicates = stock.filter(book => @has_twin_at(book, branch))
+  candidates = if duplicates.is_empty() { stock } else { duplicates }
+  candidates.min_by(book => appeal[book])
+}
+
+// Puts one book from an overflowing branch on a van that has room. `appeal` says how much the
+// branch would like to keep each book.
+pub fn Collection.send_spare(edit self, branch: Branch, van: Van, appeal: [Int]) -> Book? {
+  require appeal.size == book_count
+  claim (result is not none) == (old @room_at(branch) < 0 and old @load_of(van) < van_room)
+  claim if result is some(book) { (old @places)[book].stocked_at() == branch }
+  claim if result is some(book) { @places[book] == :van(van) } else { identical(self, old self) }
+
+  if @room_at(branch) >= 0 or @load_of(van) == van_room { return none }
+  prove any book in 0..book_count { @places[book].stocked_at() == branch }
+  spare = try @choose_spare(branch, appeal)
+  @places[spare] = :van(van)
+  spare
 }

@@ -60,3 +60,43 @@ test "a book is pulled only if somebody waits for its title" {
   collection.pull(12)
   expect collection.places[12] == :shelf(:highgate)
 }
+
+// Highgate has the first copy of every title, and so overflows. Books 61 and 62 are its duplicates.
+fn with_highgate_overflowing() -> Collection {
+  Collection.new(book => if book % 6 == 0 or book is 61 | 62 { :highgate } else { :central })
+}
+
+// The lowest numbers have the least appeal.
+const by_number: List<Int> = List.filled_by(book_count, book => book)
+
+test "duplicates are sent before last copies, however much they appeal" {
+  var collection = with_highgate_overflowing()
+  sent = List.filled_by(4, _ => collection.send_spare(:highgate, :austen, by_number) else -1)
+  expect sent == [60, 61, 0, 6]
+}
+
+test "a duplicate that's waiting to be shelved counts" {
+  var collection = Collection.new(book => if book % 6 == 0 { :highgate } else { :central })
+  expect collection.lend(601, 1, :central)
+  collection.take_back(601, :highgate)
+  expect collection.send_spare(:highgate, :austen, by_number) == 600
+}
+
+test "a branch that's exactly full sends nothing" {
+  var collection = Collection.new(book => if book <= Branch.wharf.room { :wharf } else { :central })
+  expect collection.send_spare(:wharf, :austen, by_number) == 0
+  expect collection.send_spare(:wharf, :austen, by_number) is none
+}
+
+test "a full van takes neither a spare nor a pulled book" {
+  var collection = with_highgate_overflowing()
+  while collection.send_spare(:highgate, :austen, by_number) is not none {}
+  expect collection.load_of(:austen) == 60
+
+  collection.request(0, Request { reader: 1, pickup: :wharf, asked: 0 })
+  collection.pull(1)
+  expect not collection.load(1, :austen)
+  expect collection.load(1, :borges)
+  collection.unload(1, :wharf)
+  expect collection.places[1] == :cart(:wharf, :returns)
+}

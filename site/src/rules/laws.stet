@@ -2,6 +2,7 @@
 // proved of every method, including any that's added later. None of this code runs.
 import ./catalog { book_count, title_count, title_of }
 import ./collection { Collection, Place }
+import ./network { Branch }
 
 // A book stays where it is, or is passed on by one step. Only a van or a reader can take it to
 // another branch.
@@ -52,6 +53,58 @@ pub spec fn nobody_jumps_the_line(was: Collection, now: Collection) -> Bool {
         :cart(_, :held(reader)) => now.places[book] == :reader(reader)
         else => now.places[book] is not :reader(_) or was.lines[title_of(book)].is_empty()
       }
+    }
+  }
+}
+
+// Otherwise rebalancing could get around the next two laws, by pulling a book and then loading it.
+pub spec fn books_are_pulled_only_for_requests(was: Collection, now: Collection) -> Bool {
+  every book in 0..book_count {
+    if now.places[book] != was.places[book] and now.places[book] is :cart(_, :pulled) {
+      not was.lines[title_of(book)].is_empty()
+    }
+  }
+}
+
+pub spec fn spares_leave_only_an_overflowing_branch(was: Collection, now: Collection) -> Bool {
+  every branch: Branch {
+    every book in 0..book_count {
+      if is_stock(was.places[book], branch) and now.places[book] is :van(_) {
+        was.places.count(place => is_stock(place, branch)) > branch.room
+      }
+    }
+  }
+}
+
+// Rebalancing leaves a branch with a copy of the title that it took, unless the branch had no two
+// copies of anything.
+pub spec fn last_copies_go_last(was: Collection, now: Collection) -> Bool {
+  every branch: Branch {
+    every book in 0..book_count {
+      if is_stock(was.places[book], branch) and now.places[book] is :van(_) {
+        stocks_title(now, branch, title_of(book)) or not has_duplicates(was, branch)
+      }
+    }
+  }
+}
+
+spec fn is_stock(place: Place, branch: Branch) -> Bool {
+  place == :shelf(branch) or place == :cart(branch, :returns)
+}
+
+spec fn stocks_title(collection: Collection, branch: Branch, title: Int) -> Bool {
+  any book in 0..book_count {
+    title_of(book) == title and is_stock(collection.places[book], branch)
+  }
+}
+
+pub spec fn has_duplicates(collection: Collection, branch: Branch) -> Bool {
+  any book in 0..book_count {
+    any other in 0..book_count {
+      other != book
+        and title_of(other) == title_of(book)
+        and is_stock(collection.places[book], branch)
+        and is_stock(collection.places[other], branch)
     }
   }
 }
