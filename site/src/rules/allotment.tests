@@ -1,0 +1,50 @@
+import ./collection { Request }
+import ./timetable { Hop, Timetable }
+
+// One van goes from Highgate to Central and on to the Wharf, and another from the Foundry to the
+// Wharf. Nothing calls at Larkfield.
+fn forecast() -> Forecast {
+  timetable = Timetable([
+    Hop { van: :austen, from: :highgate, to: :central, leaves: 0, arrives: 10 },
+    Hop { van: :austen, from: :central, to: :wharf, leaves: 10, arrives: 20 },
+    Hop { van: :borges, from: :foundry, to: :wharf, leaves: 50, arrives: 55 },
+  ])
+
+  Forecast {
+    from_branch: Branch.all.map(branch => timetable.arrivals(branch, 0)),
+    from_van: Van.all.map(_ => timetable.arrivals(:central, 10)),
+  }
+}
+
+// Title 0 has book 0 at the Foundry, book 1 at Highgate and the rest at the Observatory.
+fn with_requests(pickups: [Branch]) -> Collection {
+  var collection = Collection.new(book => match book {
+    0 => :foundry
+    1 => :highgate
+    else => :observatory
+  })
+
+  for reader, pickup in pickups { collection.request(0, Request { reader, pickup, asked: 0 }) }
+  collection
+}
+
+test "the first request gets the copy that arrives soonest, though another has a shorter ride" {
+  expect allot(with_requests([:wharf, :wharf, :wharf]), 0, forecast()) == [1, 0]
+}
+
+test "nothing is allotted behind a request that no copy can reach" {
+  expect allot(with_requests([:larkfield, :wharf]), 0, forecast()) == []
+}
+
+test "a tie goes to the copy that's already pulled" {
+  var collection = with_requests([:observatory])
+  collection.pull(4)
+  expect allot(collection, 0, forecast()) == [4]
+}
+
+test "a copy that's lent isn't counted on" {
+  var collection = with_requests([])
+  expect collection.lend(1, 9, :highgate)
+  collection.request(0, Request { reader: 1, pickup: :wharf, asked: 0 })
+  expect allot(collection, 0, forecast()) == [0]
+}
