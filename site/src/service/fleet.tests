@@ -1,0 +1,34 @@
+// The hops that a van really makes, leaving out the ones where it's parked.
+fn drive(edit fleet: Fleet, from: Tick, until: Tick) -> List<Hop> {
+  var hops = List<Hop>()
+  for now in from..=until {
+    hops.extend(fleet.make_calls(now).filter(hop => hop.from != hop.to))
+  }
+
+  hops
+}
+
+test "a van drives to its first stop, and then goes round and round" {
+  var fleet = Fleet(Streets())
+  fleet.set_round(:borges, [:wharf, :highgate, :wharf, :foundry])
+  stops = drive(edit fleet, 1, 1000).map(hop => hop.to)
+  expect stops[..5] == [:wharf, :highgate, :foundry, :wharf, :highgate]
+  expect Branch.all.filter(branch => fleet.serves(branch)) == [:highgate, :wharf, :foundry]
+}
+
+test "a van whose round is rubbed out finishes its hop, and parks" {
+  var fleet = Fleet(Streets())
+  fleet.set_round(:austen, [:central, :wharf])
+  _ = drive(edit fleet, 1, 30)
+  fleet.set_round(:austen, [])
+  expect drive(edit fleet, 31, 1000).is_empty()
+  expect fleet.duty(:austen).is_parked() and fleet.duty(:austen).hop.to == :wharf
+}
+
+test "the vans keep to the timetable" (first: List<Branch>, second: List<Branch>) {
+  var fleet = Fleet(Streets())
+  fleet.set_round(:austen, first)
+  fleet.set_round(:dumas, second)
+  promised = fleet.timetable(600).hops
+  expect drive(edit fleet, 1, 600) == promised
+}
