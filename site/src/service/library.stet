@@ -1,0 +1,139 @@
+// The library service from tick to tick: vans call, requests pull copies, and returns are shelved.
+import ../city/streets { Streets }
+import ../rules/allotment { Forecast, allot }
+import ../rules/catalog { Book, Title, book_count, title_count }
+import ../rules/collection { Collection, Request }
+import ../rules/network { Branch, Tick, Van, ticks_per_day }
+import ../rules/timetable { Hop, Timetable }
+import ./fleet { Fleet }
+
+// How long a reader waits for a request before giving up on it.
+pub const patience = 5 * ticks_per_day
+
+// The longest that a book lies on a returns cart.
+const shelving_ticks = 40
+
+// A copy that's on its way to fill a request.
+pub data Errand { book: Book, request: Request, arrival: Tick }
+
+// How a request ended.
+pub data Notice { request: Request, is_filled: Bool }
+
+// `errands` is worked out afresh on every tick. So if a nearer copy is returned, or a round is
+// redrawn, each request still has the copy that can now reach it soonest.
+pub type Library {
+  pub collection: Collection,
+  pub fleet: Fleet,
+  pub readonly errands: List<Errand> = [],
+  pub readonly now: Tick = 0,
+}
+
+pub fn Library.new(take collection: Collection, streets: Streets) -> Library {
+  Library { collection, fleet: Fleet(streets) }
+}
+
+// `appeal` says how much a branch would like to keep a book.
+pub fn Library.tick(edit self, appeal: fn(Branch, Book) -> Int) -> List<Notice> {
+  @now += 1
+
+  // A van that calls is emptied, and then loaded with whatever should go on. Every van is emptied
+  // before any is loaded, so that books can change between two that meet.
+  calls = @fleet.make_calls(@now)
+  for hop in calls { @empty_van(hop) }
+
+  timetable = @fleet.timetable(@now + patience)
+  notices = @work_through_lines(@forecast(timetable))
+
+  departures = calls.filter(hop => hop.from != hop.to)
+  for hop in departures { @load_requested(hop, timetable) }
+  for hop in departures {
+    @load_spares(hop, catalog.books().map(book => appeal(hop.from, book)))
+  }
+
+  for book in @now % shelving_ticks..book_count by shelving_ticks { @collection.shelve(book) }
+  notices
+}
+
+fn Library.empty_van(edit self, hop: Hop) {
+  for book in 0..book_count {
+    if @collection.places[book] == :van(hop.van) { @collection.unload(book, hop.from) }
+  }
+}
+
+fn Library.forecast(self, timetable: Timetable) -> Forecast {
+  Forecast {
+    from_branch: Branch.all.map(branch => timetable.arrivals(branch, @now)),
+    from_van: Van.all.map(van => {
+      hop = @fleet.duty(van).hop
+      timetable.arrivals(hop.to, hop.arrives)
+    }),
+  }
+}
+
+// ## Requests
+
+fn Library.work_through_lines(edit self, forecast: Forecast) -> List<Notice> {
+  var notices = List<Notice>()
+  last_errands = replace(edit @errands, [])
+  for title in 0..title_count {
+    while @collection.lines[title].first() is some(request) and @now - request.asked >= patience {
+      notices.push(Notice { request, is_filled: false })
+      @collection.give_up(title)
+    }
+
+    if not @collection.lines[title].is_empty() { @serve_line(title, forecast, edit notices) }
+  }
+
+  // A copy that was pulled, and is no longer the best one for anybody, goes back into stock.
+  var is_wanted = [false; book_count]
+  for errand in @errands { is_wanted[errand.book] = true }
+  for errand in last_errands {
+    if not is_wanted[errand.book] { @collection.put_back(errand.book) }
+  }
+
+  notices
+}
+
+// Pulls a copy for each request that can have one, and fills those at the front that have arrived.
+fn Library.serve_line(edit self, title: Title, forecast: Forecast, edit notices: List<Notice>) {
+  line = copy @collection.lines[title]
+  var is_first = true
+  for turn, book in allot(@collection, title, forecast) {
+    @collection.pull(book)
+    if is_first and @collection.fill(book) is some(request) {
+      notices.push(Notice { request, is_filled: true })
+      continue
+    }
+
+    is_first = false
+    arrival = forecast.arrival(@collection.places[book], line[turn].pickup) else {
+      panic("a copy that can't arrive was allotted")
+    }
+
+    @errands.push(Errand { book, request: line[turn], arrival })
+  }
+}
+
+// ## Loading
+
+// A book boards if no other van would get it there sooner, and waiting would make it later. The
+// oldest requests board first, in case the van fills up.
+fn Library.load_requested(edit self, hop: Hop, timetable: Timetable) {
+  by_this_van = timetable.arrivals(hop.to, hop.arrives)
+  by_waiting = timetable.arrivals(hop.from, @now + 1)
+  for errand in @errands.sorted_by(errand => errand.request.asked) {
+    (pickup, due) = (errand.request.pickup, errand.arrival)
+    is_here = @collection.places[errand.book] == :cart(hop.from, :pulled)
+    if is_here
+        and by_this_van.is_there_by(pickup, due)
+        and not by_waiting.is_there_by(pickup, due) {
+      _ = @collection.load(errand.book, hop.van)
+    }
+  }
+}
+
+// Spares have no address. They get off at the next stop, which keeps them if it has room, and
+// otherwise passes on whatever it likes least.
+fn Library.load_spares(edit self, hop: Hop, appeal: [Int]) {
+  while @collection.send_spare(hop.from, hop.van, appeal) is not none {}
+}

@@ -1,0 +1,108 @@
+// Title 0 has its copies at these branches, and the last of them has any that are left over. The
+// other books are out on loan, apart from `stock` of them at Highgate.
+fn library_with(copies: [Branch], stock: Int = 0) -> Library {
+  var collection =
+    Collection.new(book => if book < 6 { copies[min(book, copies.size - 1)] } else { :highgate })
+  for book in 6 + stock..book_count { _ = collection.lend(book, 99, :highgate) }
+  Library(collection, Streets())
+}
+
+fn Library.ask(edit self, reader: Size, pickup: Branch, title: Title = 0) {
+  @collection.request(title, Request { reader, pickup, asked: @now })
+}
+
+// Each reader who gets a notice in this many ticks, with when, and whether the request was filled.
+fn Library.run(edit self, ticks: Int) -> List<(Size, Tick, Bool)> {
+  var log = List<(Size, Tick, Bool)>()
+  for _ in 0..ticks {
+    for notice in @tick((_, book) => book) {
+      log.push((notice.request.reader, @now, notice.is_filled))
+    }
+  }
+
+  log
+}
+
+test "a request takes the farther copy, if its van comes sooner" {
+  var library = library_with([:old_market, :larkfield])
+  library.fleet.set_round(:austen, [:larkfield, :wharf, :highgate, :old_market])
+  library.ask(1, :wharf)
+  _ = library.run(600)
+  expect library.collection.places[0] == :shelf(:old_market)
+  expect library.collection.places[1] == :cart(:wharf, :held(1))
+}
+
+// When a lone request is first said to be due, and when it's really filled.
+fn time_to_fill(copies: [Branch], pickup: Branch, rounds: [List<Branch>]) -> (Tick?, Tick?) {
+  var library = library_with(copies)
+  for k, round in rounds { library.fleet.set_round(Van.all[k], round) }
+  library.ask(1, pickup)
+  if library.run(1) is [(_, at, _)] { return (at, at) }
+  foretold = library.errands.first()?.arrival
+  for _ in 1..patience - 1 {
+    if library.run(1) is [(_, at, true)] { return (foretold, at) }
+  }
+
+  // The reader gives up before a copy that's due any later than this.
+  (if foretold is some(at) and at < patience { at } else { none }, none)
+}
+
+test "a request is filled when foretold, and as soon as either copy alone could fill it" (
+  here: Branch,
+  there: Branch,
+  pickup: Branch,
+  rounds: [[Branch; 3]; 3],
+) {
+  set_time_limit(120s)
+  lists = rounds.map(round => List.filled_by(3, k => round[k]))
+  (foretold, filled) = time_to_fill([here, there], pickup, lists)
+  alone = [here, there].filter_map(branch => time_to_fill([branch], pickup, lists).1)
+  expect filled == foretold and filled == alone.min()
+}
+
+test "a book changes vans, and a later request nearby waits for it to arrive" {
+  var library = library_with([:highgate])
+  library.fleet.set_round(:austen, [:central, :highgate])
+  library.fleet.set_round(:borges, [:central, :foundry])
+  library.ask(1, :foundry)
+  library.ask(2, :highgate)
+  [(first, at, true), (second, also_at, true)] = library.run(800) else panic("two should be filled")
+  expect (first, second) == (1, 2) and at == also_at
+}
+
+test "a reader whom no van can reach gives up, and the line moves on" {
+  var library = library_with([:highgate])
+  library.ask(1, :foundry)
+  _ = library.run(10)
+  library.ask(2, :highgate)
+  expect library.run(patience) == [(1, patience, false), (2, patience, true)]
+}
+
+test "a pulled copy goes back on the shelf when its round is rubbed out" {
+  var library = library_with([:highgate])
+  library.fleet.set_round(:austen, [:wharf, :highgate])
+  library.ask(1, :wharf)
+  _ = library.run(5)
+  expect library.collection.places[0] == :cart(:highgate, :pulled)
+
+  library.fleet.set_round(:austen, [])
+  _ = library.run(50)
+  expect library.collection.places[0] == :shelf(:highgate)
+}
+
+test "spare room on a van relieves an overflowing branch, and no more than that" {
+  var library = library_with([:central], stock: Branch.highgate.room + 100)
+  library.fleet.set_round(:austen, [:highgate, :wharf])
+  _ = library.run(1000)
+  expect library.collection.room_at(:highgate) == 0
+  expect library.collection.stock_at(:wharf).size == 100
+}
+
+test "requested books board before spares" {
+  var library = library_with([:highgate], stock: 500)
+  library.fleet.set_round(:austen, [:highgate, :wharf])
+  library.ask(1, :wharf, title: 80)
+  while library.collection.load_of(:austen) == 0 { _ = library.run(1) }
+  expect library.collection.load_of(:austen) == 60
+  expect library.collection.places[480] == :van(:austen)
+}
