@@ -2,13 +2,13 @@
 
 // A branch overflows when it has more books than `room`.
 pub table Branch | label: Str    | room: Int {
-  highgate       | "Highgate"    | 230
-  observatory    | "Observatory" | 230
-  central        | "Central"     | 360
-  larkfield      | "Larkfield"   | 230
-  wharf          | "The Wharf"   | 230
-  old_market     | "Old Market"  | 260
-  foundry        | "Foundry"     | 230
+  highgate       | "Highgate"    | 280
+  observatory    | "Observatory" | 280
+  central        | "Central"     | 420
+  larkfield      | "Larkfield"   | 280
+  wharf          | "The Wharf"   | 280
+  old_market     | "Old Market"  | 320
+  foundry        | "Foundry"     | 280
 }
 
 pub const branch_count = 7

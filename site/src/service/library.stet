@@ -32,7 +32,7 @@ pub fn Library.new(take collection: Collection, streets: Streets) -> Library {
   Library { collection, fleet: Fleet(streets) }
 }
 
-// `appeal` says how much a branch would like to keep a book.
+// `appeal` says how much a branch would like to have a book.
 pub fn Library.tick(edit self, appeal: fn(Branch, Book) -> Int) -> List<Notice> {
   @now += 1
 
@@ -47,7 +47,7 @@ pub fn Library.tick(edit self, appeal: fn(Branch, Book) -> Int) -> List<Notice> 
   departures = calls.filter(hop => hop.from != hop.to)
   for hop in departures { @load_requested(hop, timetable) }
   for hop in departures {
-    @load_spares(hop, catalog.books().map(book => appeal(hop.from, book)))
+    @load_spares(hop, catalog.books().map(book => appeal(hop.from, book) - appeal(hop.to, book)))
   }
 
   for book in @now % shelving_ticks..book_count by shelving_ticks { @collection.shelve(book) }
@@ -133,7 +133,8 @@ fn Library.load_requested(edit self, hop: Hop, timetable: Timetable) {
 }
 
 // Spares have no address. They get off at the next stop, which keeps them if it has room, and
-// otherwise passes on whatever it likes least.
+// otherwise passes some on. The first to go are those that the next stop would like most, and this
+// one least.
 fn Library.load_spares(edit self, hop: Hop, appeal: [Int]) {
   while @collection.send_spare(hop.from, hop.van, appeal) is not none {}
 }

@@ -15,7 +15,7 @@ fn Library.ask(edit self, reader: Size, pickup: Branch, title: Title = 0) {
 fn Library.run(edit self, ticks: Int) -> List<(Size, Tick, Bool)> {
   var log = List<(Size, Tick, Bool)>()
   for _ in 0..ticks {
-    for notice in @tick((_, book) => book) {
+    for notice in @tick((branch, book) => if branch == :highgate { book } else { 0 }) {
       log.push((notice.request.reader, @now, notice.is_filled))
     }
   }

@@ -9,9 +9,10 @@ import ../rules/collection { Request }
 import ../rules/network { Branch, Reader, Tick }
 import ../service/library { Library, Notice }
 
-pub const walking_speed: F32 = 3.2
-const longest_idle_ticks = 4200
+pub const walking_speed: F32 = 3.6
+const usual_idle_ticks = 3000.0
 const longest_line = 6
+const ticks_in_fashion = 70
 
 pub data Walk { route: Route, began: Tick }
 pub type Doing = at_home | going(Walk, Branch) | coming_home(Walk)
@@ -31,7 +32,12 @@ pub type Household {
 }
 
 pub fn Household.new(reader: Reader, house: House, taste: Subject, edit rng: Rng) -> Household {
-  Household { reader, house, taste, until: rng.below(longest_idle_ticks / 2) }
+  Household { reader, house, taste, until: idle_ticks(edit rng) }
+}
+
+// The urge to read is as likely at any moment as at any other, so visits don't come in waves.
+fn idle_ticks(edit rng: Rng) -> Tick {
+  (-usual_idle_ticks * (1.0 - rng.float()).ln()).to_int_clamped()
 }
 
 pub fn Household.tick(edit self, edit library: Library, map: Streets, edit rng: Rng) {
@@ -59,8 +65,8 @@ fn Household.set_out(edit self, map: Streets, now: Tick) {
 }
 
 fn Household.ticks_at_home(self, edit rng: Rng) -> Tick {
-  if not @bag.is_empty() { return rng.between(100, 260) }
-  if @has_hold { rng.below(40) } else { rng.below(longest_idle_ticks) }
+  if not @bag.is_empty() { return rng.between(60, 160) }
+  if @has_hold { rng.below(40) } else { idle_ticks(edit rng) }
 }
 
 // ## At the library
@@ -73,31 +79,29 @@ fn Household.visit(edit self, branch: Branch, edit library: Library, edit rng: R
     if @awaited is some(title) { _ = @borrow(title, branch, edit library) }
     (@awaited, @has_hold) = (none, false)
   } else if not has_come_to_return {
-    for _ in 0..3 { @look_for(@fancy(edit rng), branch, edit library, edit rng) }
+    @browse(branch, edit library, edit rng)
   }
 }
 
-// Most of what a household reads is to its taste, and each subject's first titles are its
-// favorites.
-fn Household.fancy(self, edit rng: Rng) -> Title {
-  subject = if rng.chance(0.93) { @taste } else { Subject.all[rng.below(Subject.all.size)] }
-  title_in(subject, (rng.float().pow(1.25) * F64(titles_per_subject)).to_int_clamped())
+// Neighbors talk, so at any time they all want the same few titles. That's what pulls every copy of
+// a title to one branch, where they're left once the talk has moved on.
+fn Household.talked_about(self, now: Tick, edit rng: Rng) -> Title {
+  fashion = now / ticks_in_fashion + Int(@house.local) * 23
+  title_in(@taste, (fashion + rng.below(3)) % titles_per_subject)
 }
 
-// Only a book that's to their taste is worth waiting for.
-fn Household.look_for(
-  edit self,
-  title: Title,
-  branch: Branch,
-  edit library: Library,
-  edit rng: Rng,
-) {
-  if @bag.any(book => catalog.title_of(book) == title) or @awaited == title { return }
-  if @borrow(title, branch, edit library) { return }
-  is_worth_asking = catalog.subject_of(title) == @taste and library.fleet.serves(branch)
-  if is_worth_asking and library.collection.lines[title].size < longest_line and rng.chance(0.4) {
-    _ = @ask_for(title, edit library)
+// They ask for the title that they came for if it isn't in, and may take something else as well.
+fn Household.browse(edit self, branch: Branch, edit library: Library, edit rng: Rng) {
+  wanted = @talked_about(library.now, edit rng)
+  is_worth_asking =
+    library.fleet.serves(branch) and library.collection.lines[wanted].size < longest_line
+  if not @borrow(wanted, branch, edit library) and is_worth_asking {
+    _ = @ask_for(wanted, edit library)
   }
+
+  subject = if rng.chance(0.8) { @taste } else { Subject.all[rng.below(Subject.all.size)] }
+  other = title_in(subject, rng.below(titles_per_subject))
+  if other != wanted and other != @awaited { _ = @borrow(other, branch, edit library) }
 }
 
 fn Household.borrow(edit self, title: Title, branch: Branch, edit library: Library) -> Bool {

@@ -1,5 +1,6 @@
 // The whole town: its streets, its households and its library service.
 import random { Rng }
+import shading { Vec2 }
 import ../city/lots { Lots, Tree }
 import ../city/streets { Streets }
 import ../rules/catalog { Book, Subject, subject_of, title_of }
@@ -21,7 +22,7 @@ pub type Town {
 }
 
 // Every branch starts with an even mix of subjects, and every van is parked.
-pub fn Town.new(seed: Int) -> Town {
+pub fn Town.new(seed: Int, taste_at: fn(Vec2) -> Subject) -> Town {
   var rng = random.new(seed)
   map = Streets()
   lots = Lots(map)
@@ -29,8 +30,7 @@ pub fn Town.new(seed: Int) -> Town {
 
   var households = List<Household>()
   for reader, house in lots.houses {
-    taste = Subject.all[rng.below(Subject.all.size)]
-    households.push(Household(reader, house, taste, edit rng))
+    households.push(Household(reader, house, taste_at(house.at), edit rng))
   }
 
   library = Library(Collection.new(book => homes[book]), map)
@@ -73,4 +73,31 @@ pub fn Town.tick(edit self) {
 
 pub fn Town.run(edit self, ticks: Int) {
   for _ in 0..ticks { @tick() }
+}
+
+// ## Painting neighborhoods
+
+pub data Brush { center: Vec2, radius: F32 }
+
+// The edge is ragged, as a spray's is, but it always catches the same houses.
+pub fn Brush.covers(self, household: Household) -> Bool {
+  reach = @radius * (0.8 + shading.random(household.reader) * 0.3)
+  (household.house.at - @center).length() < reach
+}
+
+pub fn Town.paint_taste(edit self, brush: Brush, taste: Subject) {
+  for edit household in @households {
+    if brush.covers(household) { household.taste = taste }
+  }
+
+  @count_tastes()
+}
+
+// With no branch, the households go back to returning their books where they borrowed them.
+pub fn Town.paint_commute(edit self, brush: Brush, to: Branch?) {
+  for edit household in @households {
+    if brush.covers(household) {
+      household.commute = if to == household.house.local { none } else { to }
+    }
+  }
 }

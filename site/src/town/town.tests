@@ -1,13 +1,20 @@
+import ../city/plan { circus }
 import ../rules/network { ticks_per_day }
+import ./census
+
+// The subjects run in thin stripes, so that every branch has some of each taste.
+fn plain_town() -> Town {
+  Town(1, at => Subject.all[(at.x / 10).to_int_clamped().floor_mod(8)])
+}
 
 fn town_with_one_round() -> Town {
-  var town = Town(1)
+  var town = plain_town()
   town.library.fleet.set_round(:austen, Branch.all)
   town
 }
 
 test "every branch starts with an even mix of subjects" {
-  town = Town(1)
+  town = plain_town()
   for branch in Branch.all {
     stock = town.library.collection.stock_at(branch)
     counts = Subject.all.map(subject => stock.count(book => subject_of(title_of(book)) == subject))
@@ -45,9 +52,38 @@ test "every loan comes back, and every hold is collected" {
 }
 
 test "with no vans and no commutes, every book goes home" {
-  var town = Town(1)
+  var town = plain_town()
   town.run(5 * ticks_per_day)
   for branch in Branch.all {
     expect town.library.collection.stock_at(branch).all(book => town.homes[book] == branch)
   }
+}
+
+fn around(branch: Branch) -> Brush { Brush { center: circus(branch).center, radius: 330 } }
+
+test "a branch's shelves take on the taste that's painted around it" {
+  var town = town_with_one_round()
+  town.paint_taste(around(:wharf), :poetry)
+  town.run(20 * ticks_per_day)
+  counts = census.of_branch(town, :wharf).stock
+  poetry = counts[Int(Subject.poetry)]
+  expect counts.count(other => 2 * other > poetry) == 1
+}
+
+test "a commute drains one branch into another" {
+  var town = plain_town()
+  town.paint_commute(around(:wharf), :larkfield)
+  town.run(15 * ticks_per_day)
+  expect town.library.collection.room_at(:wharf) > 100
+  expect town.library.collection.room_at(:larkfield) < -100
+}
+
+test "a commute can be painted out, and none leads to a household's own branch" {
+  var town = plain_town()
+  town.paint_commute(around(:wharf), :wharf)
+  expect town.households.all(home => home.commute != home.house.local)
+  expect town.households.any(home => home.commute == :wharf)
+
+  town.paint_commute(around(:wharf), none)
+  expect town.households.all(home => home.commute is none)
 }

@@ -1,0 +1,58 @@
+// Counts of where the books are, for showing.
+import ../rules/catalog { subject_count, subject_of, title_of }
+import ../rules/network { Branch }
+import ./town { Town }
+
+// A stray is a book that's in stock at some branch other than the one that bought it.
+pub data Tally {
+  on_shelves: Int = 0,
+  on_carts: Int = 0,
+  on_vans: Int = 0,
+  with_readers: Int = 0,
+  in_stock: Int = 0,
+  strays: Int = 0,
+}
+
+pub fn of_town(town: Town) -> Tally {
+  var tally = Tally {}
+  for book, place in town.library.collection.places {
+    match place {
+      :shelf(_) => tally.on_shelves += 1
+      :cart(_, _) => tally.on_carts += 1
+      :van(_) => tally.on_vans += 1
+      :reader(_) => tally.with_readers += 1
+    }
+
+    branch = place.stocked_at() else continue
+    tally.in_stock += 1
+    if branch != town.homes[book] { tally.strays += 1 }
+  }
+
+  tally
+}
+
+// `stock` counts books by subject, and `tastes` counts households. `waiting` is the number of
+// requests that are to be collected here.
+pub data Profile { stock: List<Int>, tastes: List<Int>, waiting: Int }
+
+pub fn of_branch(town: Town, branch: Branch) -> Profile {
+  collection = town.library.collection
+  var stock = List.filled(subject_count, 0)
+  for book in collection.stock_at(branch) { stock[Int(subject_of(title_of(book)))] += 1 }
+  waiting = collection.lines.sum(line => line.count(request => request.pickup == branch))
+  Profile { stock, tastes: town.tastes[Int(branch)], waiting }
+}
+
+// The percentage of the stock that could stay, if it had to be in the same proportions as the
+// neighborhood's tastes.
+pub fn Profile.likeness(self) -> Int {
+  (books, households) = (@stock.sum(), @tastes.sum())
+  var shared = 0
+  for k in 0..subject_count { shared += min(@stock[k] * households, @tastes[k] * books) }
+  percent(shared, books * households)
+}
+
+// This rounds to the nearest, and is 0 if there's no whole.
+pub fn percent(part: Int, whole: Int) -> Int {
+  if whole == 0 { 0 } else { (200 * part + whole) / (2 * whole) }
+}
