@@ -1,0 +1,26 @@
+// The town is seen at dusk, so that the books are the brightest things in it.
+import shading { Rgb, srgb }
+import ../rules/catalog { Subject }
+
+pub table subject_hex(subject: Subject) -> u32 {
+  :romance => 0xf0505e
+  :cookery => 0xf78c3c
+  :history => 0xf3cf52
+  :nature  => 0x78c850
+  :travel  => 0x2cc8b8
+  :science => 0x469cf5
+  :mystery => 0x8468f0
+  :poetry  => 0xf09ce4
+}
+
+const subject_colors: List<Rgb> = Subject.all.map(subject => srgb(subject_hex(subject)))
+
+pub fn of_subject(subject: Subject) -> Rgb { subject_colors[Int(subject)] }
+
+pub const land = srgb(0x161c2e)
+pub const fields = srgb(0x0f1a22)
+pub const water = srgb(0x0e2c4a)
+pub const road = srgb(0x2f3850)
+pub const slate = srgb(0x252c42)
+pub const leaves = srgb(0x1c4040)
+pub const lamplight = srgb(0xffd590)

@@ -1,0 +1,26 @@
+// The whole picture, drawn from the ground up.
+import browser
+import graphics { Frame }
+import shading { Camera2d }
+import ../town/town { Town }
+import ./colors
+import ./ground { Ground }
+import ./houses
+import ./lens { Lens }
+
+// A Scene has only what's needed for drawing, so it can be made again if the GPU is lost.
+pub type Scene { ground: Ground, seconds: F64 = 0.0 }
+
+pub fn Scene.new(town: Town) -> Scene { Scene { ground: Ground(town) } }
+
+pub fn Scene.advance(edit self, seconds: F64) { @seconds += seconds }
+
+pub fn Scene.draw(self, canvas: HTMLCanvasElement, town: Town, camera: Camera2d) {
+  frame = Frame(canvas)
+  lens = Lens { camera, pixel: camera.size.y / F32(frame.height), seconds: F32(@seconds % 3600.0) }
+  frame.render_to_screen(colors.fields, (edit pass) => {
+    pass.camera = camera
+    @ground.draw(edit pass, lens)
+    houses.draw(edit pass, town, lens)
+  })
+}

@@ -1,0 +1,30 @@
+// What the page tests share.
+import shading { Vec2 }
+import test_tabs { BrowserTab, TestColor, css, open_blank_tab, wait }
+
+// In a window of this size, the map is drawn at half scale.
+pub fn open_town() -> BrowserTab {
+  tab = open_blank_tab()
+  tab.add_gpu()
+  tab.resize(840, 598)
+  tab.set_frame_rate(5)
+  tab.visit("/")
+  wait(450ms)
+  tab
+}
+
+pub fn in_window(at: Vec2) -> (F64, F64) { (F64(at.x) / 2.0 - 30.0, F64(at.y) / 2.0 + 14.0) }
+
+pub fn color_on_map(tab: BrowserTab, at: Vec2) -> TestColor {
+  (x, y) = in_window(at)
+  tab.color_at(css("canvas"), x, y)
+}
+
+pub fn brightness(color: TestColor) -> Int { Int(color.r) + color.g + color.b }
+
+pub fn is_red(color: TestColor) -> Bool { color.r > Int(color.g) + 15 and color.r > Int(color.b) }
+pub fn is_green(color: TestColor) -> Bool { color.g > Int(color.r) + 8 and color.g > Int(color.b) }
+
+pub fn is_blue(color: TestColor) -> Bool {
+  color.b > Int(color.g) + 15 and color.g > Int(color.r) + 15
+}
