@@ -1,6 +1,10 @@
-import shading { vec2 }
-import test_tabs { open_tab }
+import shading { Vec2, vec2 }
+import test_tabs { TestColor, open_tab }
 import ./city/plan
+import ./layout/layout
+import ./layout/rack { cart_stance }
+import ./rules/catalog { Subject, subject_of, title_of }
+import ./rules/network { Branch }
 import ./helpers { brightness, color_on_map, is_blue, is_green, is_red, open_town }
 import ./town/opening
 
@@ -36,4 +40,41 @@ test "roofs have the colors of their households' tastes" {
   for home in homes.filter(home => home.taste == :nature)[..3] {
     expect is_green(color_on_map(tab, home.house.at))
   }
+}
+
+test "each fan has its red books on the left, and its green and blue ones further round" {
+  set_time_limit(120s)
+  (tab, town) = (open_town(), opening.town())
+  poses = layout.poses(town)
+  for branch in Branch.all {
+    var colors = List<TestColor>(), places = List<Vec2>()
+    for subject in [Subject.romance, Subject.nature, Subject.science] {
+      wedge = catalog.books().filter(book => {
+        is_in_outer_tier = book % 6 >= 3
+        is_shelved = town.library.collection.places[book] == :shelf(branch)
+        is_shelved and is_in_outer_tier and subject_of(title_of(book)) == subject
+      })
+
+      places.push(poses[wedge[wedge.size / 2]].at)
+      colors.push(color_on_map(tab, poses[wedge[wedge.size / 2]].at))
+    }
+
+    expect is_red(colors[0]) and is_green(colors[1]) and is_blue(colors[2])
+    expect places[0].x < places[1].x < places[2].x
+    expect plan.branch_under(places[0]) == branch
+    expect brightness(color_on_map(tab, plan.circus(branch).center)) > 600
+  }
+}
+
+test "a cart that has books on it is bright, and an empty one is dark" {
+  set_time_limit(120s)
+  (tab, town) = (open_town(), opening.town())
+  counts = Branch.all.map(
+    branch => town.library.collection.places.count(place => place == :cart(branch, :pulled))
+  )
+  fullest = Branch.all.max_by(branch => counts[Int(branch)]) else :central
+  emptiest = Branch.all.min_by(branch => counts[Int(branch)]) else :central
+  expect counts[Int(fullest)] > 10 and counts[Int(emptiest)] < 5
+  expect brightness(color_on_map(tab, cart_stance(fullest, 2).at + vec2(6, 0))) > 220
+  expect brightness(color_on_map(tab, cart_stance(emptiest, 2).at + vec2(6, 0))) < 100
 }

@@ -7,9 +7,9 @@ pub fn open_town() -> BrowserTab {
   tab = open_blank_tab()
   tab.add_gpu()
   tab.resize(840, 598)
-  tab.set_frame_rate(5)
+  tab.set_frame_rate(20)
   tab.visit("/")
-  wait(450ms)
+  wait(120ms)
   tab
 }
 

@@ -19,8 +19,11 @@ pub table circus(branch: Branch) -> Circus {
   :foundry     => Circus { center: vec2(1400, 790), radius: 130 }
 }
 
-// Vans stop, and readers go in, at the bottom of the circus.
+// Vans stop at the bottom of the circus.
 pub fn Circus.gate(self) -> Vec2 { @center + vec2(0, @radius) }
+
+// Readers come in by the gate, and are served here.
+pub fn Circus.desk(self) -> Vec2 { @center + vec2(0, @radius * 0.76) }
 
 // How far a place is outside the circus. It's negative inside.
 pub fn Circus.distance_to(self, at: Vec2) -> F32 { (at - @center).length() - @radius }

@@ -24,3 +24,7 @@ pub const road = srgb(0x2f3850)
 pub const slate = srgb(0x252c42)
 pub const leaves = srgb(0x1c4040)
 pub const lamplight = srgb(0xffd590)
+pub const cream = srgb(0xf6ecd8)
+pub const lawn = srgb(0x0c1322)
+pub const wood = srgb(0x6a5040)
+pub const alarm = srgb(0xff6a30)

@@ -2,18 +2,26 @@
 import browser
 import graphics { Frame }
 import shading { Camera2d }
+import ../layout/layout
 import ../town/town { Town }
 import ./colors
+import ./gardens
 import ./ground { Ground }
 import ./houses
 import ./lens { Lens }
+import ./spines { Spines }
 
 // A Scene has only what's needed for drawing, so it can be made again if the GPU is lost.
-pub type Scene { ground: Ground, seconds: F64 = 0.0 }
+pub type Scene { ground: Ground, spines: Spines, seconds: F64 = 0.0 }
 
-pub fn Scene.new(town: Town) -> Scene { Scene { ground: Ground(town) } }
+pub fn Scene.new(town: Town) -> Scene {
+  Scene { ground: Ground(town), spines: Spines(layout.poses(town)) }
+}
 
-pub fn Scene.advance(edit self, seconds: F64) { @seconds += seconds }
+pub fn Scene.advance(edit self, town: Town, seconds: F64) {
+  @seconds += seconds
+  @spines.glide(layout.poses(town), F32(seconds))
+}
 
 pub fn Scene.draw(self, canvas: HTMLCanvasElement, town: Town, camera: Camera2d) {
   frame = Frame(canvas)
@@ -22,5 +30,7 @@ pub fn Scene.draw(self, canvas: HTMLCanvasElement, town: Town, camera: Camera2d)
     pass.camera = camera
     @ground.draw(edit pass, lens)
     houses.draw(edit pass, town, lens)
+    gardens.draw(edit pass, town, lens)
+    @spines.draw(edit pass, lens)
   })
 }

@@ -60,7 +60,7 @@ fn Walk.ends(self) -> Tick {
 fn Household.set_out(edit self, map: Streets, now: Tick) {
   branch = if @bag.is_empty() { @house.local } else { @commute else @house.local }
   corners = [@house.at, @house.doorstep] + map.route(@house.junction, branch).corners
-  walk = Walk { route: Route(corners + [circus(branch).center]), began: now }
+  walk = Walk { route: Route(corners + [circus(branch).desk()]), began: now }
   (@doing, @until) = (:going(walk, branch), walk.ends())
 }
 

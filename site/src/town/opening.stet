@@ -37,8 +37,8 @@ fn taste_at(at: Vec2) -> Subject {
   nearest?.taste else panic("there are no quarters")
 }
 
-// The fourth van is left for the visitor. The town has run for a day already, so that there are
-// people in the streets.
+// The fourth van is left for the visitor. The town has run for three days already, so that there
+// are people in the streets.
 pub fn town() -> Town {
   var town = Town(1, taste_at)
   town.library.fleet.set_round(:austen, [:central, :observatory, :highgate, :wharf])
@@ -47,6 +47,6 @@ pub fn town() -> Town {
   town.paint_commute(Brush { center: vec2(450, 330), radius: 90 }, :central)
   town.paint_commute(Brush { center: vec2(1690, 480), radius: 100 }, :foundry)
   town.paint_commute(Brush { center: vec2(640, 850), radius: 90 }, :central)
-  town.run(ticks_per_day)
+  town.run(3 * ticks_per_day)
   town
 }

@@ -2,9 +2,10 @@ import ../city/plan { circus }
 import ../rules/network { ticks_per_day }
 import ./census
 
-// The subjects run in thin stripes, so that every branch has some of each taste.
+// The subjects run in thin stripes, so that every branch has some of each taste. Nobody likes
+// poetry until a test paints it, since branches that compete for a subject have to share it.
 fn plain_town() -> Town {
-  Town(1, at => Subject.all[(at.x / 10).to_int_clamped().floor_mod(8)])
+  Town(1, at => Subject.all[(at.x / 10).to_int_clamped().floor_mod(7)])
 }
 
 fn town_with_one_round() -> Town {

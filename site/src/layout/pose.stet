@@ -1,0 +1,15 @@
+import shading { Vec2, mix }
+
+// Where a book's spine is, and its shape. `up` points from its foot to its head. In a fan, a spine
+// is wider at its head than in its middle by the share `flare`.
+pub data Pose { at: Vec2, up: Vec2, length: F32, width: F32, flare: F32 = 0 }
+
+pub fn Pose.mix(self, other: Pose, t: F32) -> Pose {
+  Pose {
+    at: @at.mix(other.at, t),
+    up: @up.mix(other.up, t).normalize() else other.up,
+    length: mix(@length, other.length, t),
+    width: mix(@width, other.width, t),
+    flare: mix(@flare, other.flare, t),
+  }
+}
