@@ -34,7 +34,7 @@ task play {
     seconds = min((now - last_frame) / 1000.0, 0.25)
     last_frame = now
     world.pass_time(seconds)
-    scene.advance(world.town, seconds)
+    scene.advance(world.town, world.part_tick, seconds)
     graphics.resize_to_display(canvas)
     scene.draw(canvas, world.town, camera.current())
   }

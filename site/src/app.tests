@@ -1,7 +1,7 @@
 import shading { Vec2, vec2 }
 import test_tabs { TestColor, open_tab }
 import ./city/plan
-import ./layout/layout
+import ./layout/layout { Layout }
 import ./layout/rack { cart_stance }
 import ./rules/catalog { Subject, subject_of, title_of }
 import ./rules/network { Branch }
@@ -45,7 +45,7 @@ test "roofs have the colors of their households' tastes" {
 test "each fan has its red books on the left, and its green and blue ones further round" {
   set_time_limit(120s)
   (tab, town) = (open_town(), opening.town())
-  poses = layout.poses(town)
+  poses = Layout(town, 0).books
   for branch in Branch.all {
     var colors = List<TestColor>(), places = List<Vec2>()
     for subject in [Subject.romance, Subject.nature, Subject.science] {
@@ -77,4 +77,29 @@ test "a cart that has books on it is bright, and an empty one is dark" {
   expect counts[Int(fullest)] > 10 and counts[Int(emptiest)] < 5
   expect brightness(color_on_map(tab, cart_stance(fullest, 2).at + vec2(6, 0))) > 220
   expect brightness(color_on_map(tab, cart_stance(emptiest, 2).at + vec2(6, 0))) < 100
+}
+
+// The page has run for about one tick when these look at it.
+test "a van and its load are drawn on the road" {
+  set_time_limit(120s)
+  tab = open_town()
+  convoy =
+    Layout(opening.town(), 1).convoys.max_by(convoy => convoy.trailers.size) else panic("no vans")
+  expect brightness(color_on_map(tab, convoy.cab.at - convoy.cab.heading * 3)) > 550
+  expect brightness(color_on_map(tab, convoy.trailers[0].at)) > 250
+}
+
+test "readers are seen in the streets, and lamps are lit where they read" {
+  set_time_limit(120s)
+  (tab, town) = (open_town(), opening.town())
+  walkers = Layout(town, 1).walkers.filter(walker => plan.remoteness(walker.at) < 0.7)[..8]
+  expect walkers.count(walker => brightness(color_on_map(tab, walker.at)) > 250) >= 6
+
+  homes =
+    town.households.filter(home => home.doing is :at_home and plan.remoteness(home.house.at) < 0.7)
+  for home in homes.filter(home => not home.bag.is_empty())[..2]
+      + homes.filter(home => home.bag.is_empty())[..2] {
+    window = color_on_map(tab, home.house.at.mix(home.house.doorstep, 0.4))
+    expect (brightness(window) > 350) == not home.bag.is_empty()
+  }
 }

@@ -9,7 +9,10 @@ pub fn open_town() -> BrowserTab {
   tab.resize(840, 598)
   tab.set_frame_rate(20)
   tab.visit("/")
-  wait(120ms)
+  tab.set_gpu_drawing(false)
+  wait(60ms)
+  tab.set_gpu_drawing(true)
+  wait(60ms)
   tab
 }
 

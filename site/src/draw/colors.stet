@@ -1,6 +1,7 @@
 // The town is seen at dusk, so that the books are the brightest things in it.
 import shading { Rgb, srgb }
 import ../rules/catalog { Subject }
+import ../rules/network { Van }
 
 pub table subject_hex(subject: Subject) -> u32 {
   :romance => 0xf0505e
@@ -16,6 +17,16 @@ pub table subject_hex(subject: Subject) -> u32 {
 const subject_colors: List<Rgb> = Subject.all.map(subject => srgb(subject_hex(subject)))
 
 pub fn of_subject(subject: Subject) -> Rgb { subject_colors[Int(subject)] }
+
+// The vans are pale, so that none is taken for a subject.
+pub table van_hex(van: Van) -> u32 {
+  :austen   => 0xfff0c8
+  :borges   => 0xb4e4ff
+  :christie => 0xffc0b8
+  :dumas    => 0xc0f8c8
+}
+
+pub fn of_van(van: Van) -> Rgb { srgb(van_hex(van)) }
 
 pub const land = srgb(0x161c2e)
 pub const fields = srgb(0x0f1a22)

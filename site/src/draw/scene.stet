@@ -2,7 +2,7 @@
 import browser
 import graphics { Frame }
 import shading { Camera2d }
-import ../layout/layout
+import ../layout/layout { Layout }
 import ../town/town { Town }
 import ./colors
 import ./gardens
@@ -10,17 +10,21 @@ import ./ground { Ground }
 import ./houses
 import ./lens { Lens }
 import ./spines { Spines }
+import ./traffic
 
 // A Scene has only what's needed for drawing, so it can be made again if the GPU is lost.
-pub type Scene { ground: Ground, spines: Spines, seconds: F64 = 0.0 }
+pub type Scene { ground: Ground, layout: Layout, spines: Spines, seconds: F64 = 0.0 }
 
 pub fn Scene.new(town: Town) -> Scene {
-  Scene { ground: Ground(town), spines: Spines(layout.poses(town)) }
+  layout = Layout(town, 0)
+  spines = Spines(layout.books, town.library.collection.places)
+  Scene { ground: Ground(town), layout, spines }
 }
 
-pub fn Scene.advance(edit self, town: Town, seconds: F64) {
+pub fn Scene.advance(edit self, town: Town, part_tick: F64, seconds: F64) {
   @seconds += seconds
-  @spines.glide(layout.poses(town), F32(seconds))
+  @layout = Layout(town, F32(part_tick))
+  @spines.glide(@layout.books, town.library.collection.places, F32(seconds))
 }
 
 pub fn Scene.draw(self, canvas: HTMLCanvasElement, town: Town, camera: Camera2d) {
@@ -31,6 +35,7 @@ pub fn Scene.draw(self, canvas: HTMLCanvasElement, town: Town, camera: Camera2d)
     @ground.draw(edit pass, lens)
     houses.draw(edit pass, town, lens)
     gardens.draw(edit pass, town, lens)
+    traffic.draw(edit pass, @layout, lens)
     @spines.draw(edit pass, lens)
   })
 }

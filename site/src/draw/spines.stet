@@ -1,25 +1,27 @@
 // The books. Each one has a single spine in the picture, which glides to wherever the book belongs.
 import gpu
 import graphics { RenderPass }
-import shading { Quad, Rgb, Rgba, Vec2, black, exp, random, smoothstep, white }
+import shading { Quad, Rgb, Rgba, Vec2, exp, random, smoothstep, white }
 import ../layout/pose { Pose }
-import ../rules/catalog { Book, Title, subject_of, title_of }
+import ../rules/catalog { Title, subject_of, title_of }
+import ../rules/collection { Place }
 import ./colors
 import ./lens { Lens, local }
 
 // `style` is a random number that's the same for every copy of a title.
 data Spine { pose: Pose, color: Rgb, style: F32 }
 
-pub type Spines { spines: List<Spine> }
+// `seconds_here` is how long each book has been at its place in `places`.
+pub type Spines { spines: List<Spine>, places: List<Place>, seconds_here: List<F32> }
 
-pub fn Spines.new(poses: [Pose]) -> Spines {
+pub fn Spines.new(poses: [Pose], places: [Place]) -> Spines {
   spines = List.filled_by(poses.size, book => Spine {
     pose: poses[book],
     color: binding(title_of(book)),
     style: random(title_of(book) + 2000),
   })
 
-  Spines { spines }
+  Spines { spines, places, seconds_here: List.filled(poses.size, 9) }
 }
 
 // Each title is bound in a lighter or a darker shade of its subject's color.
@@ -29,9 +31,21 @@ fn binding(title: Title) -> Rgb {
   if shade < 0.75 { color * (0.5 + shade * 0.7) } else { color.mix(white, (shade - 0.75) * 0.7) }
 }
 
-pub fn Spines.glide(edit self, goals: [Pose], seconds: F32) {
-  share = 1 - exp(-seconds * 5)
-  for book, edit spine in @spines { spine.pose = spine.pose.mix(goals[book], share) }
+// A book that's carried has to keep up with its van or its reader, so once it has had time to get
+// there, it holds on tight. Books set off at slightly different times, so a load moves as a stream.
+pub fn Spines.glide(edit self, goals: [Pose], places: [Place], seconds: F32) {
+  easing = 1 - exp(-seconds * 5)
+  for book, place in places {
+    if place != @places[book] {
+      (@places[book], @seconds_here[book]) = (place, -0.5 * random(book))
+    }
+
+    @seconds_here[book] += seconds
+    if @seconds_here[book] < 0 { continue }
+
+    grip = if place is :van(_) | :reader(_) { smoothstep(0.3, 1, @seconds_here[book]) } else { 0 }
+    @spines[book].pose = @spines[book].pose.mix(goals[book], max(easing, grip))
+  }
 }
 
 pub fn Spines.draw(self, edit pass: RenderPass, lens: Lens) {

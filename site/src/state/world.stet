@@ -6,7 +6,7 @@ const ticks_per_second = 10.0
 pub var town = opening.town()
 
 // How much of the next tick has gone by. Things are drawn part of the way along by this much.
-var part_tick = 0.0
+pub var part_tick = 0.0
 
 pub fn pass_time(seconds: F64) {
   @part_tick += seconds * ticks_per_second
