@@ -5,6 +5,8 @@ import ./layout/layout { Layout }
 import ./layout/rack { cart_stance }
 import ./rules/catalog { Subject, subject_of, title_of }
 import ./rules/network { Branch }
+import ./city/streets { gate_of }
+import ./layout/traffic { lane_of }
 import ./helpers { brightness, color_on_map, is_blue, is_green, is_red, open_town }
 import ./town/opening
 
@@ -102,4 +104,15 @@ test "readers are seen in the streets, and lamps are lit where they read" {
     window = color_on_map(tab, home.house.at.mix(home.house.doorstep, 0.4))
     expect (brightness(window) > 350) == not home.bag.is_empty()
   }
+}
+
+test "a bridge that a round crosses has a line along it, and one that none crosses doesn't" {
+  set_time_limit(120s)
+  (tab, town) = (open_town(), opening.town())
+  route = town.map.route(gate_of(:foundry), :central)
+  steps = List.filled_by(200, k => route.stance(route.length * F32(k) / 200, lane_of(:borges)).at)
+  on_round = steps.min_by(at => plan.distance_to_river(at)) else panic("the route is empty")
+  bridge = town.map.streets.filter(street => street.kind == :bridge)[0]
+  unused = town.map.places[bridge.from].mix(town.map.places[bridge.to], 0.5)
+  expect brightness(color_on_map(tab, on_round)) > brightness(color_on_map(tab, unused)) + 60
 }

@@ -1,16 +1,15 @@
-// What stands in each circus, under the books: bare shelves, a lantern, the carts, and a rim that
+// What stands in each circus, under the books: bare shelves, a lantern, and a rim that
 // shows the tastes of the streets around.
 import gpu
 import graphics { RenderPass }
-import shading { Quad, Rgb, Rgba, Vec2, cos, exp, sin, smoothstep, vec2 }
+import shading { Quad, Rgb, Rgba, Vec2, exp, sin, smoothstep }
 import ../city/plan { Circus, circus }
 import ../layout/fan { full_opening, tier_edges }
-import ../layout/rack { cart_stance, carts_per_branch, rack_size }
 import ../rules/catalog { Subject }
 import ../rules/network { Branch }
 import ../town/town { Town }
 import ./colors
-import ./lens { Lens, outside_box }
+import ./lens { Lens }
 
 // `overflow` runs from 0, for a branch that has room, to 1.
 data Garden { circus: Circus, overflow: F32 }
@@ -40,21 +39,6 @@ pub fn draw(edit pass: RenderPass, town: Town, lens: Lens) {
     arc => Quad.square(arc.circus.center, arc.circus.radius),
     (pixel, arc) => arc.color_at(pixel.position_2d(), lens),
   )
-
-  carts =
-    Branch.all.flat_map(branch => List.filled_by(carts_per_branch, k => cart_stance(branch, k).at))
-  pass.draw_quads(
-    gpu.Buffer.of(carts),
-    :alpha,
-    cart => Quad.square(cart, rack_size.x / 2 + 2),
-    (pixel, cart) => rack_color(pixel.position_2d() - cart, colors.wood, lens),
-  )
-}
-
-// A cart or a trailer is a dark tray with a rim of this color.
-pub fn rack_color(spot: Vec2, rim: Rgb, lens: Lens) -> Rgba {
-  outside = outside_box(spot, rack_size / 2, 2)
-  rim.mix(colors.lawn * 0.6, lens.cover(outside + 1)).with_alpha(lens.cover(outside))
 }
 
 fn bearing(offset: Vec2) -> F32 { offset.x.atan2(0.0001 - offset.y) }

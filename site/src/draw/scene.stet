@@ -3,26 +3,37 @@ import browser
 import graphics { Frame }
 import shading { Camera2d }
 import ../layout/layout { Layout }
+import ../rules/network { Van }
 import ../town/town { Town }
 import ./colors
 import ./gardens
 import ./ground { Ground }
 import ./houses
 import ./lens { Lens }
+import ./rounds { RoundLine }
 import ./spines { Spines }
+import ./threads
 import ./traffic
 
 // A Scene has only what's needed for drawing, so it can be made again if the GPU is lost.
-pub type Scene { ground: Ground, layout: Layout, spines: Spines, seconds: F64 = 0.0 }
+pub type Scene {
+  ground: Ground,
+  rounds: List<RoundLine>,
+  layout: Layout,
+  spines: Spines,
+  seconds: F64 = 0.0,
+}
 
 pub fn Scene.new(town: Town) -> Scene {
   layout = Layout(town, 0)
   spines = Spines(layout.books, town.library.collection.places)
-  Scene { ground: Ground(town), layout, spines }
+  rounds = Van.all.map(van => RoundLine(town, van))
+  Scene { ground: Ground(town), rounds, layout, spines }
 }
 
 pub fn Scene.advance(edit self, town: Town, part_tick: F64, seconds: F64) {
   @seconds += seconds
+  for edit line in @rounds { line.follow(town) }
   @layout = Layout(town, F32(part_tick))
   @spines.glide(@layout.books, town.library.collection.places, F32(seconds))
 }
@@ -35,6 +46,8 @@ pub fn Scene.draw(self, canvas: HTMLCanvasElement, town: Town, camera: Camera2d)
     @ground.draw(edit pass, lens)
     houses.draw(edit pass, town, lens)
     gardens.draw(edit pass, town, lens)
+    for line in @rounds { line.draw(edit pass, lens, false) }
+    threads.draw(edit pass, threads.of_requests(town, book => @spines.place_of(book)), lens)
     traffic.draw(edit pass, @layout, lens)
     @spines.draw(edit pass, lens)
   })

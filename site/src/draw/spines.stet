@@ -3,7 +3,7 @@ import gpu
 import graphics { RenderPass }
 import shading { Quad, Rgb, Rgba, Vec2, exp, random, smoothstep, white }
 import ../layout/pose { Pose }
-import ../rules/catalog { Title, subject_of, title_of }
+import ../rules/catalog { Book, Title, subject_of, title_of }
 import ../rules/collection { Place }
 import ./colors
 import ./lens { Lens, local }
@@ -47,6 +47,8 @@ pub fn Spines.glide(edit self, goals: [Pose], places: [Place], seconds: F32) {
     @spines[book].pose = @spines[book].pose.mix(goals[book], max(easing, grip))
   }
 }
+
+pub fn Spines.place_of(self, book: Book) -> Vec2 { @spines[book].pose.at }
 
 pub fn Spines.draw(self, edit pass: RenderPass, lens: Lens) {
   pass.draw_quads(

@@ -1,48 +1,71 @@
-// The vans with their trailers, and the readers in the streets.
+// The carts, the vans with their trailers, and the readers in the streets.
 import gpu
 import graphics { RenderPass }
 import shading { Quad, Rgb, Rgba, Vec2, smoothstep, vec2 }
 import ../city/route { Stance }
 import ../layout/layout { Layout }
-import ../layout/rack { rack_size }
-import ../rules/network { Van }
+import ../layout/rack { cart_stance, carts_per_branch, rack_size }
+import ../rules/network { Branch, Van }
 import ./colors
-import ./gardens { rack_color }
 import ./lens { Lens, local, outside_box }
 
 data Vehicle { stance: Stance, paint: Rgb }
 
 pub fn draw(edit pass: RenderPass, layout: Layout, lens: Lens) {
-  pass.draw_quads(
-    gpu.Buffer.of(layout.walkers),
-    :alpha,
-    walker => Quad.square(walker.at, 2 + lens.pixel),
-    (pixel, walker) => colors.cream.with_alpha(
-      lens.cover((pixel.position_2d() - walker.at).length() - 1.5) * 0.6
-    ),
-  )
-
-  var cabs = List<Vehicle>(), trailers = List<Vehicle>()
+  var cabs = List<Vehicle>(), racks = Branch.all.flat_map(carts_at)
   for number, convoy in layout.convoys {
     paint = colors.of_van(Van.all[number])
     cabs.push(Vehicle { stance: convoy.cab, paint })
-    for stance in convoy.trailers { trailers.push(Vehicle { stance, paint }) }
+    for stance in convoy.trailers { racks.push(Vehicle { stance, paint }) }
   }
 
+  draw_walkers(edit pass, layout.walkers, lens)
+  draw_racks(edit pass, racks, lens)
+  draw_cabs(edit pass, cabs, lens)
+}
+
+fn carts_at(branch: Branch) -> List<Vehicle> {
+  List.filled_by(carts_per_branch, k => Vehicle {
+    stance: cart_stance(branch, k),
+    paint: colors.wood,
+  })
+}
+
+fn draw_walkers(edit pass: RenderPass, walkers: [Stance], lens: Lens) {
   pass.draw_quads(
-    gpu.Buffer.of(trailers),
+    gpu.Buffer.of(walkers),
     :alpha,
-    trailer => Quad.square(trailer.stance.at, rack_size.x * 0.6),
-    (pixel, trailer) => rack_color(trailer.spot(pixel.position_2d()), trailer.paint, lens),
+    walker => Quad.square(walker.at, 2 + lens.pixel),
+    (pixel, walker) => {
+      distance = (pixel.position_2d() - walker.at).length()
+      colors.cream.with_alpha(lens.cover(distance - 1.5) * 0.6)
+    },
   )
+}
+
+// A cart or a trailer is a dark tray with a painted rim.
+fn draw_racks(edit pass: RenderPass, racks: [Vehicle], lens: Lens) {
   pass.draw_quads(
-    gpu.Buffer.of(cabs),
+    gpu.Buffer.of(racks),
+    :alpha,
+    rack => Quad.square(rack.stance.at, rack_size.x * 0.6),
+    (pixel, rack) => {
+      outside = outside_box(rack.spot(pixel.position_2d()), rack_size / 2, 2)
+      rack.paint.mix(colors.lawn * 0.6, lens.cover(outside + 1)).with_alpha(lens.cover(outside))
+    },
+  )
+}
+
+fn draw_cabs(edit pass: RenderPass, vehicles: [Vehicle], lens: Lens) {
+  cabs = gpu.Buffer.of(vehicles)
+  pass.draw_quads(
+    cabs,
     :add,
     cab => Quad.square(cab.stance.at + cab.stance.heading * 40, 44),
     (pixel, cab) => headlights(cab.spot(pixel.position_2d())),
   )
   pass.draw_quads(
-    gpu.Buffer.of(cabs),
+    cabs,
     :alpha,
     cab => Quad.square(cab.stance.at, 16),
     (pixel, cab) => cab_color(cab.spot(pixel.position_2d()), cab.paint, lens),

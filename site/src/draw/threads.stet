@@ -1,0 +1,56 @@
+// A thread is a curve of light through the air, with a bead that runs from one end to the other.
+import gpu
+import graphics { RenderPass }
+import shading { Rgb, Rgba, Vec2, fract, random, smoothstep, vec2 }
+import ../layout/rack { cart_number, cart_stance }
+import ../rules/catalog { Book, subject_of, title_of }
+import ../town/town { Town }
+import ./colors
+import ./lens { Lens }
+
+const segments = 24
+
+// `bow` is how far it bends to its left, as a share of its length.
+pub data Thread { from: Vec2, to: Vec2, color: Rgb, bow: F32, width: F32 = 1, phase: F32 = 0 }
+
+// Each request pulls on its copy, wherever that has got to.
+pub fn of_requests(town: Town, place_of: fn(Book) -> Vec2) -> List<Thread> {
+  town.library.errands.map(errand => Thread {
+    from: place_of(errand.book),
+    to: cart_stance(errand.request.pickup, cart_number(:held(errand.request.reader))).at,
+    color: colors.of_subject(subject_of(title_of(errand.book))) * 0.3,
+    bow: 0.08 + random(errand.book) * 0.16,
+    phase: random(-errand.book),
+  })
+}
+
+pub fn draw(edit pass: RenderPass, threads: [Thread], lens: Lens) {
+  buffer = gpu.Buffer.of(threads)
+  pass.draw(
+    :triangle_strip,
+    2 * (segments + 1),
+    threads.size,
+    :add,
+    (corner, k) => {
+      (along, side) = (F32(corner / 2) / F32(segments), F32(corner % 2) * 2 - 1)
+      (at, across) = buffer.items()[k].edge(along, side, lens)
+      (lens.camera.project(at), vec2(along, across))
+    },
+    (_, spot, k) => buffer.items()[k].color_at(spot.x, spot.y, lens),
+  )
+}
+
+// A place on one edge of the strip that the thread is drawn on, and how far it is from the middle.
+fn Thread.edge(self, along: F32, side: F32, lens: Lens) -> (Vec2, F32) {
+  sideways = (@from - @to).perpendicular() * (4 * @bow)
+  middle = @from.mix(@to, along) + sideways * (along * (1 - along))
+  normal = (@to - @from + sideways * (1 - 2 * along)).normalize_or_zero().perpendicular()
+  across = side * (@width * 1.5 + lens.pixel)
+  (middle + normal * across, across)
+}
+
+fn Thread.color_at(self, along: F32, across: F32, lens: Lens) -> Rgba {
+  behind_bead = fract(lens.seconds * 0.22 + @phase - along)
+  bead = smoothstep(0.14, 0, behind_bead).powi(2) * smoothstep(0, 0.006, behind_bead)
+  (@color * (0.3 + bead * 2.4)).with_alpha(lens.line(across, @width * (0.8 + bead)))
+}
