@@ -1,6 +1,73 @@
 @import "stet/look";
 @palette { color: #f0c070; gray: cool }
 
+:root {
+  --font-heading: "Iowan Old Style", "Palatino Linotype", Palatino, Georgia, "Liberation Serif", serif;
+  --font-size: 14px;
+  --cream: #f6ecd8;
+  --faded: #a9b1c6;
+  --night: #0b101c;
+}
+
 html, body { margin: 0; height: 100%; overflow: hidden; background: #0f1a22; }
-canvas { position: fixed; inset: 0; width: 100%; height: 100%; touch-action: none; }
-.no-gpu { position: fixed; inset: 40% 1rem auto; text-align: center; }
+canvas { position: fixed; inset: 0; width: 100%; height: 100%; touch-action: none; cursor: grab; }
+
+.panel {
+  position: fixed;
+  padding: 0.75rem 1rem;
+  border: 1px solid #ffffff1c;
+  border-radius: 14px;
+  background: #0d1322ee;
+  box-shadow: 0 8px 30px #0008;
+}
+
+.no-gpu { inset: 40% auto auto 50%; translate: -50%; }
+.zoom { position: fixed; right: 0.5rem; bottom: 0.5rem; }
+
+/* The masthead */
+
+.masthead {
+  position: fixed;
+  inset: 0 0 auto;
+  display: flex;
+  align-items: center;
+  gap: 2rem;
+  padding: 0.6rem 1.25rem 2rem;
+  background: linear-gradient(var(--night), #0b101ce0 55%, transparent);
+  pointer-events: none;
+  user-select: none;
+}
+
+.masthead hgroup { margin-right: auto; }
+.masthead h1 { margin: 0; font: italic 1.6rem/1.15 var(--font-heading); color: var(--cream); }
+.masthead p, .tally dt { margin: 0; font-size: 0.78rem; color: var(--faded); }
+.tally { display: flex; gap: 1.5rem; margin: 0; }
+.tally div { display: flex; flex-direction: column-reverse; text-align: right; white-space: nowrap; }
+.tally dd, .day { margin: 0; font: 1.2rem/1.2 var(--font-heading); color: var(--cream); }
+.tally dd, .day { font-variant-numeric: lining-nums tabular-nums; }
+.clock { display: flex; align-items: center; gap: 0.6rem; pointer-events: auto; }
+.day { min-width: 4.2rem; text-align: right; white-space: nowrap; }
+
+/* The names on the map, which let the pointer through to the canvas */
+
+.nameplate {
+  position: fixed;
+  translate: -50% -0.8em;
+  display: grid;
+  justify-items: center;
+  white-space: nowrap;
+  line-height: 1;
+  text-shadow: 0 0 4px black, 0 0 8px black;
+  pointer-events: none;
+  user-select: none;
+}
+
+.nameplate b { font: 1em/1 var(--font-heading); letter-spacing: 0.03em; color: var(--cream); }
+.nameplate small { font-size: 0.68em; color: var(--faded); }
+.nameplate small.warning { color: #ffa070; }
+
+@media (max-width: 820px) {
+  .tally { display: none; }
+  .masthead { gap: 0.5rem; padding-inline: 0.75rem; }
+  .masthead h1 { font-size: 1.15rem; }
+}

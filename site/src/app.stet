@@ -2,9 +2,13 @@
 import browser
 import gpu
 import graphics
+import extra/zoomable/buttons { Buttons }
+import widgets/tooltips { Tooltips }
 import ./draw/scene { Scene }
 import ./state/camera
 import ./state/world
+import ./views/map { MapView }
+import ./views/masthead { Masthead }
 
 var screen: HTMLCanvasElement? = none
 var has_gpu: Bool? = none
@@ -41,14 +45,19 @@ task play {
 }
 
 view Page() {
-  <main class="dark">
-    <canvas
-      role="img"
-      aria-label="A city at dusk, whose libraries are great fans of colored books."
-      on.mount={@screen = element}
-    ></canvas>
+  <main class="dark" on.keydown={camera.press_key(event)}>
+    <MapView on.ready={@screen = value}/>
+    <Masthead/>
+    <div class="zoom">
+      <Buttons
+        can_zoom_in={camera.can_zoom_in}
+        can_zoom_out={camera.can_zoom_out}
+        on.zoom={camera.zoom(value)}
+      />
+    </div>
     if @has_gpu == false {
-      <p class="no-gpu" role="alert">"This page needs a browser that has WebGPU."</p>
+      <p class="no-gpu panel" role="alert">"This page needs a browser that has WebGPU."</p>
     }
+    <Tooltips/>
   </main>
 }

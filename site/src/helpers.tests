@@ -9,10 +9,7 @@ pub fn open_town() -> BrowserTab {
   tab.resize(840, 598)
   tab.set_frame_rate(20)
   tab.visit("/")
-  tab.set_gpu_drawing(false)
-  wait(60ms)
-  tab.set_gpu_drawing(true)
-  wait(60ms)
+  skip_ahead(tab, 120ms)
   tab
 }
 
@@ -30,4 +27,12 @@ pub fn is_green(color: TestColor) -> Bool { color.g > Int(color.r) + 8 and color
 
 pub fn is_blue(color: TestColor) -> Bool {
   color.b > Int(color.g) + 15 and color.g > Int(color.r) + 15
+}
+
+// Lets time pass without drawing, which is slow on a GPU that's made of software.
+pub fn skip_ahead(tab: BrowserTab, time: Duration) {
+  tab.set_gpu_drawing(false)
+  wait(time - 50ms)
+  tab.set_gpu_drawing(true)
+  wait(50ms)
 }

@@ -1,11 +1,13 @@
 // Which part of the map the window shows.
 import shading { Camera2d, Vec2, vec2 }
-import extra/gestures { Placement }
+import extra/gestures { Motion, Placement }
 import ../city/plan
 
 // The title and the tools cover this many pixels at the top and the bottom of the window.
 const top_margin = 44.0
 const bottom_margin = 104.0
+
+const closest_scale = 8.0
 
 var window = (1280, 800)
 
@@ -31,7 +33,46 @@ fn fit(width: F64, height: F64) -> Placement {
   }
 }
 
-pub live placement = fit(@width, @height)
+live overview = fit(@width, @height)
+
+// This is none until the visitor pans or zooms, so that the overview follows the window's size.
+var chosen: Placement? = none
+
+pub live placement = @chosen else @overview
+pub live can_zoom_in = @placement.scale < closest_scale
+pub live can_zoom_out = @chosen is not none
+
+pub fn follow(motion: Motion) {
+  var moved = copy @placement
+  moved.follow(
+    motion,
+    min_scale: min(@overview.scale, @width / F64(plan.extent.x)) * 0.8,
+    max_scale: closest_scale,
+  )
+
+  // The middle of the window has to stay over the city, so that it can't be lost.
+  (x, y) = moved.point_under(@width / 2.0, @height / 2.0)
+  middle = vec2(F32(x), F32(y))
+  excess = middle - middle.max(plan.middle - plan.extent / 2).min(plan.middle + plan.extent / 2)
+  moved.x += F64(excess.x) * moved.scale
+  moved.y += F64(excess.y) * moved.scale
+  @chosen = moved
+}
+
+// Zooms about the middle of the window. Zooming out as far as the overview goes back to it.
+pub fn zoom(factor: F64) {
+  if factor < 1.0 and @placement.scale * factor <= @overview.scale {
+    @chosen = none
+  } else {
+    follow(Motion { x: @width / 2.0, y: @height / 2.0, scale: factor })
+  }
+}
+
+pub fn press_key(event: KeyEvent) {
+  motion = gestures.key(event, @width, @height) else return
+  event.prevent_default()
+  if motion.scale == 1.0 { follow(motion) } else { zoom(motion.scale) }
+}
 
 // The place on the map that's under a point of the window.
 pub fn place_under(x: F64, y: F64) -> Vec2 {
@@ -42,4 +83,8 @@ pub fn place_under(x: F64, y: F64) -> Vec2 {
 pub fn current() -> Camera2d {
   top_left = place_under(0.0, 0.0)
   Camera2d { top_left, size: place_under(@width, @height) - top_left }
+}
+
+pub fn in_window(at: Vec2) -> (F64, F64) {
+  (@placement.x + F64(at.x) * @placement.scale, @placement.y + F64(at.y) * @placement.scale)
 }

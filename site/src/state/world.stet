@@ -3,15 +3,25 @@ import ../town/opening
 
 const ticks_per_second = 10.0
 
+pub table Pace | label: Str              | times: F64 {
+  paused       | "Pause"                 | 0.0
+  steady       | "Play"                  | 1.0
+  brisk        | "Four times as fast"    | 4.0
+  racing       | "Sixteen times as fast" | 16.0
+}
+
+pub var pace = Pace.steady
 pub var town = opening.town()
 
 // How much of the next tick has gone by. Things are drawn part of the way along by this much.
 pub var part_tick = 0.0
 
 pub fn pass_time(seconds: F64) {
-  @part_tick += seconds * ticks_per_second
+  @part_tick += seconds * ticks_per_second * @pace.times
   while @part_tick >= 1.0 {
     @town.tick()
     @part_tick -= 1.0
   }
 }
+
+pub fn set_pace(pace: Pace) { @pace = pace }

@@ -1,0 +1,44 @@
+import test_tabs { BrowserTab, css }
+import ../helpers { brightness, in_window, open_town, skip_ahead }
+
+with test_tabs
+
+fn middle_of_name(tab: BrowserTab, name: Str) -> (F64, F64) {
+  box = tab.bounding_box(css(".nameplate b", text: name))
+  (box.x + box.width / 2.0, box.y + box.height / 2.0)
+}
+
+test "each name is under its fan, and both move when the map is dragged" {
+  set_time_limit(120s)
+  tab = open_town()
+  for branch in Branch.all {
+    ((x, y), (lantern_x, lantern_y)) =
+      (middle_of_name(tab, branch.label), in_window(circus(branch).center))
+    expect (x - lantern_x).abs() < 1.0 and 15.0 < y - lantern_y < 35.0
+  }
+
+  tab.set_gpu_drawing(false)
+  tab.point_at(css("canvas"), 300.0, 300.0)
+  tab.pointer_down()
+  tab.point_at(css("canvas"), 400.0, 320.0)
+  tab.pointer_up()
+  skip_ahead(tab, 100ms)
+  expect (middle_of_name(tab, "Highgate").0 - 195.0).abs() < 1.0
+  expect brightness(tab.color_at(css("canvas"), 195.0, 184.0)) > 600
+}
+
+test "zooming in spreads the map out, and Show all brings it back" {
+  tab = test_tabs.open_tab("/")
+  tab.resize(840, 598)
+  tab.click("Zoom in")
+  expect (middle_of_name(tab, "Central").0 - 595.0).abs() < 1.0
+  tab.click("Show all")
+  expect (middle_of_name(tab, "Central").0 - 507.5).abs() < 1.0
+}
+
+test "the city can't be pushed out of the window" {
+  tab = test_tabs.open_tab("/")
+  tab.resize(840, 598)
+  for _ in 0..30 { tab.press("right") }
+  expect 250.0 < middle_of_name(tab, "Larkfield").0 < 420.0
+}
