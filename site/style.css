@@ -11,6 +11,7 @@
 
 html, body { margin: 0; height: 100%; overflow: hidden; background: #0f1a22; }
 canvas { position: fixed; inset: 0; width: 100%; height: 100%; touch-action: none; cursor: grab; }
+canvas.drawing { cursor: crosshair; }
 
 .panel {
   position: fixed;
@@ -48,6 +49,38 @@ canvas { position: fixed; inset: 0; width: 100%; height: 100%; touch-action: non
 .clock { display: flex; align-items: center; gap: 0.6rem; pointer-events: auto; }
 .day { min-width: 4.2rem; text-align: right; white-space: nowrap; }
 
+/* The tools */
+
+.toolbox {
+  inset: auto 0 0.6rem;
+  width: min(58rem, 100vw - 1rem);
+  margin-inline: auto;
+  padding: 0.1rem 0.9rem 0.5rem;
+  user-select: none;
+}
+
+.toolbox [role="tablist"] { justify-content: center; margin: 0; }
+.toolbox [role="tab"] { padding-block: 0.35rem; min-height: 0; }
+.toolbox [role="tabpanel"] { margin: 0; padding: 0.45rem 0 0; }
+.choices { display: flex; justify-content: safe center; gap: 0.3rem; overflow-x: auto; scrollbar-width: none; }
+.hint { margin: 0.3rem 0 0; text-align: center; font-size: 0.8rem; color: var(--faded); }
+
+.choice {
+  flex: none;
+  min-height: 1.8rem;
+  height: auto;
+  padding: 0 0.65rem;
+  border: 1px solid transparent;
+  border-radius: 1rem;
+  background: #ffffff0d;
+  font-size: 0.85rem;
+  font-weight: normal;
+}
+
+.choice:hover { background: #ffffff1f; }
+.choice[aria-pressed="true"] { border-color: var(--cream); background: #ffffff26; }
+.swatch { display: inline-block; flex: none; width: 0.45rem; height: 0.95rem; border-radius: 2px; }
+
 /* The names on the map, which let the pointer through to the canvas */
 
 .nameplate {
@@ -65,6 +98,10 @@ canvas { position: fixed; inset: 0; width: 100%; height: 100%; touch-action: non
 .nameplate b { font: 1em/1 var(--font-heading); letter-spacing: 0.03em; color: var(--cream); }
 .nameplate small { font-size: 0.68em; color: var(--faded); }
 .nameplate small.warning { color: #ffa070; }
+
+@media (max-width: 1200px) {
+  .zoom { bottom: 7.5rem; }
+}
 
 @media (max-width: 820px) {
   .tally { display: none; }

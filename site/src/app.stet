@@ -6,9 +6,11 @@ import extra/zoomable/buttons { Buttons }
 import widgets/tooltips { Tooltips }
 import ./draw/scene { Scene }
 import ./state/camera
+import ./state/tools
 import ./state/world
 import ./views/map { MapView }
 import ./views/masthead { Masthead }
+import ./views/toolbox { Toolbox }
 
 var screen: HTMLCanvasElement? = none
 var has_gpu: Bool? = none
@@ -40,7 +42,7 @@ task play {
     world.pass_time(seconds)
     scene.advance(world.town, world.part_tick, seconds)
     graphics.resize_to_display(canvas)
-    scene.draw(canvas, world.town, camera.current())
+    scene.draw(canvas, world.town, camera.current(), tools.focus())
   }
 }
 
@@ -48,6 +50,7 @@ view Page() {
   <main class="dark" on.keydown={camera.press_key(event)}>
     <MapView on.ready={@screen = value}/>
     <Masthead/>
+    <Toolbox/>
     <div class="zoom">
       <Buttons
         can_zoom_in={camera.can_zoom_in}

@@ -36,3 +36,15 @@ pub fn skip_ahead(tab: BrowserTab, time: Duration) {
   tab.set_gpu_drawing(true)
   wait(50ms)
 }
+
+// Drags the pointer through these places on the map, or taps if there's just one.
+pub fn stroke(tab: BrowserTab, places: [Vec2]) {
+  tab.set_gpu_drawing(false)
+  for k, at in places {
+    (x, y) = in_window(at)
+    tab.point_at(css("canvas"), x, y)
+    if k == 0 { tab.pointer_down() }
+  }
+
+  tab.pointer_up()
+}

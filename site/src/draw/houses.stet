@@ -6,14 +6,25 @@ import shading { Quad, Rgb, Rgba, Vec2, black, exp, random, smoothstep, vec2 }
 import ../town/household { Household }
 import ../town/town { Town }
 import ./colors
+import ./focus { Focus }
 import ./lens { Lens, local, outside_box }
 
 // `front` points at the street, and `lamp` is 1 if it's lit.
 data Roof { at: Vec2, front: Vec2, half_size: Vec2, color: Rgb, lamp: F32 }
 
-fn roof_of(household: Household) -> Roof {
+// How strongly a roof shows its color. They're usually muted, to leave the stage to the books.
+fn emphasis(household: Household, focus: Focus) -> F32 {
+  match focus {
+    :tastes(_) => 2.8
+    :subject(subject) => if subject == household.taste { 3 } else { 0.2 }
+    :commutes(_) => if household.commute is not none { 4 } else { 0.3 }
+    else => 1
+  }
+}
+
+fn roof_of(household: Household, focus: Focus) -> Roof {
   (house, seed) = (household.house, 4 * household.reader)
-  tint = 0.08 + random(seed) * 0.13
+  tint = (0.09 + random(seed) * 0.13) * emphasis(household, focus)
   Roof {
     at: house.at,
     front: (house.doorstep - house.at) / 12.5,
@@ -23,8 +34,8 @@ fn roof_of(household: Household) -> Roof {
   }
 }
 
-pub fn draw(edit pass: RenderPass, town: Town, lens: Lens) {
-  roofs = gpu.Buffer.of(town.households.map(roof_of))
+pub fn draw(edit pass: RenderPass, town: Town, focus: Focus, lens: Lens) {
+  roofs = gpu.Buffer.of(town.households.map(household => roof_of(household, focus)))
   pass.draw_quads(
     roofs,
     :alpha,

@@ -6,13 +6,15 @@ import ../layout/layout { Layout }
 import ../rules/network { Van }
 import ../town/town { Town }
 import ./colors
+import ./focus { Focus }
 import ./gardens
 import ./ground { Ground }
 import ./houses
 import ./lens { Lens }
+import ./rings { Ring }
 import ./rounds { RoundLine }
 import ./spines { Spines }
-import ./threads
+import ./threads { Thread }
 import ./traffic
 
 // A Scene has only what's needed for drawing, so it can be made again if the GPU is lost.
@@ -38,17 +40,34 @@ pub fn Scene.advance(edit self, town: Town, part_tick: F64, seconds: F64) {
   @spines.glide(@layout.books, town.library.collection.places, F32(seconds))
 }
 
-pub fn Scene.draw(self, canvas: HTMLCanvasElement, town: Town, camera: Camera2d) {
+pub fn Scene.draw(self, canvas: HTMLCanvasElement, town: Town, camera: Camera2d, focus: Focus) {
   frame = Frame(canvas)
   lens = Lens { camera, pixel: camera.size.y / F32(frame.height), seconds: F32(@seconds % 3600.0) }
   frame.render_to_screen(colors.fields, (edit pass) => {
     pass.camera = camera
     @ground.draw(edit pass, lens)
-    houses.draw(edit pass, town, lens)
+    houses.draw(edit pass, town, focus, lens)
     gardens.draw(edit pass, town, lens)
     for line in @rounds { line.draw(edit pass, lens, false) }
-    threads.draw(edit pass, threads.of_requests(town, book => @spines.place_of(book)), lens)
+    threads.draw(edit pass, @threads(town, focus), lens)
     traffic.draw(edit pass, @layout, lens)
-    @spines.draw(edit pass, lens)
+    @spines.draw(edit pass, focus, lens)
+    rings.draw(edit pass, @rings(focus), lens)
   })
+}
+
+fn Scene.threads(self, town: Town, focus: Focus) -> List<Thread> {
+  match focus {
+    :commutes(_) => threads.of_commutes(town)
+    else => threads.of_requests(town, focus, book => @spines.place_of(book))
+  }
+}
+
+fn Scene.rings(self, focus: Focus) -> List<Ring> {
+  match focus {
+    :tastes(some(brush)) | :commutes(some(brush)) => {
+      [Ring { center: brush.center, radius: brush.radius, color: colors.cream }]
+    }
+    else => []
+  }
 }

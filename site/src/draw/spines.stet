@@ -6,10 +6,11 @@ import ../layout/pose { Pose }
 import ../rules/catalog { Book, Title, subject_of, title_of }
 import ../rules/collection { Place }
 import ./colors
+import ./focus { Focus }
 import ./lens { Lens, local }
 
 // `style` is a random number that's the same for every copy of a title.
-data Spine { pose: Pose, color: Rgb, style: F32 }
+data Spine { pose: Pose, color: Rgb, style: F32, light: F32 = 1 }
 
 // `seconds_here` is how long each book has been at its place in `places`.
 pub type Spines { spines: List<Spine>, places: List<Place>, seconds_here: List<F32> }
@@ -50,9 +51,13 @@ pub fn Spines.glide(edit self, goals: [Pose], places: [Place], seconds: F32) {
 
 pub fn Spines.place_of(self, book: Book) -> Vec2 { @spines[book].pose.at }
 
-pub fn Spines.draw(self, edit pass: RenderPass, lens: Lens) {
+pub fn Spines.draw(self, edit pass: RenderPass, focus: Focus, lens: Lens) {
+  shown = List.filled_by(@spines.size, book => {
+    if focus.passes_over(book) { Spine { ..@spines[book], light: 0.09 } } else { @spines[book] }
+  })
+
   pass.draw_quads(
-    gpu.Buffer.of(@spines),
+    gpu.Buffer.of(shown),
     :alpha,
     spine => spine.quad(lens),
     (pixel, spine) => spine.color_at(pixel.position_2d(), lens),
@@ -79,6 +84,6 @@ fn Spine.color_at(self, at: Vec2, lens: Lens) -> Rgba {
   label = lens.line((along - 0.3 + @style * 0.2) * half_length, half_length * (0.2 + @style * 0.25))
     * lens.line(spot.y, half_width * 1.3)
   paper = if shading.fract(@style * 7) < 0.5 { cloth * 0.35 } else { cloth.mix(colors.cream, 0.45) }
-  color = cloth.mix(paper, label).mix(colors.lamplight, bands * 0.7)
+  color = cloth.mix(paper, label).mix(colors.lamplight, bands * 0.7) * @light
   color.with_alpha(lens.line(spot.y, half_width * 2) * lens.line(spot.x, half_length * 2))
 }

@@ -2,10 +2,13 @@
 import gpu
 import graphics { RenderPass }
 import shading { Rgb, Rgba, Vec2, fract, random, smoothstep, vec2 }
+import ../city/plan { circus }
 import ../layout/rack { cart_number, cart_stance }
 import ../rules/catalog { Book, subject_of, title_of }
+import ../service/library { Errand }
 import ../town/town { Town }
 import ./colors
+import ./focus { Focus }
 import ./lens { Lens }
 
 const segments = 24
@@ -14,13 +17,35 @@ const segments = 24
 pub data Thread { from: Vec2, to: Vec2, color: Rgb, bow: F32, width: F32 = 1, phase: F32 = 0 }
 
 // Each request pulls on its copy, wherever that has got to.
-pub fn of_requests(town: Town, place_of: fn(Book) -> Vec2) -> List<Thread> {
+pub fn of_requests(town: Town, focus: Focus, place_of: fn(Book) -> Vec2) -> List<Thread> {
   town.library.errands.map(errand => Thread {
     from: place_of(errand.book),
     to: cart_stance(errand.request.pickup, cart_number(:held(errand.request.reader))).at,
-    color: colors.of_subject(subject_of(title_of(errand.book))) * 0.3,
+    color: colors.of_subject(subject_of(title_of(errand.book))) * strength(errand, focus),
     bow: 0.08 + random(errand.book) * 0.16,
     phase: random(-errand.book),
+  })
+}
+
+fn strength(errand: Errand, focus: Focus) -> F32 {
+  match focus {
+    :everything => 0.3
+    :subject(subject) if subject == subject_of(title_of(errand.book)) => 1
+    else => 0.03
+  }
+}
+
+// One commuter in three is enough to show the flow.
+pub fn of_commutes(town: Town) -> List<Thread> {
+  town.households.filter_map(household => {
+    if household.reader % 3 != 0 { return none }
+    Thread {
+      from: household.house.at,
+      to: circus(try household.commute).desk(),
+      color: colors.lamplight * 0.22,
+      bow: 0.14,
+      phase: random(household.reader),
+    }
   })
 }
 

@@ -1,5 +1,8 @@
 // The one town that the page shows, and its clock.
+import ../rules/catalog { Subject }
+import ../rules/network { Branch }
 import ../town/opening
+import ../town/town { Brush }
 
 const ticks_per_second = 10.0
 
@@ -25,3 +28,7 @@ pub fn pass_time(seconds: F64) {
 }
 
 pub fn set_pace(pace: Pace) { @pace = pace }
+
+pub fn paint_taste(brush: Brush, taste: Subject) { @town.paint_taste(brush, taste) }
+
+pub fn paint_commute(brush: Brush, to: Branch?) { @town.paint_commute(brush, to) }

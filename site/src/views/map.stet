@@ -5,19 +5,46 @@ import extra/gestures
 import ../city/plan { circus }
 import ../rules/network { Branch }
 import ../state/camera
+import ../state/tools
 import ../state/world
 
+// One finger or the main button uses the tool. Anything else moves the map, as does the Look tool.
 pub view MapView(on.ready: HTMLCanvasElement) {
   var pointers = gestures.Pointers.new()
+  var is_using_tool = false
+
+  fn press(event: PointerEvent) {
+    @pointers.press(event)
+    @is_using_tool = @pointers.count() == 1 and event.button == 0
+  }
+
+  fn move(event: PointerEvent) {
+    tools.point_at(camera.place_under(event.x, event.y))
+    motion = @pointers.move(event) else return
+    if @is_using_tool and tools.tool != :look {
+      from = camera.place_under(motion.x - motion.dx, motion.y - motion.dy)
+      tools.drag(from, camera.place_under(motion.x, motion.y))
+    } else {
+      camera.follow(motion)
+    }
+  }
+
+  fn lift(event: PointerEvent) {
+    is_tap = @pointers.lift(event)
+    if is_tap and @is_using_tool { tools.tap(camera.place_under(event.x, event.y)) }
+  }
 
   <canvas
     role="img"
     aria-label="A city at dusk, whose libraries are great fans of colored books."
+    class.drawing={tools.tool != :look}
     on.mount={on.ready(element)}
-    on.pointerdown={@pointers.press(event)}
-    on.pointermove={if @pointers.move(event) is some(motion) { camera.follow(motion) }}
-    on.pointerup={@pointers.lift(event)}
+    on.pointerdown={press(event)}
+    on.pointermove={move(event)}
+    on.pointerup={lift(event)}
     on.pointercancel={@pointers.cancel(event)}
+    on.pointerleave={tools.point_at(none)}
+    on.contextmenu={event.prevent_default()}
     on.wheel.prevent={camera.follow(gestures.wheel(event, always_zooms: true))}
   ></canvas>
   for branch in Branch.all { <Nameplate branch={branch}/> }

@@ -1,0 +1,61 @@
+// The tool in the librarian's hand, and what the pointer does with it.
+import shading { Vec2 }
+import ../draw/focus { Focus }
+import ../rules/catalog { Subject }
+import ../rules/network { Branch }
+import ../town/town { Brush }
+import ./camera
+import ./world
+
+pub table Tool | label: Str {
+  look         | "Look"
+  tastes       | "Paint tastes"
+  commutes     | "Paint commutes"
+}
+
+pub var tool = Tool.look
+pub var watched_subject: Subject? = none
+pub var taste = Subject.poetry
+pub var workplace: Branch? = Branch.central
+
+// Where a mouse is on the map, if it's over it.
+var pointer: Vec2? = none
+
+pub fn pick_up(tool: Tool) { @tool = tool }
+pub fn choose_taste(subject: Subject) { @taste = subject }
+pub fn choose_workplace(branch: Branch?) { @workplace = branch }
+pub fn point_at(at: Vec2?) { @pointer = at }
+
+// Choosing the subject that's already watched goes back to watching them all.
+pub fn toggle_watching(subject: Subject) {
+  @watched_subject = if @watched_subject == subject { none } else { subject }
+}
+
+// The brush gets finer as the map is zoomed in.
+fn brush_at(center: Vec2) -> Brush {
+  Brush { center, radius: F32(min(70.0 / camera.placement.scale, 85.0)) }
+}
+
+pub fn focus() -> Focus {
+  match @tool {
+    :look => if @watched_subject is some(subject) { :subject(subject) } else { :everything }
+    :tastes => :tastes(@pointer.map(brush_at))
+    :commutes => :commutes(@pointer.map(brush_at))
+  }
+}
+
+pub fn tap(at: Vec2) { touch(at) }
+
+// A quick pointer skips a long way between events, so this touches the places in between too.
+pub fn drag(from: Vec2, to: Vec2) {
+  steps = ((to - from).length() / 20).to_int_clamped(1, 200)
+  for step in 0..=steps { touch(from.mix(to, F32(step) / F32(steps))) }
+}
+
+fn touch(at: Vec2) {
+  match @tool {
+    :look => {}
+    :tastes => world.paint_taste(brush_at(at), @taste)
+    :commutes => world.paint_commute(brush_at(at), @workplace)
+  }
+}

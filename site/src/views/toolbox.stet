@@ -1,0 +1,78 @@
+// The tools, each with its choices and a line on how to use it.
+import icons { Icon }
+import widgets/tabs
+import ../draw/colors
+import ../rules/catalog { Subject }
+import ../rules/network { Branch }
+import ../state/tools { Tool }
+import ./swatch { Swatch }
+
+fn icon_of(tool: Tool) -> icons.Drawing {
+  match tool {
+    :look => icons.eye
+    :tastes => icons.paintbrush
+    :commutes => icons.footprints
+  }
+}
+
+table hint(tool: Tool) -> Str {
+  :look     => "Each roof is the color of what its household reads. Pick a subject to watch it drift."
+  :tastes   => "Paint the streets, and watch the nearest fan slowly follow."
+  :commutes => "Paint the streets whose people work near this branch, and leave their books there."
+}
+
+pub view Toolbox() {
+  <section class="toolbox panel" aria-label="Tools">
+    <tabs.Tabs
+      id="tools"
+      aria-label="Tool"
+      items={Tool.all}
+      selected={tools.tool}
+      on.select={tools.pick_up(value)}
+    >
+      view label(tool) { <Icon name={icon_of(tool)}/><span>{tool.label}</span> }
+    </tabs.Tabs>
+    <tabs.Panel id="tools">
+      <div class="choices">
+        match tools.tool {
+          :look => <Subjects
+            chosen={tools.watched_subject}
+            on.choose={tools.toggle_watching(value)}
+          />
+          :tastes => <Subjects chosen={tools.taste} on.choose={tools.choose_taste(value)}/>
+          :commutes => <Workplaces/>
+        }
+      </div>
+      <p class="hint">{hint(tools.tool)}</p>
+    </tabs.Panel>
+  </section>
+}
+
+view Subjects(chosen: Subject?, on.choose: Subject) {
+  for subject in Subject.all {
+    <button class="choice" aria-pressed={chosen == subject} on.click={on.choose(subject)}>
+      <Swatch hex={colors.subject_hex(subject)}/>
+      {subject.label}
+    </button>
+  }
+}
+
+view Workplaces() {
+  for branch in Branch.all {
+    <button
+      class="choice"
+      aria-pressed={tools.workplace == branch}
+      on.click={tools.choose_workplace(branch)}
+    >
+      "To {branch.label}"
+    </button>
+  }
+  <button
+    class="choice"
+    aria-pressed={tools.workplace is none}
+    on.click={tools.choose_workplace(none)}
+  >
+    <Icon name={icons.eraser}/>
+    "Rub out"
+  </button>
+}
