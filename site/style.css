@@ -80,6 +80,8 @@ canvas.drawing { cursor: crosshair; }
 .choice:hover { background: #ffffff1f; }
 .choice[aria-pressed="true"] { border-color: var(--cream); background: #ffffff26; }
 .swatch { display: inline-block; flex: none; width: 0.45rem; height: 0.95rem; border-radius: 2px; }
+.swatch.van { width: 1rem; height: 0.6rem; border-radius: 2px 5px 5px 2px; }
+.choice small { color: var(--faded); }
 
 /* The names on the map, which let the pointer through to the canvas */
 
@@ -97,6 +99,7 @@ canvas.drawing { cursor: crosshair; }
 
 .nameplate b { font: 1em/1 var(--font-heading); letter-spacing: 0.03em; color: var(--cream); }
 .nameplate small { font-size: 0.68em; color: var(--faded); }
+.nameplate small.stop { color: var(--cream); font-weight: bold; }
 .nameplate small.warning { color: #ffa070; }
 
 @media (max-width: 1200px) {

@@ -2,9 +2,15 @@
 import gpu
 import graphics { RenderPass }
 import shading { Quad, Rgb, Vec2, smoothstep }
+import ../city/plan { circus }
+import ../rules/network { Branch }
 import ./lens { Lens }
 
 pub data Ring { center: Vec2, radius: F32, color: Rgb }
+
+pub fn around(branch: Branch, color: Rgb) -> Ring {
+  Ring { center: circus(branch).center, radius: circus(branch).radius - 5, color }
+}
 
 pub fn draw(edit pass: RenderPass, rings: [Ring], lens: Lens) {
   pass.draw_quads(

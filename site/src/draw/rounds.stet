@@ -40,9 +40,9 @@ pub fn RoundLine.follow(edit self, town: Town) {
   if @stops != town.library.fleet.duty(@van).round { self = RoundLine(town, @van) }
 }
 
-pub fn RoundLine.draw(self, edit pass: RenderPass, lens: Lens, is_chosen: Bool) {
-  width: F32 = if is_chosen { 3.6 } else { 1.9 }
-  paint = colors.of_van(@van) * (if is_chosen { 1 } else { 0.5 })
+pub fn RoundLine.draw(self, edit pass: RenderPass, lens: Lens, is_bold: Bool) {
+  width: F32 = if is_bold { 3.6 } else { 1.9 }
+  paint = colors.of_van(@van) * (if is_bold { 1 } else { 0.5 })
   pass.draw_quads(
     @stitches,
     :alpha,

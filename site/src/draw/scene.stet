@@ -1,7 +1,8 @@
 // The whole picture, drawn from the ground up.
 import browser
-import graphics { Frame }
+import graphics { Frame, RenderPass }
 import shading { Camera2d }
+import ../city/plan { circus }
 import ../layout/layout { Layout }
 import ../rules/network { Van }
 import ../town/town { Town }
@@ -48,23 +49,44 @@ pub fn Scene.draw(self, canvas: HTMLCanvasElement, town: Town, camera: Camera2d,
     @ground.draw(edit pass, lens)
     houses.draw(edit pass, town, focus, lens)
     gardens.draw(edit pass, town, lens)
-    for line in @rounds { line.draw(edit pass, lens, false) }
+    @draw_rounds(edit pass, focus, lens)
     threads.draw(edit pass, @threads(town, focus), lens)
     traffic.draw(edit pass, @layout, lens)
     @spines.draw(edit pass, focus, lens)
-    rings.draw(edit pass, @rings(focus), lens)
+    rings.draw(edit pass, @rings(town, focus), lens)
   })
+}
+
+// The chosen round is drawn again, boldly, over the others.
+fn Scene.draw_rounds(self, edit pass: RenderPass, focus: Focus, lens: Lens) {
+  for line in @rounds { line.draw(edit pass, lens, is_bold: false) }
+  if focus is :round(van, _) { @rounds[Int(van)].draw(edit pass, lens, is_bold: true) }
 }
 
 fn Scene.threads(self, town: Town, focus: Focus) -> List<Thread> {
   match focus {
+    :round(van, some((stop, pointer))) => {
+      [
+        Thread {
+          from: circus(stop).gate(),
+          to: pointer,
+          color: colors.of_van(van) * 2,
+          bow: 0.05,
+          width: 2.5,
+        },
+      ]
+    }
     :commutes(_) => threads.of_commutes(town)
     else => threads.of_requests(town, focus, book => @spines.place_of(book))
   }
 }
 
-fn Scene.rings(self, focus: Focus) -> List<Ring> {
+fn Scene.rings(self, town: Town, focus: Focus) -> List<Ring> {
   match focus {
+    :round(van, pen) => {
+      stops = if pen is some((stop, _)) { [stop] } else { town.library.fleet.duty(van).round }
+      stops.map(stop => rings.around(stop, colors.of_van(van)))
+    }
     :tastes(some(brush)) | :commutes(some(brush)) => {
       [Ring { center: brush.center, radius: brush.radius, color: colors.cream }]
     }

@@ -1,8 +1,9 @@
 // Where the vans and the people on foot are, at any moment between two ticks.
 import shading { saturate, smoothstep, vec2 }
-import ../city/route { Route, Stance }
+import ../city/plan { circus }
+import ../city/route { Stance }
 import ../city/streets { gate_of }
-import ../rules/network { Van }
+import ../rules/network { Branch, Van }
 import ../service/fleet { loading_ticks }
 import ../town/household { Household, walking_speed }
 import ../town/town { Town }
@@ -14,17 +15,17 @@ pub const books_per_trailer = 12
 pub data Convoy { cab: Stance, trailers: List<Stance> }
 
 // Each van has its own side of the road, so that rounds that share a street can both be seen.
-pub fn lane_of(van: Van) -> F32 { 1.5 + F32(Int(van)) * 1.6 }
+pub fn lane_of(van: Van) -> F32 { 1.1 + F32(Int(van)) * 1.3 }
 
 pub fn convoy(town: Town, van: Van, part_tick: F32) -> Convoy {
   duty = town.library.fleet.duty(van)
   hop = duty.hop
-  behind = town.map.route(gate_of(duty.came_from), hop.from)
-  ahead = town.map.route(gate_of(hop.from), hop.to)
   if duty.is_parked() {
-    return Convoy { cab: parking_space(van, ahead), trailers: [] }
+    return Convoy { cab: parking_space(van, hop.to), trailers: [] }
   }
 
+  behind = town.map.route(gate_of(duty.came_from), hop.from)
+  ahead = town.map.route(gate_of(hop.from), hop.to)
   driven = F32(town.now() - hop.leaves - loading_ticks) + part_tick
   progress = saturate(driven / F32(hop.arrives - hop.leaves - loading_ticks))
 
@@ -41,9 +42,11 @@ pub fn convoy(town: Town, van: Van, part_tick: F32) -> Convoy {
   Convoy { cab: road.stance(distance, lane_of(van)), trailers }
 }
 
-fn parking_space(van: Van, at_gate: Route) -> Stance {
-  offset = (F32(Int(van)) - 1.5) * 26
-  Stance { at: at_gate.at(0) + vec2(offset, 6 - offset * offset / 280), heading: vec2(1, 0) }
+// Parked vans wait inside the gate, on either side of the path.
+const parking_spaces = [vec2(-46, -22), vec2(-19, -15), vec2(19, -15), vec2(46, -22)]
+
+fn parking_space(van: Van, branch: Branch) -> Stance {
+  Stance { at: circus(branch).gate() + parking_spaces[Int(van)], heading: vec2(1, 0) }
 }
 
 // This is none for a household that's at home.

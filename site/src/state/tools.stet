@@ -1,27 +1,34 @@
 // The tool in the librarian's hand, and what the pointer does with it.
 import shading { Vec2 }
+import ../city/plan
 import ../draw/focus { Focus }
 import ../rules/catalog { Subject }
-import ../rules/network { Branch }
+import ../rules/network { Branch, Van }
+import ../service/sketch { Sketch, toggle_stop }
 import ../town/town { Brush }
 import ./camera
 import ./world
 
 pub table Tool | label: Str {
   look         | "Look"
+  rounds       | "Draw rounds"
   tastes       | "Paint tastes"
   commutes     | "Paint commutes"
 }
 
 pub var tool = Tool.look
 pub var watched_subject: Subject? = none
+pub var van = Van.dumas
 pub var taste = Subject.poetry
 pub var workplace: Branch? = Branch.central
 
 // Where a mouse is on the map, if it's over it.
 var pointer: Vec2? = none
 
+var sketch = Sketch()
+
 pub fn pick_up(tool: Tool) { @tool = tool }
+pub fn choose_van(van: Van) { @van = van }
 pub fn choose_taste(subject: Subject) { @taste = subject }
 pub fn choose_workplace(branch: Branch?) { @workplace = branch }
 pub fn point_at(at: Vec2?) { @pointer = at }
@@ -39,12 +46,24 @@ fn brush_at(center: Vec2) -> Brush {
 pub fn focus() -> Focus {
   match @tool {
     :look => if @watched_subject is some(subject) { :subject(subject) } else { :everything }
+    :rounds => :round(@van, pen_stroke())
     :tastes => :tastes(@pointer.map(brush_at))
     :commutes => :commutes(@pointer.map(brush_at))
   }
 }
 
-pub fn tap(at: Vec2) { touch(at) }
+fn pen_stroke() -> (Branch, Vec2)? { (try @sketch.stops.last(), try @pointer) }
+
+pub fn tap(at: Vec2) {
+  if @tool != :rounds { return touch(at) }
+  if plan.branch_under(at) is some(branch) { tap_branch(branch) }
+}
+
+pub fn tap_branch(branch: Branch) {
+  world.set_round(@van, toggle_stop(world.town.library.fleet.duty(@van).round, branch))
+}
+
+pub fn end_drag() { @sketch = Sketch() }
 
 // A quick pointer skips a long way between events, so this touches the places in between too.
 pub fn drag(from: Vec2, to: Vec2) {
@@ -55,6 +74,11 @@ pub fn drag(from: Vec2, to: Vec2) {
 fn touch(at: Vec2) {
   match @tool {
     :look => {}
+    :rounds => {
+      // The old round stays until the new one goes somewhere, so a slip doesn't wipe it out.
+      @sketch.touch(at)
+      if @sketch.stops.size > 1 { world.set_round(@van, @sketch.stops) }
+    }
     :tastes => world.paint_taste(brush_at(at), @taste)
     :commutes => world.paint_commute(brush_at(at), @workplace)
   }

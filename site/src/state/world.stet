@@ -1,6 +1,6 @@
 // The one town that the page shows, and its clock.
 import ../rules/catalog { Subject }
-import ../rules/network { Branch }
+import ../rules/network { Branch, Van }
 import ../town/opening
 import ../town/town { Brush }
 
@@ -28,6 +28,8 @@ pub fn pass_time(seconds: F64) {
 }
 
 pub fn set_pace(pace: Pace) { @pace = pace }
+
+pub fn set_round(van: Van, stops: [Branch]) { @town.library.fleet.set_round(van, stops) }
 
 pub fn paint_taste(brush: Brush, taste: Subject) { @town.paint_taste(brush, taste) }
 

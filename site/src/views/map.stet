@@ -32,6 +32,7 @@ pub view MapView(on.ready: HTMLCanvasElement) {
   fn lift(event: PointerEvent) {
     is_tap = @pointers.lift(event)
     if is_tap and @is_using_tool { tools.tap(camera.place_under(event.x, event.y)) }
+    tools.end_drag()
   }
 
   <canvas
@@ -42,7 +43,10 @@ pub view MapView(on.ready: HTMLCanvasElement) {
     on.pointerdown={press(event)}
     on.pointermove={move(event)}
     on.pointerup={lift(event)}
-    on.pointercancel={@pointers.cancel(event)}
+    on.pointercancel={
+      @pointers.cancel(event)
+      tools.end_drag()
+    }
     on.pointerleave={tools.point_at(none)}
     on.contextmenu={event.prevent_default()}
     on.wheel.prevent={camera.follow(gestures.wheel(event, always_zooms: true))}
@@ -55,6 +59,8 @@ view Nameplate(branch: Branch) {
   live room = world.town.library.collection.room_at(branch)
   live is_served = world.town.library.fleet.serves(branch)
 
+  live stop_number = world.town.library.fleet.duty(tools.van).round.find(branch)
+
   <div
     class="nameplate"
     style.left="{@at.0}px"
@@ -62,7 +68,9 @@ view Nameplate(branch: Branch) {
     style.font-size="{camera.placement.scale.sqrt() * 16.0}px"
   >
     <b>{branch.label}</b>
-    if @room < -10 {
+    if tools.tool == :rounds and @stop_number is some(position) {
+      <small class="stop">"stop {position + 1}"</small>
+    } else if @room < -10 {
       <small class="warning">"{-@room} too many"</small>
     } else if not @is_served {
       <small>"no van calls"</small>

@@ -3,13 +3,15 @@ import icons { Icon }
 import widgets/tabs
 import ../draw/colors
 import ../rules/catalog { Subject }
-import ../rules/network { Branch }
+import ../rules/network { Branch, Van }
 import ../state/tools { Tool }
+import ../state/world
 import ./swatch { Swatch }
 
 fn icon_of(tool: Tool) -> icons.Drawing {
   match tool {
     :look => icons.eye
+    :rounds => icons.route
     :tastes => icons.paintbrush
     :commutes => icons.footprints
   }
@@ -17,6 +19,7 @@ fn icon_of(tool: Tool) -> icons.Drawing {
 
 table hint(tool: Tool) -> Str {
   :look     => "Each roof is the color of what its household reads. Pick a subject to watch it drift."
+  :rounds   => "Drag through the branches in order to draw a new round. Tap one to add or drop a stop."
   :tastes   => "Paint the streets, and watch the nearest fan slowly follow."
   :commutes => "Paint the streets whose people work near this branch, and leave their books there."
 }
@@ -39,6 +42,7 @@ pub view Toolbox() {
             chosen={tools.watched_subject}
             on.choose={tools.toggle_watching(value)}
           />
+          :rounds => <Vans/>
           :tastes => <Subjects chosen={tools.taste} on.choose={tools.choose_taste(value)}/>
           :commutes => <Workplaces/>
         }
@@ -55,6 +59,28 @@ view Subjects(chosen: Subject?, on.choose: Subject) {
       {subject.label}
     </button>
   }
+}
+
+view Vans() {
+  for van in Van.all {
+    stops = world.town.library.fleet.duty(van).round.size
+    <button
+      class="choice"
+      aria-label={van.label}
+      aria-pressed={tools.van == van}
+      on.click={tools.choose_van(van)}
+    >
+      <Swatch class="van" hex={colors.van_hex(van)}/>
+      {van.label}
+      <small>
+        if stops < 2 { "parked" } else { "{stops} stops" }
+      </small>
+    </button>
+  }
+  <button class="choice" on.click={world.set_round(tools.van, [])}>
+    <Icon name={icons.eraser}/>
+    "Park {tools.van.label}"
+  </button>
 }
 
 view Workplaces() {

@@ -1,9 +1,12 @@
 import shading { Vec2, vec2 }
-import test_tabs { css, wait }
+import test_tabs { BrowserTab, css, open_tab, wait }
 import ../city/plan { circus }
 import ../helpers {
   brightness, color_on_map, is_blue, is_green, is_red, open_town, skip_ahead, stroke,
 }
+import ../city/streets { gate_of }
+import ../layout/layout { Layout }
+import ../layout/traffic { lane_of }
 import ../town/opening
 import ../town/town { Town }
 
@@ -64,4 +67,45 @@ test "watching a subject dims the books of the others" {
   skip_ahead(tab, 60ms)
   expect brightness(color_on_map(tab, red)) < brightness(red_before) / 2
   expect brightness(color_on_map(tab, blue)) > brightness(blue_before) - 60
+}
+
+test "a drag draws a van's round, and taps and the eraser change it" {
+  tab = open_tab("/")
+  tab.resize(840, 598)
+  tab.click("Draw rounds")
+  expect tab.texts(css(".choice small")) == ["4 stops", "3 stops", "4 stops", "parked"]
+
+  stroke(tab, [Branch.foundry, :old_market, :observatory].map(branch => circus(branch).center))
+  expect stops(tab) == ["Observatory stop 3", "Old Market stop 2", "Foundry stop 1"]
+
+  stroke(tab, [circus(:old_market).center])
+  stroke(tab, [circus(:highgate).center])
+  expect stops(tab) == ["Highgate stop 3", "Observatory stop 2", "Foundry stop 1"]
+
+  // A drag that stays inside one garden leaves the round alone.
+  stroke(tab, [circus(:wharf).center, circus(:wharf).center + vec2(40, 0)])
+  expect stops(tab).size == 3
+
+  tab.click("Borges")
+  tab.click("Park Borges")
+  expect tab.texts(css(".choice small")) == ["4 stops", "parked", "4 stops", "3 stops"]
+  expect tab.texts(css(".nameplate", showing: "no van")) == ["Larkfield no van calls"]
+}
+
+fn stops(tab: BrowserTab) -> List<Text> { tab.texts(css(".nameplate", showing: "stop")) }
+
+test "a new round is drawn on the streets, and its van sets off" {
+  set_time_limit(120s)
+  (tab, town) = (open_town(), opening.town())
+  route = town.map.route(gate_of(:observatory), :wharf)
+  on_round = route.stance(route.length * 0.3, lane_of(:dumas)).at
+  parked = Layout(town, 1).convoys[Int(Van.dumas)].cab.at - vec2(3, 0)
+  expect brightness(color_on_map(tab, on_round)) < 450
+    and brightness(color_on_map(tab, parked)) > 600
+
+  tab.click("Draw rounds")
+  stroke(tab, [circus(:observatory).center, circus(:wharf).center])
+  skip_ahead(tab, 5s)
+  expect brightness(color_on_map(tab, on_round)) > 450 and is_green(color_on_map(tab, on_round))
+  expect brightness(color_on_map(tab, parked)) < 500
 }
