@@ -83,12 +83,47 @@ canvas.drawing { cursor: crosshair; }
 .swatch.van { width: 1rem; height: 0.6rem; border-radius: 2px 5px 5px 2px; }
 .choice small { color: var(--faded); }
 
+/* The cards */
+
+.inspector {
+  top: 4.75rem;
+  right: 1rem;
+  width: 21rem;
+  max-height: calc(100dvh - 13.5rem);
+  overflow-y: auto;
+  font-size: 0.88rem;
+}
+
+.inspector.left { right: auto; left: 1rem; }
+.inspector .close { float: right; margin: -0.2rem -0.5rem 0 0; }
+.inspector h2 { margin: 0; font: 1.4rem/1.15 var(--font-heading); color: var(--cream); }
+.inspector p { margin: 0.3rem 0 0; color: var(--faded); }
+
+.inspector h3 {
+  display: flex;
+  justify-content: space-between;
+  margin: 0.8rem 0 0.25rem;
+  font: 600 0.8rem/1.2 var(--font-sans);
+}
+
+.inspector h3 small { font: inherit; font-weight: normal; color: var(--faded); }
+.mix { display: flex; overflow: hidden; border-radius: 4px; }
+.mix .swatch { width: 0; height: 1.1rem; border-radius: 0; }
+.likeness { text-align: right; }
+.likeness b { font: 1.2rem var(--font-heading); color: var(--cream); }
+.history { display: block; width: 100%; height: 7.5rem; border-radius: 4px; background: #0006; }
+.history .room { stroke: white; stroke-dasharray: 3 3; vector-effect: non-scaling-stroke; }
+
 /* The names on the map, which let the pointer through to the canvas */
 
 .nameplate {
   position: fixed;
   translate: -50% -0.8em;
   display: grid;
+  gap: 0;
+  min-height: 0;
+  padding: 0;
+  width: auto;
   justify-items: center;
   white-space: nowrap;
   line-height: 1;

@@ -8,6 +8,7 @@ import ./draw/scene { Scene }
 import ./state/camera
 import ./state/tools
 import ./state/world
+import ./views/card { Card }
 import ./views/map { MapView }
 import ./views/masthead { Masthead }
 import ./views/toolbox { Toolbox }
@@ -51,6 +52,7 @@ view Page() {
     <MapView on.ready={@screen = value}/>
     <Masthead/>
     <Toolbox/>
+    <Card/>
     <div class="zoom">
       <Buttons
         can_zoom_in={camera.can_zoom_in}

@@ -8,6 +8,7 @@ import ../town/town { Brush }
 pub type Focus =
   | everything
   | subject(Subject)
+  | branch(Branch)
   | round(Van, pen: (Branch, Vec2)?)
   | tastes(Brush?)
   | commutes(Brush?)

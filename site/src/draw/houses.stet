@@ -18,6 +18,7 @@ fn emphasis(household: Household, focus: Focus) -> F32 {
     :tastes(_) => 2.8
     :subject(subject) => if subject == household.taste { 3 } else { 0.2 }
     :commutes(_) => if household.commute is not none { 4 } else { 0.3 }
+    :branch(branch) => if branch == household.house.local { 2.8 } else { 0.3 }
     :round(_, _) => 0.5
     else => 1
   }

@@ -19,7 +19,7 @@ pub fn draw(edit pass: RenderPass, rings: [Ring], lens: Lens) {
     ring => Quad.square(ring.center, ring.radius + 6 + lens.pixel * 2),
     (pixel, ring) => {
       outside = (pixel.position_2d() - ring.center).length() - ring.radius
-      line = lens.line(outside, 1.6)
+      line = lens.line(outside, max(1.2, lens.pixel * 1.8))
       shadow = smoothstep(5, 1, outside.abs()) * 0.6
       (ring.color * line).with_alpha(max(line, shadow))
     },

@@ -83,6 +83,7 @@ fn Scene.threads(self, town: Town, focus: Focus) -> List<Thread> {
 
 fn Scene.rings(self, town: Town, focus: Focus) -> List<Ring> {
   match focus {
+    :branch(branch) => [rings.around(branch, colors.cream)]
     :round(van, pen) => {
       stops = if pen is some((stop, _)) { [stop] } else { town.library.fleet.duty(van).round }
       stops.map(stop => rings.around(stop, colors.of_van(van)))

@@ -31,6 +31,7 @@ fn strength(errand: Errand, focus: Focus) -> F32 {
   match focus {
     :everything => 0.3
     :subject(subject) if subject == subject_of(title_of(errand.book)) => 1
+    :branch(branch) if branch == errand.request.pickup => 1
     else => 0.03
   }
 }

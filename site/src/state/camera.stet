@@ -88,3 +88,5 @@ pub fn current() -> Camera2d {
 pub fn in_window(at: Vec2) -> (F64, F64) {
   (@placement.x + F64(at.x) * @placement.scale, @placement.y + F64(at.y) * @placement.scale)
 }
+
+pub fn is_on_right(at: Vec2) -> Bool { in_window(at).0 > @width / 2.0 }

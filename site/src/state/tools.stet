@@ -1,6 +1,6 @@
 // The tool in the librarian's hand, and what the pointer does with it.
 import shading { Vec2 }
-import ../city/plan
+import ../city/plan { circus }
 import ../draw/focus { Focus }
 import ../rules/catalog { Subject }
 import ../rules/network { Branch, Van }
@@ -17,10 +17,13 @@ pub table Tool | label: Str {
 }
 
 pub var tool = Tool.look
-pub var watched_subject: Subject? = none
 pub var van = Van.dumas
 pub var taste = Subject.poetry
 pub var workplace: Branch? = Branch.central
+
+// What the Look tool has picked out.
+pub var watched = Focus.everything
+pub var is_card_on_left = false
 
 // Where a mouse is on the map, if it's over it.
 var pointer: Vec2? = none
@@ -31,11 +34,12 @@ pub fn pick_up(tool: Tool) { @tool = tool }
 pub fn choose_van(van: Van) { @van = van }
 pub fn choose_taste(subject: Subject) { @taste = subject }
 pub fn choose_workplace(branch: Branch?) { @workplace = branch }
+pub fn watch(focus: Focus) { @watched = focus }
 pub fn point_at(at: Vec2?) { @pointer = at }
 
 // Choosing the subject that's already watched goes back to watching them all.
 pub fn toggle_watching(subject: Subject) {
-  @watched_subject = if @watched_subject == subject { none } else { subject }
+  @watched = if @watched == :subject(subject) { :everything } else { :subject(subject) }
 }
 
 // The brush gets finer as the map is zoomed in.
@@ -45,7 +49,7 @@ fn brush_at(center: Vec2) -> Brush {
 
 pub fn focus() -> Focus {
   match @tool {
-    :look => if @watched_subject is some(subject) { :subject(subject) } else { :everything }
+    :look => @watched
     :rounds => :round(@van, pen_stroke())
     :tastes => :tastes(@pointer.map(brush_at))
     :commutes => :commutes(@pointer.map(brush_at))
@@ -55,11 +59,31 @@ pub fn focus() -> Focus {
 fn pen_stroke() -> (Branch, Vec2)? { (try @sketch.stops.last(), try @pointer) }
 
 pub fn tap(at: Vec2) {
-  if @tool != :rounds { return touch(at) }
-  if plan.branch_under(at) is some(branch) { tap_branch(branch) }
+  match @tool {
+    :look => look_at(at)
+    :rounds => if plan.branch_under(at) is some(branch) { toggle_on_round(branch) }
+    :tastes | :commutes => touch(at)
+  }
 }
 
-pub fn tap_branch(branch: Branch) {
+// Pressing a branch's name lets each tool be used from the keyboard.
+pub fn press_name(branch: Branch) {
+  garden = circus(branch)
+  neighborhood = Brush { center: garden.center, radius: garden.radius + 90 }
+  match @tool {
+    :look => look_at(garden.center)
+    :rounds => toggle_on_round(branch)
+    :tastes => world.paint_taste(neighborhood, @taste)
+    :commutes => world.paint_commute(neighborhood, @workplace)
+  }
+}
+
+fn look_at(at: Vec2) {
+  @is_card_on_left = camera.is_on_right(at)
+  @watched = if plan.branch_under(at) is some(branch) { :branch(branch) } else { :everything }
+}
+
+fn toggle_on_round(branch: Branch) {
   world.set_round(@van, toggle_stop(world.town.library.fleet.duty(@van).round, branch))
 }
 

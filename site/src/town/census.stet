@@ -1,6 +1,7 @@
 // Counts of where the books are, for showing.
-import ../rules/catalog { subject_count, subject_of, title_of }
+import ../rules/catalog { subject_count }
 import ../rules/network { Branch }
+import ./chronicle { Survey }
 import ./town { Town }
 
 // A stray is a book that's in stock at some branch other than the one that bought it.
@@ -37,8 +38,7 @@ pub data Profile { stock: List<Int>, tastes: List<Int>, waiting: Int }
 
 pub fn of_branch(town: Town, branch: Branch) -> Profile {
   collection = town.library.collection
-  var stock = List.filled(subject_count, 0)
-  for book in collection.stock_at(branch) { stock[Int(subject_of(title_of(book)))] += 1 }
+  stock = Survey(collection).at(branch)
   waiting = collection.lines.sum(line => line.count(request => request.pickup == branch))
   Profile { stock, tastes: town.tastes[Int(branch)], waiting }
 }

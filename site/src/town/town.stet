@@ -7,6 +7,7 @@ import ../rules/catalog { Book, Subject, subject_of, title_of }
 import ../rules/collection { Collection }
 import ../rules/network { Branch, Tick }
 import ../service/library { Library }
+import ./chronicle { Chronicle }
 import ./household { Household }
 
 // `homes` has the branch that bought each book. `tastes` counts the households around each branch
@@ -18,6 +19,7 @@ pub type Town {
   pub readonly households: List<Household>,
   pub library: Library,
   pub readonly tastes: List<List<Int>> = [],
+  pub readonly chronicle: Chronicle,
   rng: Rng,
 }
 
@@ -34,7 +36,8 @@ pub fn Town.new(seed: Int, taste_at: fn(Vec2) -> Subject) -> Town {
   }
 
   library = Library(Collection.new(book => homes[book]), map)
-  var town = Town { map, trees: lots.trees, homes, households, library, rng }
+  chronicle = Chronicle(library.collection)
+  var town = Town { map, trees: lots.trees, homes, households, library, chronicle, rng }
   town.count_tastes()
   town
 }
@@ -69,6 +72,7 @@ pub fn Town.tick(edit self) {
   }
 
   for edit household in @households { household.tick(edit @library, @map, edit @rng) }
+  @chronicle.observe(@library, notices)
 }
 
 pub fn Town.run(edit self, ticks: Int) {

@@ -61,8 +61,10 @@ view Nameplate(branch: Branch) {
 
   live stop_number = world.town.library.fleet.duty(tools.van).round.find(branch)
 
-  <div
-    class="nameplate"
+  <button
+    class="nameplate plain"
+    aria-label={branch.label}
+    on.click={tools.press_name(branch)}
     style.left="{@at.0}px"
     style.top="{@at.1}px"
     style.font-size="{camera.placement.scale.sqrt() * 16.0}px"
@@ -75,5 +77,5 @@ view Nameplate(branch: Branch) {
     } else if not @is_served {
       <small>"no van calls"</small>
     }
-  </div>
+  </button>
 }

@@ -14,11 +14,16 @@ pub view Masthead() {
         "{percent(@tally.strays, @tally.in_stock)}% are shelved away from the branch that bought them"
       </p>
     </hgroup>
-    <dl class="tally">
+    <dl class="tally books">
       <Count label="on shelves" books={@tally.on_shelves}/>
       <Count label="on carts" books={@tally.on_carts}/>
       <Count label="on vans" books={@tally.on_vans}/>
       <Count label="with readers" books={@tally.with_readers}/>
+    </dl>
+    <dl class="tally wait">
+      <div>
+        <dt>"per request"</dt><dd>"{world.town.chronicle.days_per_request().to_fixed(1)} days"</dd>
+      </div>
     </dl>
     <Clock/>
   </header>

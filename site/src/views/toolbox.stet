@@ -39,7 +39,7 @@ pub view Toolbox() {
       <div class="choices">
         match tools.tool {
           :look => <Subjects
-            chosen={tools.watched_subject}
+            chosen={if tools.watched is :subject(subject) { subject } else { none }}
             on.choose={tools.toggle_watching(value)}
           />
           :rounds => <Vans/>

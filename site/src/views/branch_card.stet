@@ -1,0 +1,65 @@
+// One branch: what's on its shelves, what its streets like, and how it got this way.
+import ../draw/colors
+import ../rules/catalog { Subject }
+import ../rules/network { Branch }
+import ../state/world
+import ../town/census { percent }
+import ./swatch { Swatch }
+
+pub view BranchCard(branch: Branch) {
+  live profile = census.of_branch(world.town, branch)
+
+  <h2>{branch.label}</h2>
+  <p class="summary">
+    "{@profile.stock.sum()} books in stock, room for {branch.room}, and "
+    "{@profile.waiting.with_noun("request")} to fill."
+  </p>
+  <Mix label="Its books" counts={@profile.stock}/>
+  <Mix label="Its streets" counts={@profile.tastes}/>
+  <p class="likeness"><b>"{@profile.likeness()}%"</b>" alike"</p>
+  <h3>"Its books since the first day"</h3>
+  <History branch={branch}/>
+}
+
+view Mix(label: Str, counts: List<Int>) {
+  live largest = Subject.all.max_by(subject => counts[Int(subject)]) else Subject.romance
+
+  <h3>
+    {label}
+    <small>"{percent(counts[Int(@largest)], counts.sum())}% {@largest.name}"</small>
+  </h3>
+  <div class="mix">
+    for subject in Subject.all {
+      <Swatch hex={colors.subject_hex(subject)} style.flex-grow={counts[Int(subject)]}/>
+    }
+  </div>
+}
+
+// The subjects are stacked by drawing the tallest layer first, and each lower one over it.
+view History(branch: Branch) {
+  live stocks = world.town.chronicle.surveys.map(survey => survey.at(branch))
+  live top = max(@stocks.map(stock => stock.sum()).max() else 0, branch.room) + 10
+
+  <svg
+    class="history"
+    viewBox="0 {-@top} {max(@stocks.size - 1, 1)} {@top}"
+    preserveAspectRatio="none"
+    role="img"
+    aria-label="The branch's stock by subject, over time"
+  >
+    for subject in Subject.all.reversed() {
+      hex = colors.subject_hex(subject)
+      <path d={layer(@stocks, subject)} fill="rgb({hex >> 16} {(hex >> 8) & 255} {hex & 255})"/>
+    }
+    <path class="room" d="M0 {-branch.room} H{@stocks.size}"/>
+  </svg>
+}
+
+// The outline of a subject together with all those below it.
+fn layer(stocks: [List<Int>], subject: Subject) -> Text {
+  var outline = "M0 0"
+  for k, stock in stocks { outline.add(" L{k} {-stock[..Int(subject) + 1].sum()}") }
+  outline + " V0 Z"
+}
+
+expect layer([[1, 2, 9], [4, 5, 9]], :cookery) == "M0 0 L0 -3 L1 -9 V0 Z"

@@ -1,0 +1,44 @@
+import shading { vec2 }
+import test_tabs { css, open_tab }
+import ../city/plan { circus }
+import ../helpers { brightness, color_on_map, open_town, skip_ahead, stroke }
+import ../town/opening
+
+test "a branch's card describes it, and follows a change of taste" with test_tabs {
+  tab = open_tab("/")
+  tab.press_in("The Wharf", "enter")
+  town = opening.town()
+  stock = town.library.collection.stock_at(:wharf).size
+  waiting =
+    town.library.collection.lines.flat_map(line => line).count(request => request.pickup == :wharf)
+  expect tab.texts(css(".inspector h2")) == ["The Wharf"]
+  expect tab.texts(css(".summary"))
+    == ["{stock} books in stock, room for 280, and {waiting} requests to fill."]
+  expect tab.texts(css(".likeness")) == ["{census.of_branch(town, :wharf).likeness()}% alike"]
+  expect tab.texts(css(".inspector small"))[1].ends_with("% travel")
+  expect tab.count(css(".history path")) == 9
+
+  tab.click("Paint tastes")
+  tab.press_in("The Wharf", "enter")
+  tab.click("Look")
+  expect tab.texts(css(".inspector small"))[1].ends_with("% poetry")
+
+  tab.click("Close")
+  expect tab.count(css(".inspector")) == 0
+}
+
+test "tapping a garden picks out its branch, and tapping the river lets it go" with test_tabs {
+  set_time_limit(120s)
+  tab = open_town()
+  ring = circus(:larkfield).center + vec2(-90, 90)
+  expect brightness(color_on_map(tab, ring)) < 350
+
+  stroke(tab, [circus(:larkfield).center])
+  skip_ahead(tab, 60ms)
+  expect tab.texts(css(".inspector h2")) == ["Larkfield"]
+  expect tab.bounding_box(css(".inspector")).x < 100.0
+  expect brightness(color_on_map(tab, ring)) > 400
+
+  stroke(tab, [vec2(1300, 540)])
+  expect tab.count(css(".inspector")) == 0
+}
