@@ -113,6 +113,26 @@ canvas.drawing { cursor: crosshair; }
 .likeness b { font: 1.2rem var(--font-heading); color: var(--cream); }
 .history { display: block; width: 100%; height: 7.5rem; border-radius: 4px; background: #0006; }
 .history .room { stroke: white; stroke-dasharray: 3 3; vector-effect: non-scaling-stroke; }
+.summary .swatch { vertical-align: -0.15em; }
+.inspector ol { margin: 0; padding: 0; list-style: none; }
+.inspector li { margin: 0; }
+.stamps { display: flex; flex-wrap: wrap; gap: 0.3rem; }
+
+.stamps li {
+  padding: 0 0.35rem;
+  border: 1px solid;
+  border-radius: 3px;
+  font: 0.68rem/1.6 ui-monospace, monospace;
+  text-transform: uppercase;
+  color: #c9a870;
+  rotate: -2deg;
+}
+
+.stamps li:nth-child(even) { rotate: 1.5deg; }
+.stamps li:last-child { color: var(--cream); }
+.copies button { display: flex; gap: 0.6rem; width: 100%; padding: 0.1rem 0.4rem; border-radius: 5px; }
+.copies button { justify-content: start; color: var(--faded); }
+.copies button[aria-pressed="true"] { color: var(--cream); background: #ffffff1a; }
 
 /* The names on the map, which let the pointer through to the canvas */
 

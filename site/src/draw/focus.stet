@@ -9,11 +9,16 @@ pub type Focus =
   | everything
   | subject(Subject)
   | branch(Branch)
+  | book(Book)
   | round(Van, pen: (Branch, Vec2)?)
   | tastes(Brush?)
   | commutes(Brush?)
 
-// Whether this book should fade back.
-pub fn Focus.passes_over(self, book: Book) -> Bool {
-  self is :subject(chosen) and chosen != subject_of(title_of(book))
+// How brightly a book is lit, from 0 to 1.
+pub fn Focus.light_on(self, book: Book) -> F32 {
+  match self {
+    :subject(subject) if subject != subject_of(title_of(book)) => 0.05
+    :book(followed) if title_of(followed) != title_of(book) => 0.2
+    else => 1
+  }
 }

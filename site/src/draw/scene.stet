@@ -2,8 +2,8 @@
 import browser
 import graphics { Frame, RenderPass }
 import shading { Camera2d }
-import ../city/plan { circus }
 import ../layout/layout { Layout }
+import ../rules/catalog { copies_of, subject_of, title_of }
 import ../rules/network { Van }
 import ../town/town { Town }
 import ./colors
@@ -64,26 +64,27 @@ fn Scene.draw_rounds(self, edit pass: RenderPass, focus: Focus, lens: Lens) {
 }
 
 fn Scene.threads(self, town: Town, focus: Focus) -> List<Thread> {
+  requests = threads.of_requests(town, focus, book => @spines.place_of(book))
   match focus {
-    :round(van, some((stop, pointer))) => {
-      [
-        Thread {
-          from: circus(stop).gate(),
-          to: pointer,
-          color: colors.of_van(van) * 2,
-          bow: 0.05,
-          width: 2.5,
-        },
-      ]
-    }
+    :book(book) => requests + threads.of_travels(town, book)
+    :round(van, some((stop, pointer))) => [threads.of_pen(van, stop, pointer)]
     :commutes(_) => threads.of_commutes(town)
-    else => threads.of_requests(town, focus, book => @spines.place_of(book))
+    else => requests
   }
 }
 
 fn Scene.rings(self, town: Town, focus: Focus) -> List<Ring> {
   match focus {
     :branch(branch) => [rings.around(branch, colors.cream)]
+    :book(followed) => copies_of(title_of(followed)).map(book => Ring {
+      center: @spines.place_of(book),
+      radius: if book == followed { 22 } else { 15 },
+      color: if book == followed {
+        colors.cream
+      } else {
+        colors.of_subject(subject_of(title_of(book)))
+      },
+    })
     :round(van, pen) => {
       stops = if pen is some((stop, _)) { [stop] } else { town.library.fleet.duty(van).round }
       stops.map(stop => rings.around(stop, colors.of_van(van)))

@@ -52,10 +52,8 @@ pub fn Spines.glide(edit self, goals: [Pose], places: [Place], seconds: F32) {
 pub fn Spines.place_of(self, book: Book) -> Vec2 { @spines[book].pose.at }
 
 pub fn Spines.draw(self, edit pass: RenderPass, focus: Focus, lens: Lens) {
-  shown = List.filled_by(@spines.size, book => {
-    if focus.passes_over(book) { Spine { ..@spines[book], light: 0.09 } } else { @spines[book] }
-  })
-
+  shown =
+    List.filled_by(@spines.size, book => Spine { ..@spines[book], light: focus.light_on(book) })
   pass.draw_quads(
     gpu.Buffer.of(shown),
     :alpha,
@@ -84,6 +82,7 @@ fn Spine.color_at(self, at: Vec2, lens: Lens) -> Rgba {
   label = lens.line((along - 0.3 + @style * 0.2) * half_length, half_length * (0.2 + @style * 0.25))
     * lens.line(spot.y, half_width * 1.3)
   paper = if shading.fract(@style * 7) < 0.5 { cloth * 0.35 } else { cloth.mix(colors.cream, 0.45) }
-  color = cloth.mix(paper, label).mix(colors.lamplight, bands * 0.7) * @light
-  color.with_alpha(lens.line(spot.y, half_width * 2) * lens.line(spot.x, half_length * 2))
+  color = cloth.mix(paper, label).mix(colors.lamplight, bands * 0.7)
+  colors.slate.mix(color, @light)
+    .with_alpha(lens.line(spot.y, half_width * 2) * lens.line(spot.x, half_length * 2))
 }

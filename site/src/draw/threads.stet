@@ -5,6 +5,7 @@ import shading { Rgb, Rgba, Vec2, fract, random, smoothstep, vec2 }
 import ../city/plan { circus }
 import ../layout/rack { cart_number, cart_stance }
 import ../rules/catalog { Book, subject_of, title_of }
+import ../rules/network { Branch, Van }
 import ../service/library { Errand }
 import ../town/town { Town }
 import ./colors
@@ -32,6 +33,7 @@ fn strength(errand: Errand, focus: Focus) -> F32 {
     :everything => 0.3
     :subject(subject) if subject == subject_of(title_of(errand.book)) => 1
     :branch(branch) if branch == errand.request.pickup => 1
+    :book(book) if title_of(book) == title_of(errand.book) => 3
     else => 0.03
   }
 }
@@ -48,6 +50,29 @@ pub fn of_commutes(town: Town) -> List<Thread> {
       phase: random(household.reader),
     }
   })
+}
+
+// The way that a book has come, from each branch that shelved it to the next.
+pub fn of_travels(town: Town, book: Book) -> List<Thread> {
+  stops = town.chronicle.travels[book].map(branch => circus(branch).center)
+  List.filled_by(stops.size - 1, k => Thread {
+    from: stops[k],
+    to: stops[k + 1],
+    color: colors.cream * (0.9 * F32(k + 1) / F32(stops.size)),
+    bow: 0.2,
+    width: 2,
+  })
+}
+
+// The line from the latest stop of a round that's being drawn to the pointer.
+pub fn of_pen(van: Van, stop: Branch, pointer: Vec2) -> Thread {
+  Thread {
+    from: circus(stop).gate(),
+    to: pointer,
+    color: colors.of_van(van) * 2,
+    bow: 0.05,
+    width: 2.5,
+  }
 }
 
 pub fn draw(edit pass: RenderPass, threads: [Thread], lens: Lens) {

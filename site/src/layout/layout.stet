@@ -1,5 +1,5 @@
 // Where everything that moves belongs in the picture.
-import shading { vec2 }
+import shading { Vec2, vec2 }
 import ../city/route { Stance }
 import ../rules/catalog { Book, book_count }
 import ../rules/network { Branch, Van, branch_count }
@@ -36,6 +36,12 @@ pub fn Layout.new(town: Town, part_tick: F32) -> Layout {
   }
 
   layout
+}
+
+// The book that's nearest to a place, if any is within reach.
+pub fn Layout.book_near(self, at: Vec2, reach: F32) -> Book? {
+  book = try catalog.books().min_by(book => @books[book].distance_to(at))
+  if @books[book].distance_to(at) < reach { book } else { none }
 }
 
 // The books on each branch's shelves, on each cart and on each van.

@@ -50,3 +50,15 @@ test "a reader walks from their house to the desk" {
   at = traffic.walker(town, town.households[home.reader], 0)?.at else panic("they've vanished")
   expect (at - circus(branch).desk()).length() < 5
 }
+
+test "a shelved book can be picked out from its neighbors" {
+  town = opening.town()
+  layout = Layout(town, 0)
+  for book in 0..book_count by 13 {
+    if town.library.collection.places[book] is not :shelf(_) { continue }
+    pose = layout.books[book]
+    expect layout.book_near(pose.at + pose.up * (pose.length / 4), 3) == book
+  }
+
+  expect layout.book_near(circus(:central).center, 3) is none
+}

@@ -13,3 +13,10 @@ pub fn Pose.mix(self, other: Pose, t: F32) -> Pose {
     flare: mix(@flare, other.flare, t),
   }
 }
+
+// How far a place is from the spine. It's negative on the spine itself.
+pub fn Pose.distance_to(self, at: Vec2) -> F32 {
+  along = (at - @at).dot(@up).abs() - @length / 2
+  across = (at - @at).dot(@up.perpendicular()).abs() - @width / 2
+  max(along, across)
+}

@@ -2,6 +2,7 @@
 import shading { Vec2 }
 import ../city/plan { circus }
 import ../draw/focus { Focus }
+import ../layout/layout { Layout }
 import ../rules/catalog { Subject }
 import ../rules/network { Branch, Van }
 import ../service/sketch { Sketch, toggle_stop }
@@ -80,7 +81,13 @@ pub fn press_name(branch: Branch) {
 
 fn look_at(at: Vec2) {
   @is_card_on_left = camera.is_on_right(at)
-  @watched = if plan.branch_under(at) is some(branch) { :branch(branch) } else { :everything }
+  reach = F32(5.0 / camera.placement.scale)
+  book = Layout(world.town, F32(world.part_tick)).book_near(at, reach)
+  @watched = match (book, plan.branch_under(at)) {
+    (some(found), _) => :book(found)
+    (none, some(branch)) => :branch(branch)
+    (none, none) => :everything
+  }
 }
 
 fn toggle_on_round(branch: Branch) {

@@ -1,11 +1,13 @@
-// What the town remembers: how its shelves have changed, and how long requests have been taking.
-import ../rules/catalog { subject_count, subject_of, title_of }
+// What the town remembers: how its shelves have changed, where each book has been, and how long
+// requests have been taking.
+import ../rules/catalog { book_count, subject_count, subject_of, title_of }
 import ../rules/collection { Collection }
 import ../rules/network { Branch, Tick, branch_count, ticks_per_day }
 import ../service/library { Library, Notice }
 
 const most_surveys = 64
 const remembered_waits = 100
+const remembered_travels = 8
 
 // Each branch's stock, counted by subject.
 pub type Survey { counts: List<List<Int>> }
@@ -22,22 +24,36 @@ pub fn Survey.new(collection: Collection) -> Survey {
 
 pub fn Survey.at(self, branch: Branch) -> List<Int> { @counts[Int(branch)] }
 
-// The surveys are `interval` ticks apart, and go right back to the start.
+// The surveys are `interval` ticks apart, and go right back to the start. `travels` has the last
+// few branches that have shelved each book.
 pub type Chronicle {
   pub readonly surveys: List<Survey>,
+  pub readonly travels: List<List<Branch>>,
   interval: Tick = ticks_per_day / 8,
   waits: List<Tick> = [],
 }
 
 pub fn Chronicle.new(collection: Collection) -> Chronicle {
-  Chronicle { surveys: [Survey(collection)] }
+  var chronicle = Chronicle { surveys: [Survey(collection)], travels: List.filled(book_count, []) }
+  chronicle.stamp_books(collection)
+  chronicle
 }
 
 // This has to be called after every tick.
 pub fn Chronicle.observe(edit self, library: Library, notices: [Notice]) {
   for notice in notices { @waits.push(library.now - notice.request.asked) }
   if @waits.size > remembered_waits { @waits.remove_range(0, @waits.size - remembered_waits) }
+  @stamp_books(library.collection)
   if library.now % @interval == 0 { @add(Survey(library.collection)) }
+}
+
+fn Chronicle.stamp_books(edit self, collection: Collection) {
+  for book, place in collection.places {
+    :shelf(branch) = place else continue
+    if @travels[book].last() == branch { continue }
+    @travels[book].push(branch)
+    if @travels[book].size > remembered_travels { _ = @travels[book].remove(0) }
+  }
 }
 
 // Every other survey is dropped from time to time, so that a long visit takes no more memory.

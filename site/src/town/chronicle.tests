@@ -29,3 +29,22 @@ test "only the latest hundred requests count toward the usual wait" {
 
   expect chronicle.days_per_request() == 1.5
 }
+
+test "a book is stamped by each new branch that shelves it, and keeps its last eight stamps" {
+  var library = quiet_library(), here = Branch.wharf
+  var chronicle = Chronicle(library.collection)
+  journey: List<Branch> = [
+    :wharf, :foundry, :foundry, :central, :wharf, :highgate, :wharf, :central, :larkfield, :foundry,
+  ]
+
+  for next in journey {
+    expect library.collection.lend(5, 1, here)
+    library.collection.take_back(5, next)
+    library.collection.shelve(5)
+    chronicle.observe(library, [])
+    here = next
+  }
+
+  expect chronicle.travels[5] == journey[2..]
+  expect chronicle.travels[6] == [:wharf]
+}

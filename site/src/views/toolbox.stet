@@ -18,7 +18,7 @@ fn icon_of(tool: Tool) -> icons.Drawing {
 }
 
 table hint(tool: Tool) -> Str {
-  :look     => "Each roof is the color of what its household reads. Pick a subject to watch it drift."
+  :look     => "Roofs show what their households read. Tap a book to follow it, or the name of a branch."
   :rounds   => "Drag through the branches in order to draw a new round. Tap one to add or drop a stop."
   :tastes   => "Paint the streets, and watch the nearest fan slowly follow."
   :commutes => "Paint the streets whose people work near this branch, and leave their books there."

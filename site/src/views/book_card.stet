@@ -1,0 +1,38 @@
+// One book: where it has been, and where the other copies of its title are.
+import ../draw/colors
+import ../rules/catalog { Book, Title, copies_of, subject_of, title_of }
+import ../state/tools
+import ../state/world
+import ../town/titles
+import ./swatch { Swatch }
+import ./wording
+
+pub view BookCard(book: Book) {
+  live title = title_of(book)
+  live travels = world.town.chronicle.travels[book]
+
+  <h2><cite>{titles.name_of(@title)}</cite></h2>
+  <p class="summary">
+    <Swatch hex={colors.subject_hex(subject_of(@title))}/>
+    " {subject_of(@title).label}. This copy was bought for {world.town.homes[book].label}."
+  </p>
+  <h3>"Where it has been shelved lately"</h3>
+  <ol class="stamps">
+    for k, branch in @travels key k { <li>{branch.label}</li> }
+  </ol>
+  <h3>"The six copies"</h3>
+  <Copies title={@title} followed={book}/>
+}
+
+view Copies(title: Title, followed: Book) {
+  <ol class="copies">
+    for book in copies_of(title) {
+      <li>
+        <button class="plain" aria-pressed={book == followed} on.click={tools.watch(:book(book))}>
+          <b>{wording.copy_number(book)}</b>
+          {wording.whereabouts(world.town.library.collection.places[book])}
+        </button>
+      </li>
+    }
+  </ol>
+}

@@ -1,0 +1,55 @@
+import test_tabs { BrowserTab, css, open_tab }
+import ../helpers { brightness, color_on_map, open_town, skip_ahead, stroke }
+import ../layout/layout { Layout }
+import ../town/opening
+import ../town/town { Town }
+
+with test_tabs
+
+// A book in the outer tier at Larkfield, which was bought for another branch.
+fn stray(town: Town) -> Book {
+  found = catalog.books().first_where(book => {
+    is_here = town.library.collection.places[book] == :shelf(:larkfield)
+    is_here and book % 6 == 3 and town.homes[book] != :larkfield
+  })
+
+  found else panic("nothing has strayed to Larkfield")
+}
+
+fn open_card(town: Town, book: Book) -> BrowserTab {
+  tab = open_tab("/")
+  tab.resize(840, 598)
+  stroke(tab, [Layout(town, 0).books[book].at])
+  tab
+}
+
+test "tapping a spine tells its story, and lists every copy of its title" {
+  town = opening.town()
+  book = stray(town)
+  tab = open_card(town, book)
+  home = town.homes[book].label
+  expect tab.texts(css(".inspector h2")) == [titles.name_of(book / 6)]
+  expect tab.has_text(css(".summary"), "bought for {home}.")
+  stamps = tab.texts(css(".stamps li")).map(stamp => stamp.lower_ascii())
+  expect stamps.first() == home.lower_ascii() and stamps.last() == "larkfield"
+  expect tab.count(css(".copies li")) == 6
+  expect tab.texts(css(".copies [aria-pressed=true]")) == ["4 On the shelf at Larkfield"]
+
+  tab.click(css(".copies li:first-child button"))
+  expect tab.has_text(css(".summary"), "bought for {town.homes[book - 3].label}.")
+}
+
+test "a followed book has a ring around it" {
+  set_time_limit(120s)
+  (tab, town) = (open_town(), opening.town())
+  tab.click("Pause")
+  skip_ahead(tab, 1s)
+  var later = copy town
+  later.tick()
+  pose = Layout(later, 0).books[stray(town)]
+  stroke(tab, [pose.at])
+  skip_ahead(tab, 60ms)
+  sideways = pose.up.perpendicular()
+  expect brightness(color_on_map(tab, pose.at + sideways * 22)) > 550
+  expect brightness(color_on_map(tab, pose.at + sideways * 12)) < 400
+}
