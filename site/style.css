@@ -47,6 +47,7 @@ canvas.drawing { cursor: crosshair; }
 .tally dd, .day { margin: 0; font: 1.2rem/1.2 var(--font-heading); color: var(--cream); }
 .tally dd, .day { font-variant-numeric: lining-nums tabular-nums; }
 .clock { display: flex; align-items: center; gap: 0.6rem; pointer-events: auto; }
+.help { margin-left: -1.4rem; pointer-events: auto; }
 .day { min-width: 4.2rem; text-align: right; white-space: nowrap; }
 
 /* The tools */
@@ -133,6 +134,19 @@ canvas.drawing { cursor: crosshair; }
 .copies button { display: flex; gap: 0.6rem; width: 100%; padding: 0.1rem 0.4rem; border-radius: 5px; }
 .copies button { justify-content: start; color: var(--faded); }
 .copies button[aria-pressed="true"] { color: var(--cream); background: #ffffff1a; }
+.line { color: var(--faded); }
+.line b { font-weight: normal; color: var(--cream); }
+.request { display: flex; flex-direction: row; gap: 0.4rem; margin: 0.6rem 0 0; }
+.request button, .request select { flex: 1; height: 2rem; min-height: 0; margin: 0; padding-block: 0; }
+
+/* The About sheet */
+
+.about { width: min(36rem, 100vw - 1.5rem); background: #111829; }
+.about .shortcuts { columns: 2 14rem; column-gap: 2rem; display: block; }
+.about h2 { font: italic 1.6rem/1.15 var(--font-heading); color: var(--cream); }
+.legend { display: grid; grid-template-columns: auto 1fr; gap: 0.3rem 1rem; }
+.legend dt { font: inherit; font-weight: 600; color: var(--cream); }
+.legend dd { margin: 0; color: var(--faded); }
 
 /* The names on the map, which let the pointer through to the canvas */
 
@@ -161,8 +175,26 @@ canvas.drawing { cursor: crosshair; }
   .zoom { bottom: 7.5rem; }
 }
 
+@media (max-width: 1080px) {
+  .masthead { gap: 1rem; }
+  .masthead h1 { font-size: 1.2rem; }
+  .help { margin-left: -0.6rem; }
+  .tally { gap: 0.9rem; }
+  .tally dd, .day { font-size: 1rem; }
+}
+
 @media (max-width: 820px) {
   .tally { display: none; }
-  .masthead { gap: 0.5rem; padding-inline: 0.75rem; }
-  .masthead h1 { font-size: 1.15rem; }
+}
+
+@media (max-width: 560px) {
+  .masthead { flex-wrap: wrap; gap: 0.3rem 1rem; padding-inline: 0.75rem; }
+  .masthead hgroup { flex-basis: 100%; }
+  .clock { flex: 1; justify-content: space-between; }
+  .day { text-align: left; }
+  .zoom, .toolbox [role="tab"] svg { display: none; }
+  .toolbox { padding-inline: 0.5rem; }
+  .toolbox [role="tablist"] { gap: 0; justify-content: space-around; font-size: 0.85rem; }
+  .choices { flex-wrap: wrap; }
+  .inspector, .inspector.left { inset: auto 0.5rem 0.6rem; width: auto; max-height: 48dvh; background: #0d1322; }
 }

@@ -6,8 +6,10 @@ import extra/zoomable/buttons { Buttons }
 import widgets/tooltips { Tooltips }
 import ./draw/scene { Scene }
 import ./state/camera
+import ./state/commands
 import ./state/tools
 import ./state/world
+import ./views/about { About }
 import ./views/card { Card }
 import ./views/map { MapView }
 import ./views/masthead { Masthead }
@@ -48,7 +50,7 @@ task play {
 }
 
 view Page() {
-  <main class="dark" on.keydown={camera.press_key(event)}>
+  <main class="dark" on.keydown={commands.press_key(event)}>
     <MapView on.ready={@screen = value}/>
     <Masthead/>
     <Toolbox/>
@@ -63,6 +65,7 @@ view Page() {
     if @has_gpu == false {
       <p class="no-gpu panel" role="alert">"This page needs a browser that has WebGPU."</p>
     }
+    if commands.shows_about { <About/> }
     <Tooltips/>
   </main>
 }

@@ -1,5 +1,5 @@
 // The one town that the page shows, and its clock.
-import ../rules/catalog { Subject }
+import ../rules/catalog { Subject, Title }
 import ../rules/network { Branch, Van }
 import ../town/opening
 import ../town/town { Brush }
@@ -34,3 +34,5 @@ pub fn set_round(van: Van, stops: [Branch]) { @town.library.fleet.set_round(van,
 pub fn paint_taste(brush: Brush, taste: Subject) { @town.paint_taste(brush, taste) }
 
 pub fn paint_commute(brush: Brush, to: Branch?) { @town.paint_commute(brush, to) }
+
+pub fn request(title: Title, pickup: Branch) { @town.request(title, pickup) }

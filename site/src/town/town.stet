@@ -3,7 +3,7 @@ import random { Rng }
 import shading { Vec2 }
 import ../city/lots { Lots, Tree }
 import ../city/streets { Streets }
-import ../rules/catalog { Book, Subject, subject_of, title_of }
+import ../rules/catalog { Book, Subject, Title, subject_of, title_of }
 import ../rules/collection { Collection }
 import ../rules/network { Branch, Tick }
 import ../service/library { Library }
@@ -77,6 +77,13 @@ pub fn Town.tick(edit self) {
 
 pub fn Town.run(edit self, ticks: Int) {
   for _ in 0..ticks { @tick() }
+}
+
+// Has somebody who lives near this branch ask for a title.
+pub fn Town.request(edit self, title: Title, pickup: Branch) {
+  for edit household in @households {
+    if household.house.local == pickup and household.ask_for(title, edit @library) { return }
+  }
 }
 
 // ## Painting neighborhoods

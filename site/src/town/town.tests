@@ -88,3 +88,21 @@ test "a commute can be painted out, and none leads to a household's own branch" 
   town.paint_commute(around(:wharf), none)
   expect town.households.all(home => home.commute is none)
 }
+
+test "requests that the visitor makes are collected, each by a different household" {
+  var town = town_with_one_round()
+  poem = catalog.title_in(:poetry, 40)
+  for _ in 0..3 { town.request(poem, :foundry) }
+  readers = town.library.collection.lines[poem].map(request => request.reader)
+  expect Set.of(readers).size == 3
+
+  var served = Set<Size>()
+  for _ in 0..6 * ticks_per_day {
+    town.tick()
+    for reader in readers {
+      if town.households[reader].bag.any(book => title_of(book) == poem) { served.add(reader) }
+    }
+  }
+
+  expect served.size == 3 and readers.all(reader => town.households[reader].house.local == :foundry)
+}

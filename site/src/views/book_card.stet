@@ -1,6 +1,7 @@
 // One book: where it has been, and where the other copies of its title are.
 import ../draw/colors
 import ../rules/catalog { Book, Title, copies_of, subject_of, title_of }
+import ../rules/network { Branch }
 import ../state/tools
 import ../state/world
 import ../town/titles
@@ -22,6 +23,9 @@ pub view BookCard(book: Book) {
   </ol>
   <h3>"The six copies"</h3>
   <Copies title={@title} followed={book}/>
+  <h3>"The line for it"</h3>
+  <Line title={@title}/>
+  <RequestForm title={@title}/>
 }
 
 view Copies(title: Title, followed: Book) {
@@ -35,4 +39,27 @@ view Copies(title: Title, followed: Book) {
       </li>
     }
   </ol>
+}
+
+view Line(title: Title) {
+  live requests = world.town.library.collection.lines[title]
+
+  if @requests.is_empty() { <p>"Nobody is waiting."</p> }
+  <ol class="line">
+    for request in @requests key request.reader {
+      errand = world.town.library.errands.first_where(errand => errand.request == request)
+      <li><b>{request.pickup.label}</b>" " {wording.prospects(errand, world.town.now())}</li>
+    }
+  </ol>
+}
+
+view RequestForm(title: Title) {
+  var pickup = Branch.wharf
+
+  <form class="request" on.submit={world.request(title, @pickup)}>
+    <button class="small">"Request it at"</button>
+    <select aria-label="Pickup branch" value={edit @pickup}>
+      for branch in Branch.all { <option value={branch.name}>{branch.label}</option> }
+    </select>
+  </form>
 }

@@ -1,4 +1,4 @@
-import test_tabs { BrowserTab, css, open_tab }
+import test_tabs { BrowserTab, css, open_tab, wait }
 import ../helpers { brightness, color_on_map, open_town, skip_ahead, stroke }
 import ../layout/layout { Layout }
 import ../town/opening
@@ -6,11 +6,12 @@ import ../town/town { Town }
 
 with test_tabs
 
-// A book in the outer tier at Larkfield, which was bought for another branch.
+// A book in the outer tier at Larkfield, which was bought for another branch and has no line.
 fn stray(town: Town) -> Book {
   found = catalog.books().first_where(book => {
     is_here = town.library.collection.places[book] == :shelf(:larkfield)
-    is_here and book % 6 == 3 and town.homes[book] != :larkfield
+    is_unwanted = town.library.collection.lines[book / 6].is_empty()
+    is_here and is_unwanted and book % 6 == 3 and town.homes[book] != :larkfield
   })
 
   found else panic("nothing has strayed to Larkfield")
@@ -52,4 +53,38 @@ test "a followed book has a ring around it" {
   sideways = pose.up.perpendicular()
   expect brightness(color_on_map(tab, pose.at + sideways * 22)) > 550
   expect brightness(color_on_map(tab, pose.at + sideways * 12)) < 400
+}
+
+test "requests join the line in order, and are told which copy is coming and when" {
+  set_time_limit(120s)
+  var town = opening.town()
+  book = stray(town)
+  tab = open_town()
+  tab.click("Pause")
+  town.tick()
+  stroke(tab, [Layout(town, 0).books[book].at])
+  expect tab.is_visible("Nobody is waiting.")
+
+  // A request at a branch that has a copy would be filled at once.
+  stocked = copies_of(book / 6).filter_map(one => town.library.collection.places[one].stocked_at())
+  pickups = Branch.all.filter(branch => not stocked.has(branch)).reversed()[..2]
+  for branch in pickups {
+    tab.type("Pickup branch", branch.name)
+    tab.click("Request it at")
+    town.request(book / 6, branch)
+  }
+
+  expect tab.texts(css(".line b")) == pickups.map(branch => "{branch.label}")
+  expect not tab.is_visible("Nobody is waiting.")
+
+  tab.click("Play")
+  wait(100ms)
+  town.tick()
+  first = town.library.errands.first_where(errand => errand.book / 6 == book / 6) else {
+    panic("the first request should have a copy to wait for")
+  }
+
+  hours = (first.arrival - town.now() + 9) / 10
+  expect tab.texts(css(".line li"))[0]
+    == "{pickups[0].label} gets copy {first.book % 6 + 1} in {hours} hours"
 }

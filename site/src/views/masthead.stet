@@ -1,6 +1,7 @@
 // The title, a count of where the books are, and the clock.
 import icons { Icon }
 import ../rules/network { ticks_per_day }
+import ../state/commands
 import ../state/world { Pace }
 import ../town/census { percent }
 
@@ -26,6 +27,14 @@ pub view Masthead() {
       </div>
     </dl>
     <Clock/>
+    <button
+      class="icon ghost small help"
+      aria-label="About"
+      data-tip="About"
+      on.click={commands.run(:about)}
+    >
+      <Icon name={icons.info}/>
+    </button>
   </header>
 }
 

@@ -1,6 +1,8 @@
 // How the cards put things.
 import ../rules/catalog { Book, copies_per_title }
 import ../rules/collection { Place }
+import ../rules/network { Tick, ticks_per_day }
+import ../service/library { Errand }
 
 pub fn copy_number(book: Book) -> Int { book % copies_per_title + 1 }
 
@@ -13,6 +15,13 @@ pub fn whereabouts(place: Place) -> Text {
     :van(van) => "On the van {van.label}"
     :reader(_) => "Out with a reader"
   }
+}
+
+pub fn prospects(errand: Errand?, now: Tick) -> Text {
+  some(Errand { book, arrival, .. }) = errand else return "has no copy coming yet"
+  hours = (arrival - now).ceil_div(ticks_per_day / 24)
+  if hours == 0 { return "has copy {copy_number(book)}, and waits its turn" }
+  "gets copy {copy_number(book)} in {hours.with_noun("hour")}"
 }
 
 expect copy_number(6) == 1 and copy_number(11) == 6

@@ -1,0 +1,39 @@
+// What the world is, how to read the picture, and the keys.
+import widgets/dialog { Dialog }
+import widgets/shortcuts
+import ../state/commands
+
+pub view About() {
+  <Dialog class="about" aria-label="About" on.close={commands.run(:about)}>
+    <h2>"Books That Never Go Home"</h2>
+    <p>
+      "In this city, a library book stays at whichever branch it's returned to. "
+      "You draw the vans' rounds, and paint the streets with tastes and commutes."
+    </p>
+    <dl class="legend">
+      <dt>"Fans"</dt>
+      <dd>"Each spine is one book. The rim shows what the streets around would like."</dd>
+      <dt>"Carts"</dt>
+      <dd>
+        "From the left: books to shelve, books held for readers, and books pulled for requests."
+      </dd>
+      <dt>"Threads"</dt>
+      <dd>
+        "Each is a request, pulling on the copy that can arrive soonest. A title's requests are filled in order."
+      </dd>
+      <dt>"Vans"</dt>
+      <dd>
+        "Spare room carries duplicates away from a branch that's overflowing, which glows orange."
+      </dd>
+      <dt>"Lamps"</dt>
+      <dd>"Somebody is at home, reading."</dd>
+    </dl>
+    <p>
+      "Scroll or pinch to zoom. With a tool in hand, drag with the right button or two fingers."
+    </p>
+    <shortcuts.Sheet commands={commands.all}/>
+    <footer>
+      <button class="primary" on.click={commands.run(:about)}>"Back to the city"</button>
+    </footer>
+  </Dialog>
+}

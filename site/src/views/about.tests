@@ -1,0 +1,39 @@
+import test_tabs { css, open_tab }
+
+with test_tabs
+
+test "the About sheet explains the picture, and closes again" {
+  tab = open_tab("/")
+  tab.click("About")
+  expect tab.texts(css(".legend dt")) == ["Fans", "Carts", "Threads", "Vans", "Lamps"]
+  tab.click("Back to the city")
+  expect tab.count(css(".legend")) == 0
+}
+
+test "the keys pick up a tool, put it down, and pause" {
+  tab = open_tab("/")
+  tab.press("2")
+  expect tab.is_visible("Park Dumas")
+  tab.press("escape")
+  expect not tab.is_visible("Park Dumas")
+  tab.press("p")
+  expect tab.attribute("Pause", "aria-pressed") == "true"
+}
+
+test "no run of clicks and keys breaks the page" {
+  set_time_limit(120s)
+  open_tab("/").run_random_steps(40)
+}
+
+test "on a phone, everything stays inside the window" {
+  set_time_limit(120s)
+  tab = open_tab("/")
+  tab.resize(390, 760)
+  tab.press_in("Central", "enter")
+  for part in [".masthead h1", ".clock", ".toolbox", ".inspector", "[role=tablist]"] {
+    box = tab.bounding_box(css(part))
+    expect box.x >= 0.0 and box.x + box.width <= 390.0 and box.y + box.height <= 760.0
+  }
+
+  expect not tab.overflows_horizontally(css("[role=tablist]"))
+}
