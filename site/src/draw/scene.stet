@@ -51,8 +51,9 @@ pub fn Scene.draw(self, canvas: HTMLCanvasElement, town: Town, camera: Camera2d,
     gardens.draw(edit pass, town, lens)
     @draw_rounds(edit pass, focus, lens)
     threads.draw(edit pass, @threads(town, focus), lens)
-    traffic.draw(edit pass, @layout, lens)
+    traffic.draw_carriers(edit pass, @layout, lens)
     @spines.draw(edit pass, focus, lens)
+    traffic.draw_cabs(edit pass, @layout, lens)
     rings.draw(edit pass, @rings(town, focus), lens)
   })
 }

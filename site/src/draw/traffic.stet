@@ -11,17 +11,14 @@ import ./lens { Lens, local, outside_box }
 
 data Vehicle { stance: Stance, paint: Rgb }
 
-pub fn draw(edit pass: RenderPass, layout: Layout, lens: Lens) {
-  var cabs = List<Vehicle>(), racks = Branch.all.flat_map(carts_at)
-  for number, convoy in layout.convoys {
-    paint = colors.of_van(Van.all[number])
-    cabs.push(Vehicle { stance: convoy.cab, paint })
-    for stance in convoy.trailers { racks.push(Vehicle { stance, paint }) }
-  }
+// Everything that carries books, and so is drawn under them.
+pub fn draw_carriers(edit pass: RenderPass, layout: Layout, lens: Lens) {
+  trailers = Van.all.flat_map(van => {
+    layout.convoys[Int(van)].trailers.map(stance => Vehicle { stance, paint: colors.of_van(van) })
+  })
 
   draw_walkers(edit pass, layout.walkers, lens)
-  draw_racks(edit pass, racks, lens)
-  draw_cabs(edit pass, cabs, lens)
+  draw_racks(edit pass, Branch.all.flat_map(carts_at) + trailers, lens)
 }
 
 fn carts_at(branch: Branch) -> List<Vehicle> {
@@ -56,8 +53,13 @@ fn draw_racks(edit pass: RenderPass, racks: [Vehicle], lens: Lens) {
   )
 }
 
-fn draw_cabs(edit pass: RenderPass, vehicles: [Vehicle], lens: Lens) {
-  cabs = gpu.Buffer.of(vehicles)
+// These are drawn over the books, so that a van that turns back isn't hidden by its own load.
+pub fn draw_cabs(edit pass: RenderPass, layout: Layout, lens: Lens) {
+  cabs = gpu.Buffer.of(Van.all.map(van => Vehicle {
+    stance: layout.convoys[Int(van)].cab,
+    paint: colors.of_van(van),
+  }))
+
   pass.draw_quads(
     cabs,
     :add,
