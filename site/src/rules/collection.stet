@@ -45,6 +45,12 @@ pub fn Place.stocked_at(self) -> Branch? {
 // Lends a book to a reader who is at this branch. It has to be held for them there, or be on the
 // shelf with nobody waiting for its title.
 pub fn Collection.lend(edit self, book: Book, reader: Reader, branch: Branch) -> Bool {
+  claim result == match old @places[book] {
+    :cart(here, :held(holder)) => here == branch and holder == reader
+    :shelf(here) => here == branch and (old @lines)[title_of(book)].is_empty()
+    else => false
+  }
+
   claim if result { @places[book] == :reader(reader) } else { identical(self, old self) }
 
   is_theirs = @places[book] == :cart(branch, :held(reader))
@@ -82,6 +88,10 @@ pub fn Collection.give_up(edit self, title: Title) {
 
 // Takes a book out of its branch's stock, if anybody is waiting for its title.
 pub fn Collection.pull(edit self, book: Book) {
+  claim if old @places[book].stocked_at() is some(here) and @lines[title_of(book)].size > 0 {
+    @places[book] == :cart(here, :pulled)
+  }
+
   branch = @places[book].stocked_at() else return
   if not @lines[title_of(book)].is_empty() { @places[book] = :cart(branch, :pulled) }
 }

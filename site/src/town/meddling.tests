@@ -1,0 +1,105 @@
+// A visitor meddles at random while the whole town runs, and these watch from the outside.
+import ../city/plan { circus }
+import ../rules/catalog { Subject, copies_of }
+import ../rules/collection { Collection, Place }
+import ../rules/network { Branch, Van }
+import ../service/library { patience }
+import ./opening
+import ./town { Brush, Town }
+
+type Meddling =
+  | round(Van, List<Branch>)
+  | taste(Branch, Subject)
+  | commute(Branch, Branch?)
+  | request(u8, Branch)
+
+fn around(branch: Branch) -> Brush { Brush { center: circus(branch).center, radius: 300 } }
+
+fn meddle(edit town: Town, meddling: Meddling) {
+  match meddling {
+    :round(van, stops) => town.library.fleet.set_round(van, stops)
+    :taste(branch, subject) => town.paint_taste(around(branch), subject)
+    :commute(branch, to) => town.paint_commute(around(branch), to)
+    :request(title, pickup) => town.request(title % 3, pickup)
+  }
+}
+
+// The proofs let a van pick up or set down anywhere, since they don't know where it is.
+fn expect_vans_to_be_present(before: Collection, town: Town) {
+  for book, place in town.library.collection.places {
+    was = before.places[book]
+    if was == place { continue }
+    if place is :van(van) { expect calling_at(town, van) is not none }
+    expect branch_of(was, town) == branch_of(place, town)
+      or was is :reader(_)
+      or place is :reader(_)
+  }
+}
+
+fn calling_at(town: Town, van: Van) -> Branch? {
+  hop = town.library.fleet.duty(van).hop
+  if hop.leaves == town.now() { hop.from } else { none }
+}
+
+fn branch_of(place: Place, town: Town) -> Branch? {
+  match place {
+    :shelf(branch) | :cart(branch, _) => branch
+    :van(van) => calling_at(town, van)
+    :reader(_) => none
+  }
+}
+
+// A request leaves its line with a copy in hand or on hold, or else after the full wait.
+fn expect_nobody_to_be_dropped(before: Collection, town: Town) {
+  now = town.library.collection
+  for title, line in before.lines {
+    for turn, request in line {
+      if now.lines[title].has(request) { continue }
+      expect line[..turn].all(earlier => not now.lines[title].has(earlier))
+      is_served = copies_of(title).any(book => {
+        place = now.places[book]
+        place == :cart(request.pickup, :held(request.reader)) or place == :reader(request.reader)
+      })
+
+      expect is_served or town.now() - request.asked == patience
+    }
+  }
+}
+
+fn expect_nothing_to_be_stranded(town: Town) {
+  for book, place in town.library.collection.places {
+    if place is :cart(_, :pulled) {
+      expect town.library.errands.any(errand => errand.book == book)
+    }
+
+    if place is :van(van) { expect not town.library.fleet.duty(van).is_parked() }
+  }
+}
+
+fn watch(edit town: Town, ticks: Int) {
+  for _ in 0..ticks {
+    before = copy town.library.collection
+    town.tick()
+    expect_vans_to_be_present(before, town)
+    expect_nobody_to_be_dropped(before, town)
+    expect_nothing_to_be_stranded(town)
+  }
+}
+
+test "no meddling makes a book jump, strands one, or drops a request" (meddlings: [Meddling; 6]) {
+  set_time_limit(120s)
+  var town = opening.town()
+  for meddling in meddlings {
+    meddle(edit town, meddling)
+    watch(edit town, 40)
+  }
+}
+
+test "when every van is parked, they're emptied and the lines run out" {
+  set_time_limit(120s)
+  var town = opening.town()
+  for van in Van.all { meddle(edit town, :round(van, [])) }
+  watch(edit town, patience + 1)
+  expect town.library.collection.places.all(place => place is not :van(_) | :cart(_, :pulled))
+  expect town.library.collection.lines.all(line => line.is_empty())
+}
