@@ -41,6 +41,9 @@ fn time_to_fill(copies: [Branch], pickup: Branch, rounds: [List<Branch>]) -> (Ti
   foretold = library.errands.first()?.arrival
   for _ in 1..patience - 1 {
     if library.run(1) is [(_, at, true)] { return (foretold, at) }
+
+    // The forecast doesn't waver while the copy waits, rides or changes vans.
+    if foretold is not none { expect library.errands.first()?.arrival == foretold }
   }
 
   // The reader gives up before a copy that's due any later than this.
@@ -105,4 +108,27 @@ test "requested books board before spares" {
   while library.collection.load_of(:austen) == 0 { _ = library.run(1) }
   expect library.collection.load_of(:austen) == 60
   expect library.collection.places[480] == :van(:austen)
+}
+
+test "when a van can't take every request, the oldest go first and the rest take the next" {
+  var library = library_with([:highgate], stock: 600)
+  library.fleet.set_round(:austen, [:highgate, :wharf])
+  for title in reverse 0..62 {
+    library.ask(title, :wharf, title: title)
+    _ = library.run(1)
+  }
+
+  log = library.run(600)
+  expect log.size == 62 and log.all(((_, _, is_filled)) => is_filled)
+  expect log.filter(((_, at, _)) => at > log[0].1).map(((reader, _, _)) => reader) == [0, 1]
+}
+
+test "the spares that go are those that the next stop would like" {
+  var library = library_with([:central], stock: Branch.highgate.room + 2)
+  library.fleet.set_round(:austen, [:highgate, :wharf])
+  for _ in 0..400 {
+    _ = library.tick((branch, book) => if branch == :wharf and book is 100 | 200 { 1 } else { 0 })
+  }
+
+  expect library.collection.stock_at(:wharf) == [100, 200]
 }
