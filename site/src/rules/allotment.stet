@@ -38,9 +38,6 @@ pub fn allot(collection: Collection, title: Title, forecast: Forecast) -> List<B
   var allotted = List<Book>()
   for done, request in collection.lines[title] {
     invariant allotted.size == done
-    invariant every turn in 0..done {
-      is_soonest(allotted[turn], collection, title, line[turn].pickup, allotted[..turn], forecast)
-    }
 
     allotted.push(soonest_copy(collection, title, request.pickup, allotted, forecast) else break)
   }

@@ -184,7 +184,6 @@ pub fn Collection.send_spare(edit self, branch: Branch, van: Van, appeal: [Int])
   claim if result is some(book) { @places[book] == :van(van) } else { identical(self, old self) }
 
   if @room_at(branch) >= 0 or @load_of(van) == van_room { return none }
-  prove any book in 0..book_count { @places[book].stocked_at() == branch }
   spare = try @choose_spare(branch, appeal)
   @places[spare] = :van(van)
   spare

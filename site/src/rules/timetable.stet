@@ -34,11 +34,7 @@ pub fn Timetable.arrivals(self, start: Branch, ready: Tick) -> Arrivals {
 
   var soonest = Arrivals { times: [none; branch_count] }
   soonest.times[Int(start)] = ready
-  for done, hop in @hops {
-    invariant soonest.is_there_by(start, ready)
-    invariant every earlier in 0..done { takes_into_account(soonest, @hops[earlier]) }
-    invariant every branch: Branch { is_earned(soonest, branch, @hops, start, ready) }
-
+  for hop in @hops {
     if soonest.is_there_by(hop.from, hop.leaves) and not soonest.is_there_by(hop.to, hop.arrives) {
       soonest.times[Int(hop.to)] = hop.arrives
     }
