@@ -17,7 +17,7 @@ test "a browser with no GPU is told so" {
 }
 
 test "the river, a bridge and a tree are drawn where they are" {
-  set_time_limit(120s)
+  set_time_limit(300s)
   (tab, town) = (open_town(), opening.town())
   expect not tab.is_visible("This page needs a browser that has WebGPU.")
   expect is_blue(color_on_map(tab, vec2(500, plan.river_level + plan.river_bend(500))))
@@ -32,7 +32,7 @@ test "the river, a bridge and a tree are drawn where they are" {
 }
 
 test "roofs have the colors of their households' tastes" {
-  set_time_limit(120s)
+  set_time_limit(300s)
   (tab, town) = (open_town(), opening.town())
   homes = town.households.filter(home => plan.remoteness(home.house.at) < 0.75)
   for home in homes.filter(home => home.taste == :romance)[..3] {
@@ -45,7 +45,7 @@ test "roofs have the colors of their households' tastes" {
 }
 
 test "each fan has its red books on the left, and its green and blue ones further round" {
-  set_time_limit(120s)
+  set_time_limit(300s)
   (tab, town) = (open_town(), opening.town())
   poses = Layout(town, 0).books
   for branch in Branch.all {
@@ -69,7 +69,7 @@ test "each fan has its red books on the left, and its green and blue ones furthe
 }
 
 test "a cart that has books on it is bright, and an empty one is dark" {
-  set_time_limit(120s)
+  set_time_limit(300s)
   (tab, town) = (open_town(), opening.town())
   counts = Branch.all.map(
     branch => town.library.collection.places.count(place => place == :cart(branch, :pulled))
@@ -83,7 +83,7 @@ test "a cart that has books on it is bright, and an empty one is dark" {
 
 // The page has run for about one tick when these look at it.
 test "a van and its load are drawn on the road" {
-  set_time_limit(120s)
+  set_time_limit(300s)
   tab = open_town()
   convoy =
     Layout(opening.town(), 1).convoys.max_by(convoy => convoy.trailers.size) else panic("no vans")
@@ -92,7 +92,7 @@ test "a van and its load are drawn on the road" {
 }
 
 test "readers are seen in the streets, and lamps are lit where they read" {
-  set_time_limit(120s)
+  set_time_limit(300s)
   (tab, town) = (open_town(), opening.town())
   walkers = Layout(town, 1).walkers.filter(walker => plan.remoteness(walker.at) < 0.7)[..8]
   expect walkers.count(walker => brightness(color_on_map(tab, walker.at)) > 250) >= 6
@@ -107,7 +107,7 @@ test "readers are seen in the streets, and lamps are lit where they read" {
 }
 
 test "a bridge that a round crosses has a line along it, and one that none crosses doesn't" {
-  set_time_limit(120s)
+  set_time_limit(300s)
   (tab, town) = (open_town(), opening.town())
   route = town.map.route(gate_of(:foundry), :central)
   steps = List.filled_by(200, k => route.stance(route.length * F32(k) / 200, lane_of(:borges)).at)

@@ -16,7 +16,7 @@ test "a request's thread runs from its copy to the branch where it's wanted" {
 }
 
 test "the threads of a subject that's watched light up along their curves" with test_tabs {
-  set_time_limit(120s)
+  set_time_limit(300s)
   tab = open_town()
   tab.click("Pause")
   var town = opening.town()

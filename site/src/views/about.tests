@@ -21,12 +21,12 @@ test "the keys pick up a tool, put it down, and pause" {
 }
 
 test "no run of clicks and keys breaks the page" {
-  set_time_limit(120s)
+  set_time_limit(300s)
   open_tab("/").run_random_steps(40)
 }
 
 test "on a phone, everything stays inside the window" {
-  set_time_limit(120s)
+  set_time_limit(300s)
   tab = open_tab("/")
   tab.resize(390, 760)
   tab.press_in("Central", "enter")

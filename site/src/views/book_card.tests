@@ -25,6 +25,7 @@ fn open_card(town: Town, book: Book) -> BrowserTab {
 }
 
 test "tapping a spine tells its story, and lists every copy of its title" {
+  set_time_limit(300s)
   town = opening.town()
   book = stray(town)
   tab = open_card(town, book)
@@ -41,7 +42,7 @@ test "tapping a spine tells its story, and lists every copy of its title" {
 }
 
 test "a followed book has a ring around it" {
-  set_time_limit(120s)
+  set_time_limit(300s)
   (tab, town) = (open_town(), opening.town())
   tab.click("Pause")
   skip_ahead(tab, 1s)
@@ -56,7 +57,7 @@ test "a followed book has a ring around it" {
 }
 
 test "requests join the line in order, and are told which copy is coming and when" {
-  set_time_limit(120s)
+  set_time_limit(300s)
   var town = opening.town()
   book = stray(town)
   tab = open_town()

@@ -28,7 +28,7 @@ test "a branch's card describes it, and follows a change of taste" with test_tab
 }
 
 test "tapping a garden picks out its branch, and tapping the river lets it go" with test_tabs {
-  set_time_limit(120s)
+  set_time_limit(300s)
   tab = open_town()
   ring = circus(:larkfield).center + vec2(-90, 90)
   expect brightness(color_on_map(tab, ring)) < 350

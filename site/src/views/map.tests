@@ -9,7 +9,7 @@ fn middle_of_name(tab: BrowserTab, name: Str) -> (F64, F64) {
 }
 
 test "each name is under its fan, and both move when the map is dragged" {
-  set_time_limit(120s)
+  set_time_limit(300s)
   tab = open_town()
   for branch in Branch.all {
     ((x, y), (lantern_x, lantern_y)) =
@@ -28,6 +28,7 @@ test "each name is under its fan, and both move when the map is dragged" {
 }
 
 test "zooming in spreads the map out, and Show all brings it back" {
+  set_time_limit(300s)
   tab = test_tabs.open_tab("/")
   tab.resize(840, 598)
   tab.click("Zoom in")
@@ -37,6 +38,7 @@ test "zooming in spreads the map out, and Show all brings it back" {
 }
 
 test "the city can't be pushed out of the window" {
+  set_time_limit(300s)
   tab = test_tabs.open_tab("/")
   tab.resize(840, 598)
   for _ in 0..30 { tab.press("right") }

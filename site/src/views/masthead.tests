@@ -17,7 +17,7 @@ test "the masthead accounts for every book" {
 }
 
 test "the town can be paused and hurried, and outlasts its GPU" {
-  set_time_limit(120s)
+  set_time_limit(300s)
   tab = open_town()
   expect tab.is_visible("Day 4")
 

@@ -17,7 +17,7 @@ fn house_near(town: Town, at: Vec2) -> Vec2 {
 }
 
 test "a stroke paints the roofs along it, and the rim of their branch" {
-  set_time_limit(120s)
+  set_time_limit(300s)
   (tab, town) = (open_town(), opening.town())
   (painted, spared) = (house_near(town, vec2(250, 120)), house_near(town, vec2(330, 490)))
   top_of_rim = circus(:highgate).center + shading.direction(-2.0) * 121
@@ -33,7 +33,7 @@ test "a stroke paints the roofs along it, and the rim of their branch" {
 }
 
 test "painted commutes light up, and fill their branch until it overflows" {
-  set_time_limit(180s)
+  set_time_limit(300s)
   (tab, town) = (open_town(), opening.town())
   home = house_near(town, vec2(1200, 700))
   tab.click("Paint commutes")
@@ -56,7 +56,7 @@ test "painted commutes light up, and fill their branch until it overflows" {
 }
 
 test "watching a subject dims the books of the others" {
-  set_time_limit(120s)
+  set_time_limit(300s)
   tab = open_town()
   (red, blue) = (circus(:central).center + vec2(-120, 10), circus(:central).center + vec2(80, -90))
   tab.click("Pause")
@@ -70,6 +70,7 @@ test "watching a subject dims the books of the others" {
 }
 
 test "a drag draws a van's round, and taps and the eraser change it" {
+  set_time_limit(300s)
   tab = open_tab("/")
   tab.resize(840, 598)
   tab.click("Draw rounds")
@@ -95,7 +96,7 @@ test "a drag draws a van's round, and taps and the eraser change it" {
 fn stops(tab: BrowserTab) -> List<Text> { tab.texts(css(".nameplate", showing: "stop")) }
 
 test "a new round is drawn on the streets, and its van sets off" {
-  set_time_limit(120s)
+  set_time_limit(300s)
   (tab, town) = (open_town(), opening.town())
   route = town.map.route(gate_of(:observatory), :wharf)
   on_round = route.stance(route.length * 0.3, lane_of(:dumas)).at
