@@ -2,7 +2,7 @@
 // Collection through these methods, so the laws in laws.stet hold whatever they do.
 import ./catalog { Book, Title, book_count, copies_of, title_count, title_of }
 import ./laws
-import ./network { Branch, Reader, Tick, Van, van_room }
+import ./network { Branch, Reader, Tick, Van, patience, ticks_per_day, van_room }
 
 pub type Place = shelf(Branch) | cart(Branch, Cart) | van(Van) | reader(Reader)
 
@@ -18,6 +18,7 @@ pub type Collection { pub readonly places: List<Place>, pub readonly lines: List
   where places.size == book_count and lines.size == title_count
   claim every method { laws.books_move_by_hand(old self, self) }
   claim every method { laws.lines_keep_their_order(old self, self) }
+  claim every method except [give_up] { laws.requests_leave_only_when_filled(old self, self) }
   claim every method { laws.holds_go_to_the_front_of_the_line(old self, self) }
   claim every method { laws.nobody_jumps_the_line(old self, self) }
   claim every method { laws.books_are_pulled_only_for_requests(old self, self) }
@@ -82,8 +83,18 @@ pub fn Collection.request(edit self, title: Title, request: Request) {
 }
 
 // Everyone is equally patient, so the reader who gives up is always the one at the front.
-pub fn Collection.give_up(edit self, title: Title) {
-  if not @lines[title].is_empty() { _ = @lines[title].remove(0) }
+// Returns their request, if their time is up.
+pub fn Collection.give_up(edit self, title: Title, now: Tick) -> Request? {
+  spec line = old @lines[title]
+  spec has_waited_five_days = line.size > 0 and now - line[0].asked >= 5 * ticks_per_day
+
+  claim if has_waited_five_days { result == line[0] and @lines[title] == line[1..] }
+  claim if not has_waited_five_days { result is none and identical(self, old self) }
+  claim every other in 0..title_count { other == title or @lines[other] == (old @lines)[other] }
+
+  first = try @lines[title].first()
+  if now - first.asked < patience { return none }
+  @lines[title].remove(0)
 }
 
 // Takes a book out of its branch's stock, if anybody is waiting for its title.

@@ -34,10 +34,11 @@ test "a later request waits its turn, even if its copy is there first" {
   expect collection.lines[1].is_empty()
 }
 
-test "the line moves up when its first reader gives up" {
+test "the line moves up when its first reader gives up, which takes five days" {
   var collection = with_two_waiting()
   collection.pull(7)
-  collection.give_up(1)
+  expect collection.give_up(1, 5 * ticks_per_day - 1) is none
+  expect collection.give_up(1, 5 * ticks_per_day)?.reader == 10
   expect collection.fill(7)?.reader == 20
 }
 

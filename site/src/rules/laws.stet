@@ -32,6 +32,20 @@ pub spec fn lines_keep_their_order(was: Collection, now: Collection) -> Bool {
   }
 }
 
+// A line only gets shorter when a copy goes on hold for the reader who leaves it.
+pub spec fn requests_leave_only_when_filled(was: Collection, now: Collection) -> Bool {
+  every title in 0..title_count {
+    line = was.lines[title]
+    if now.lines[title].size < line.size {
+      any book in 0..book_count {
+        title_of(book) == title
+          and now.places[book] != was.places[book]
+          and now.places[book] == :cart(line[0].pickup, :held(line[0].reader))
+      }
+    }
+  }
+}
+
 // A book is only ever held for the oldest request for its title, at the branch that they chose, and
 // that takes the request out of the line.
 pub spec fn holds_go_to_the_front_of_the_line(was: Collection, now: Collection) -> Bool {

@@ -30,4 +30,7 @@ pub type Reader = Size
 pub type Tick = Int
 pub const ticks_per_day = 240
 
+// How long a reader waits for a request before giving up on it.
+pub const patience = 5 * ticks_per_day
+
 expect Branch.all.size == branch_count

@@ -3,12 +3,9 @@ import ../city/streets { Streets }
 import ../rules/allotment { Forecast, allot }
 import ../rules/catalog { Book, Title, book_count, title_count }
 import ../rules/collection { Collection, Request }
-import ../rules/network { Branch, Tick, Van, ticks_per_day }
+import ../rules/network { Branch, Tick, Van, patience }
 import ../rules/timetable { Hop, Timetable }
 import ./fleet { Fleet }
-
-// How long a reader waits for a request before giving up on it.
-pub const patience = 5 * ticks_per_day
 
 // The longest that a book lies on a returns cart.
 const shelving_ticks = 40
@@ -34,6 +31,9 @@ pub fn Library.new(take collection: Collection, streets: Streets) -> Library {
 
 // `appeal` says how much a branch would like to have a book.
 pub fn Library.tick(edit self, appeal: fn(Branch, Book) -> Int) -> List<Notice> {
+  claim @now == old @now + 1
+  claim before Collection.give_up(_, _, time) { time == old @now + 1 }
+
   @now += 1
 
   // A van that calls is emptied, and then loaded with whatever should go on. Every van is emptied
@@ -76,9 +76,8 @@ fn Library.work_through_lines(edit self, forecast: Forecast) -> List<Notice> {
   var notices = List<Notice>()
   last_errands = replace(edit @errands, [])
   for title in 0..title_count {
-    while @collection.lines[title].first() is some(request) and @now - request.asked >= patience {
+    while @collection.give_up(title, @now) is some(request) {
       notices.push(Notice { request, is_filled: false })
-      @collection.give_up(title)
     }
 
     if not @collection.lines[title].is_empty() { @serve_line(title, forecast, edit notices) }

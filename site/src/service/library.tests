@@ -1,3 +1,5 @@
+import ../rules/network { ticks_per_day }
+
 // Title 0 has its copies at these branches, and the last of them has any that are left over. The
 // other books are out on loan, apart from `stock` of them at Highgate.
 fn library_with(copies: [Branch], stock: Int = 0) -> Library {
@@ -73,12 +75,20 @@ test "a book changes vans, and a later request nearby waits for it to arrive" {
   expect (first, second) == (1, 2) and at == also_at
 }
 
-test "a reader whom no van can reach gives up, and the line moves on" {
+test "a reader whom no van can reach gives up after five days, and the line moves on" {
   var library = library_with([:highgate])
   library.ask(1, :foundry)
   _ = library.run(10)
   library.ask(2, :highgate)
-  expect library.run(patience) == [(1, patience, false), (2, patience, true)]
+  five_days = 5 * ticks_per_day
+  expect library.run(6 * ticks_per_day) == [(1, five_days, false), (2, five_days, true)]
+}
+
+test "readers who asked together give up together" {
+  var library = library_with([:highgate])
+  for reader in 1..=2 { library.ask(reader, :foundry) }
+  five_days = 5 * ticks_per_day
+  expect library.run(6 * ticks_per_day) == [(1, five_days, false), (2, five_days, false)]
 }
 
 test "a pulled copy goes back on the shelf when its round is rubbed out" {

@@ -2,8 +2,7 @@
 import ../city/plan { circus }
 import ../rules/catalog { Subject, copies_of }
 import ../rules/collection { Collection, Place }
-import ../rules/network { Branch, Van }
-import ../service/library { patience }
+import ../rules/network { Branch, Van, ticks_per_day }
 import ./opening
 import ./town { Brush, Town }
 
@@ -61,7 +60,7 @@ fn expect_nobody_to_be_dropped(before: Collection, town: Town) {
         place == :cart(request.pickup, :held(request.reader)) or place == :reader(request.reader)
       })
 
-      expect is_served or town.now() - request.asked == patience
+      expect is_served or town.now() - request.asked == 5 * ticks_per_day
     }
   }
 }
@@ -99,7 +98,7 @@ test "when every van is parked, they're emptied and the lines run out" {
   set_time_limit(120s)
   var town = opening.town()
   for van in Van.all { meddle(edit town, :round(van, [])) }
-  watch(edit town, patience + 1)
+  watch(edit town, 5 * ticks_per_day + 1)
   expect town.library.collection.places.all(place => place is not :van(_) | :cart(_, :pulled))
   expect town.library.collection.lines.all(line => line.is_empty())
 }
