@@ -180,6 +180,8 @@ fn Collection.choose_spare(self, branch: Branch, appeal: [Int]) -> Book? {
     not laws.has_duplicates(self, branch)
   }
 
+  claim if result is some(spare) { laws.appeals_least(self, spare, branch, appeal) }
+
   stock = @stock_at(branch)
   duplicates = stock.filter(book => @has_twin_at(book, branch))
   candidates = if duplicates.is_empty() { stock } else { duplicates }
@@ -193,6 +195,7 @@ pub fn Collection.send_spare(edit self, branch: Branch, van: Van, appeal: [Int])
   claim (result is not none) == (old @room_at(branch) < 0 and old @load_of(van) < van_room)
   claim if result is some(book) { (old @places)[book].stocked_at() == branch }
   claim if result is some(book) { @places[book] == :van(van) } else { identical(self, old self) }
+  claim if result is some(book) { laws.appeals_least(old self, book, branch, appeal) }
 
   if @room_at(branch) >= 0 or @load_of(van) == van_room { return none }
   spare = try @choose_spare(branch, appeal)

@@ -1,6 +1,6 @@
 // What no change to a Collection may do. Each law compares the collection before and after, and is
 // proved of every method, including any that's added later. None of this code runs.
-import ./catalog { book_count, title_count, title_of }
+import ./catalog { Book, book_count, title_count, title_of }
 import ./collection { Collection, Place }
 import ./network { Branch }
 
@@ -113,12 +113,29 @@ spec fn stocks_title(collection: Collection, branch: Branch, title: Int) -> Bool
 }
 
 pub spec fn has_duplicates(collection: Collection, branch: Branch) -> Bool {
-  any book in 0..book_count {
-    any other in 0..book_count {
-      other != book
-        and title_of(other) == title_of(book)
-        and is_stock(collection.places[book], branch)
-        and is_stock(collection.places[other], branch)
+  any book in 0..book_count { is_duplicate(collection, book, branch) }
+}
+
+spec fn is_duplicate(collection: Collection, book: Book, branch: Branch) -> Bool {
+  is_stock(collection.places[book], branch) and any other in 0..book_count {
+    other != book
+      and title_of(other) == title_of(book)
+      and is_stock(collection.places[other], branch)
+  }
+}
+
+// Of the books that a branch may send, it would miss none less than this one.
+pub spec fn appeals_least(
+  collection: Collection,
+  spare: Book,
+  branch: Branch,
+  appeal: [Int],
+) -> Bool {
+  require appeal.size == book_count
+
+  every book in 0..book_count {
+    if is_stock(collection.places[book], branch) and appeal[book] < appeal[spare] {
+      is_duplicate(collection, spare, branch) and not is_duplicate(collection, book, branch)
     }
   }
 }

@@ -1,8 +1,9 @@
 // A visitor meddles at random while the whole town runs, and these watch from the outside.
 import ../city/plan { circus }
-import ../rules/catalog { Subject, copies_of }
+import ../rules/catalog { Subject, copies_of, subject_of, title_of }
 import ../rules/collection { Collection, Place }
 import ../rules/network { Branch, Van, ticks_per_day }
+import ../rules/timetable { Hop }
 import ./opening
 import ./town { Brush, Town }
 
@@ -75,6 +76,35 @@ fn expect_nothing_to_be_stranded(town: Town) {
   }
 }
 
+// How many more households like each subject around a van's next stop than around this one.
+fn gain_in_readers(town: Town, hop: Hop) -> List<Int> {
+  Subject.all.map(subject => {
+    fans = town.households.filter(home => home.taste == subject).map(home => home.house.local)
+    fans.count(local => local == hop.to) - fans.count(local => local == hop.from)
+  })
+}
+
+// No duplicate stays behind that would have found more readers than a spare that went.
+fn expect_spares_to_follow_tastes(before: Collection, town: Town) {
+  now = town.library.collection
+  for van in Van.all {
+    branch = calling_at(town, van) else continue
+    gains = gain_in_readers(town, town.library.fleet.duty(van).hop)
+    spares = catalog.books().filter(book => {
+      now.places[book] == :van(van) and not town.library.errands.any(errand => errand.book == book)
+    })
+
+    least_gain = spares.map(book => gains[Int(subject_of(title_of(book)))]).min() else continue
+    for title in 0..catalog.title_count {
+      stayed = copies_of(title).count(book => {
+        before.places[book].stocked_at() == branch and now.places[book].stocked_at() == branch
+      })
+
+      if stayed > 1 { expect gains[Int(subject_of(title))] <= least_gain }
+    }
+  }
+}
+
 fn watch(edit town: Town, ticks: Int) {
   for _ in 0..ticks {
     before = copy town.library.collection
@@ -82,6 +112,7 @@ fn watch(edit town: Town, ticks: Int) {
     expect_vans_to_be_present(before, town)
     expect_nobody_to_be_dropped(before, town)
     expect_nothing_to_be_stranded(town)
+    expect_spares_to_follow_tastes(before, town)
   }
 }
 

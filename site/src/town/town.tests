@@ -79,6 +79,30 @@ test "a commute drains one branch into another" {
   expect town.library.collection.room_at(:larkfield) < -100
 }
 
+// Everybody reads history, apart from those around Larkfield and the Foundry. Commuters fill
+// Larkfield with history, and then a van takes one load of spares from there to the Foundry.
+fn first_spares(at_larkfield: Subject, at_foundry: Subject) -> List<Subject> {
+  var town = Town(1, _ => :history)
+  town.paint_taste(around(:larkfield), at_larkfield)
+  town.paint_taste(around(:foundry), at_foundry)
+  town.paint_commute(around(:wharf), :larkfield)
+  town.run(10 * ticks_per_day)
+  town.library.fleet.set_round(:austen, [:larkfield, :foundry])
+  while town.library.fleet.duty(:austen).hop.from != :larkfield { town.tick() }
+
+  library = town.library
+  load = catalog.books().filter(book => library.collection.places[book] == :van(:austen))
+  spares = load.filter(book => not library.errands.any(errand => errand.book == book))
+  spares.map(book => subject_of(title_of(book)))
+}
+
+test "a branch keeps what its streets like, and sends what the next stop's streets like" {
+  for (kept, sent) in [(Subject.poetry, Subject.travel), (:travel, :poetry)] {
+    spares = first_spares(kept, sent)
+    expect spares.size > 30 and not spares.has(kept) and spares.has(sent)
+  }
+}
+
 test "a commute can be painted out, and none leads to a household's own branch" {
   var town = plain_town()
   town.paint_commute(around(:wharf), :wharf)
