@@ -3,7 +3,7 @@ import ../city/streets { Streets }
 import ../rules/allotment { Forecast, allot }
 import ../rules/catalog { Book, Title, book_count, title_count }
 import ../rules/collection { Collection, Request }
-import ../rules/network { Branch, Tick, Van, patience }
+import ../rules/network { Branch, Reader, Tick, Van, patience }
 import ../rules/timetable { Hop, Timetable }
 import ./fleet { Fleet }
 
@@ -19,8 +19,8 @@ pub data Notice { request: Request, is_filled: Bool }
 // `errands` is worked out afresh on every tick. So if a nearer copy is returned, or a round is
 // redrawn, each request still has the copy that can now reach it soonest.
 pub type Library {
-  pub collection: Collection,
-  pub fleet: Fleet,
+  pub readonly collection: Collection,
+  pub readonly fleet: Fleet,
   pub readonly errands: List<Errand> = [],
   pub readonly now: Tick = 0,
 }
@@ -28,6 +28,27 @@ pub type Library {
 pub fn Library.new(take collection: Collection, streets: Streets) -> Library {
   Library { collection, fleet: Fleet(streets) }
 }
+
+pub fn Library.set_round(edit self, van: Van, stops: [Branch]) { @fleet.set_round(van, stops) }
+
+// ## At the desk
+
+pub fn Library.lend(edit self, book: Book, reader: Reader, branch: Branch) -> Bool {
+  @collection.lend(book, reader, branch)
+}
+
+pub fn Library.take_back(edit self, book: Book, branch: Branch) {
+  @collection.take_back(book, branch)
+}
+
+pub fn Library.request(edit self, title: Title, reader: Reader, pickup: Branch) {
+  claim @collection.lines[title]
+    == old @collection.lines[title] + [Request { reader, pickup, asked: @now }]
+
+  @collection.request(title, Request { reader, pickup, asked: @now })
+}
+
+// ## Each tick
 
 // `appeal` says how much a branch would like to have a book.
 pub fn Library.tick(edit self, appeal: fn(Branch, Book) -> Int) -> List<Notice> {

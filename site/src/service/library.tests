@@ -10,7 +10,7 @@ fn library_with(copies: [Branch], stock: Int = 0) -> Library {
 }
 
 fn Library.ask(edit self, reader: Size, pickup: Branch, title: Title = 0) {
-  @collection.request(title, Request { reader, pickup, asked: @now })
+  @request(title, reader, pickup)
 }
 
 // Each reader who gets a notice in this many ticks, with when, and whether the request was filled.
@@ -27,7 +27,7 @@ fn Library.run(edit self, ticks: Int) -> List<(Size, Tick, Bool)> {
 
 test "a request takes the farther copy, if its van comes sooner" {
   var library = library_with([:old_market, :larkfield])
-  library.fleet.set_round(:austen, [:larkfield, :wharf, :highgate, :old_market])
+  library.set_round(:austen, [:larkfield, :wharf, :highgate, :old_market])
   library.ask(1, :wharf)
   _ = library.run(600)
   expect library.collection.places[0] == :shelf(:old_market)
@@ -37,7 +37,7 @@ test "a request takes the farther copy, if its van comes sooner" {
 // When a lone request is first said to be due, and when it's really filled.
 fn time_to_fill(copies: [Branch], pickup: Branch, rounds: [List<Branch>]) -> (Tick?, Tick?) {
   var library = library_with(copies)
-  for k, round in rounds { library.fleet.set_round(Van.all[k], round) }
+  for k, round in rounds { library.set_round(Van.all[k], round) }
   library.ask(1, pickup)
   if library.run(1) is [(_, at, _)] { return (at, at) }
   foretold = library.errands.first()?.arrival
@@ -67,8 +67,8 @@ test "a request is filled when foretold, and as soon as either copy alone could 
 
 test "a book changes vans, and a later request nearby waits for it to arrive" {
   var library = library_with([:highgate])
-  library.fleet.set_round(:austen, [:central, :highgate])
-  library.fleet.set_round(:borges, [:central, :foundry])
+  library.set_round(:austen, [:central, :highgate])
+  library.set_round(:borges, [:central, :foundry])
   library.ask(1, :foundry)
   library.ask(2, :highgate)
   [(first, at, true), (second, also_at, true)] = library.run(800) else panic("two should be filled")
@@ -93,19 +93,19 @@ test "readers who asked together give up together" {
 
 test "a pulled copy goes back on the shelf when its round is rubbed out" {
   var library = library_with([:highgate])
-  library.fleet.set_round(:austen, [:wharf, :highgate])
+  library.set_round(:austen, [:wharf, :highgate])
   library.ask(1, :wharf)
   _ = library.run(5)
   expect library.collection.places[0] == :cart(:highgate, :pulled)
 
-  library.fleet.set_round(:austen, [])
+  library.set_round(:austen, [])
   _ = library.run(50)
   expect library.collection.places[0] == :shelf(:highgate)
 }
 
 test "spare room on a van relieves an overflowing branch, and no more than that" {
   var library = library_with([:central], stock: Branch.highgate.room + 100)
-  library.fleet.set_round(:austen, [:highgate, :wharf])
+  library.set_round(:austen, [:highgate, :wharf])
   _ = library.run(1000)
   expect library.collection.room_at(:highgate) == 0
   expect library.collection.stock_at(:wharf).size == 100
@@ -113,7 +113,7 @@ test "spare room on a van relieves an overflowing branch, and no more than that"
 
 test "requested books board before spares" {
   var library = library_with([:highgate], stock: 500)
-  library.fleet.set_round(:austen, [:highgate, :wharf])
+  library.set_round(:austen, [:highgate, :wharf])
   library.ask(1, :wharf, title: 80)
   while library.collection.load_of(:austen) == 0 { _ = library.run(1) }
   expect library.collection.load_of(:austen) == 60
@@ -122,7 +122,7 @@ test "requested books board before spares" {
 
 test "when a van can't take every request, the oldest go first and the rest take the next" {
   var library = library_with([:highgate], stock: 600)
-  library.fleet.set_round(:austen, [:highgate, :wharf])
+  library.set_round(:austen, [:highgate, :wharf])
   for title in reverse 0..62 {
     library.ask(title, :wharf, title: title)
     _ = library.run(1)
@@ -135,7 +135,7 @@ test "when a van can't take every request, the oldest go first and the rest take
 
 test "the spares that go are those that the next stop would like" {
   var library = library_with([:central], stock: Branch.highgate.room + 2)
-  library.fleet.set_round(:austen, [:highgate, :wharf])
+  library.set_round(:austen, [:highgate, :wharf])
   for _ in 0..400 {
     _ = library.tick((branch, book) => if branch == :wharf and book is 100 | 200 { 1 } else { 0 })
   }

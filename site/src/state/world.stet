@@ -29,7 +29,7 @@ pub fn pass_time(seconds: F64) {
 
 pub fn set_pace(pace: Pace) { @pace = pace }
 
-pub fn set_round(van: Van, stops: [Branch]) { @town.library.fleet.set_round(van, stops) }
+pub fn set_round(van: Van, stops: [Branch]) { @town.set_round(van, stops) }
 
 pub fn paint_taste(brush: Brush, taste: Subject) { @town.paint_taste(brush, taste) }
 

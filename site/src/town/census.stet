@@ -1,5 +1,6 @@
 // Counts of where the books are, for showing.
 import ../rules/catalog { subject_count }
+import ../rules/collection { Collection }
 import ../rules/network { Branch }
 import ./chronicle { Survey }
 import ./town { Town }
@@ -14,9 +15,11 @@ pub data Tally {
   strays: Int = 0,
 }
 
-pub fn of_town(town: Town) -> Tally {
+pub fn of_town(town: Town) -> Tally { count_books(town.library.collection, town.homes) }
+
+fn count_books(collection: Collection, homes: [Branch]) -> Tally {
   var tally = Tally {}
-  for book, place in town.library.collection.places {
+  for book, place in collection.places {
     match place {
       :shelf(_) => tally.on_shelves += 1
       :cart(_, _) => tally.on_carts += 1
@@ -26,7 +29,7 @@ pub fn of_town(town: Town) -> Tally {
 
     branch = place.stocked_at() else continue
     tally.in_stock += 1
-    if branch != town.homes[book] { tally.strays += 1 }
+    if branch != homes[book] { tally.strays += 1 }
   }
 
   tally

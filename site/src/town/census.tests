@@ -12,13 +12,14 @@ test "likeness compares proportions, and not sizes" {
 expect percent(2, 3) == 67 and percent(1, 3) == 33
 
 test "each kind of place is counted, and so is a book that has strayed" {
-  var town = Town(1, _ => :poetry)
-  elsewhere = if town.homes[0] == :wharf { Branch.central } else { :wharf }
-  for book in 0..3 {
-    expect town.library.collection.lend(book, 1, town.homes[book])
-  }
+  town = Town(1, _ => :poetry)
+  expect of_town(town) == Tally { on_shelves: 2592, in_stock: 2592 }
 
-  town.library.collection.take_back(0, elsewhere)
-  expect of_town(town)
+  var collection = copy town.library.collection
+  elsewhere = if town.homes[0] == :wharf { Branch.central } else { :wharf }
+  for book in 0..3 { expect collection.lend(book, 1, town.homes[book]) }
+
+  collection.take_back(0, elsewhere)
+  expect count_books(collection, town.homes)
     == Tally { on_shelves: 2589, on_carts: 1, with_readers: 2, in_stock: 2590, strays: 1 }
 }

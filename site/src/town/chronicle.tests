@@ -8,7 +8,7 @@ test "a long history is thinned out evenly, and keeps its beginning" {
   var chronicle = Chronicle(library.collection)
   for tick in 1..=4800 {
     // One book leaves every 30 ticks, so the stock says when a survey was taken.
-    if tick % 30 == 0 { expect library.collection.lend(tick / 30, 1, :wharf) }
+    if tick % 30 == 0 { expect library.lend(tick / 30, 1, :wharf) }
     notices = library.tick((_, _) => 0)
     chronicle.observe(library, notices)
   }
@@ -38,9 +38,9 @@ test "a book is stamped by each new branch that shelves it, and keeps its last e
   ]
 
   for next in journey {
-    expect library.collection.lend(5, 1, here)
-    library.collection.take_back(5, next)
-    library.collection.shelve(5)
+    expect library.lend(5, 1, here)
+    library.take_back(5, next)
+    while library.collection.places[5] is not :shelf(_) { _ = library.tick((_, _) => 0) }
     chronicle.observe(library, [])
     here = next
   }

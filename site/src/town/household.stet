@@ -5,7 +5,6 @@ import ../city/plan { circus }
 import ../city/route { Route }
 import ../city/streets { Streets }
 import ../rules/catalog { Book, Subject, Title, copies_of, title_in, titles_per_subject }
-import ../rules/collection { Request }
 import ../rules/network { Branch, Reader, Tick }
 import ../service/library { Library, Notice }
 
@@ -73,7 +72,7 @@ fn Household.ticks_at_home(self, edit rng: Rng) -> Tick {
 
 fn Household.visit(edit self, branch: Branch, edit library: Library, edit rng: Rng) {
   has_come_to_return = not @bag.is_empty()
-  for book in replace(edit @bag, []) { library.collection.take_back(book, branch) }
+  for book in replace(edit @bag, []) { library.take_back(book, branch) }
 
   if @has_hold and branch == @house.local {
     if @awaited is some(title) { _ = @borrow(title, branch, edit library) }
@@ -108,7 +107,7 @@ fn Household.borrow(edit self, title: Title, branch: Branch, edit library: Libra
   // A copy that's held for them comes first, or it would be left on the cart for good.
   held = copies_of(title).filter(book => library.collection.places[book] is :cart(_, :held(_)))
   for book in held + copies_of(title) {
-    if library.collection.lend(book, @reader, branch) {
+    if library.lend(book, @reader, branch) {
       @bag.push(book)
       return true
     }
@@ -120,12 +119,7 @@ fn Household.borrow(edit self, title: Title, branch: Branch, edit library: Libra
 // A household has one request at a time, which it collects from its local branch.
 pub fn Household.ask_for(edit self, title: Title, edit library: Library) -> Bool {
   if @awaited is not none { return false }
-  library.collection.request(title, Request {
-    reader: @reader,
-    pickup: @house.local,
-    asked: library.now,
-  })
-
+  library.request(title, @reader, @house.local)
   @awaited = title
   true
 }

@@ -17,7 +17,7 @@ fn around(branch: Branch) -> Brush { Brush { center: circus(branch).center, radi
 
 fn meddle(edit town: Town, meddling: Meddling) {
   match meddling {
-    :round(van, stops) => town.library.fleet.set_round(van, stops)
+    :round(van, stops) => town.set_round(van, stops)
     :taste(branch, subject) => town.paint_taste(around(branch), subject)
     :commute(branch, to) => town.paint_commute(around(branch), to)
     :request(title, pickup) => town.request(title % 3, pickup)

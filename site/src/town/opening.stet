@@ -41,9 +41,9 @@ fn taste_at(at: Vec2) -> Subject {
 // are people in the streets.
 pub fn town() -> Town {
   var town = Town(1, taste_at)
-  town.library.fleet.set_round(:austen, [:central, :observatory, :highgate, :wharf])
-  town.library.fleet.set_round(:borges, [:larkfield, :foundry, :central])
-  town.library.fleet.set_round(:christie, [:old_market, :wharf, :central, :foundry])
+  town.set_round(:austen, [:central, :observatory, :highgate, :wharf])
+  town.set_round(:borges, [:larkfield, :foundry, :central])
+  town.set_round(:christie, [:old_market, :wharf, :central, :foundry])
   town.paint_commute(Brush { center: vec2(450, 330), radius: 90 }, :central)
   town.paint_commute(Brush { center: vec2(1690, 480), radius: 100 }, :foundry)
   town.paint_commute(Brush { center: vec2(640, 850), radius: 90 }, :central)

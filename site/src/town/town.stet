@@ -5,7 +5,7 @@ import ../city/lots { Lots, Tree }
 import ../city/streets { Streets }
 import ../rules/catalog { Book, Subject, Title, subject_of, title_of }
 import ../rules/collection { Collection }
-import ../rules/network { Branch, Tick }
+import ../rules/network { Branch, Tick, Van }
 import ../service/library { Library }
 import ./chronicle { Chronicle }
 import ./household { Household }
@@ -17,11 +17,13 @@ pub type Town {
   pub readonly trees: List<Tree>,
   pub readonly homes: List<Branch>,
   pub readonly households: List<Household>,
-  pub library: Library,
+  pub readonly library: Library,
   pub readonly tastes: List<List<Int>> = [],
   pub readonly chronicle: Chronicle,
   rng: Rng,
 }
+  // A town keeps the collection that it was founded with.
+  claim every method { Collection.new never called }
 
 // Every branch starts with an even mix of subjects, and every van is parked.
 pub fn Town.new(seed: Int, taste_at: fn(Vec2) -> Subject) -> Town {
@@ -78,6 +80,8 @@ pub fn Town.tick(edit self) {
 pub fn Town.run(edit self, ticks: Int) {
   for _ in 0..ticks { @tick() }
 }
+
+pub fn Town.set_round(edit self, van: Van, stops: [Branch]) { @library.set_round(van, stops) }
 
 // Has somebody who lives near this branch ask for a title.
 pub fn Town.request(edit self, title: Title, pickup: Branch) {

@@ -10,7 +10,7 @@ fn plain_town() -> Town {
 
 fn town_with_one_round() -> Town {
   var town = plain_town()
-  town.library.fleet.set_round(:austen, Branch.all)
+  town.set_round(:austen, Branch.all)
   town
 }
 
@@ -87,7 +87,7 @@ fn first_spares(at_larkfield: Subject, at_foundry: Subject) -> List<Subject> {
   town.paint_taste(around(:foundry), at_foundry)
   town.paint_commute(around(:wharf), :larkfield)
   town.run(10 * ticks_per_day)
-  town.library.fleet.set_round(:austen, [:larkfield, :foundry])
+  town.set_round(:austen, [:larkfield, :foundry])
   while town.library.fleet.duty(:austen).hop.from != :larkfield { town.tick() }
 
   library = town.library
