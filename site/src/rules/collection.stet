@@ -17,6 +17,7 @@ pub data Request { reader: Reader, pickup: Branch, asked: Tick }
 pub type Collection { pub readonly places: List<Place>, pub readonly lines: List<List<Request>> }
   where places.size == book_count and lines.size == title_count
   claim every method { laws.books_move_by_hand(old self, self) }
+  claim every method except [lend, take_back] { laws.loans_stay(old self, self) }
   claim every method { laws.lines_keep_their_order(old self, self) }
   claim every method except [give_up] { laws.requests_leave_only_when_filled(old self, self) }
   claim every method { laws.holds_go_to_the_front_of_the_line(old self, self) }
@@ -27,6 +28,8 @@ pub type Collection { pub readonly places: List<Place>, pub readonly lines: List
   claim every van: Van { @places.count(place => place == :van(van)) <= van_room }
 
 pub fn Collection.new(home_of: fn(Book) -> Branch) -> Collection {
+  claim every place in result.places { place is :shelf(_) }
+
   Collection {
     places: List.filled_by(book_count, book => Place.shelf(home_of(book))),
     lines: List.filled(title_count, []),
@@ -53,6 +56,7 @@ pub fn Collection.lend(edit self, book: Book, reader: Reader, branch: Branch) ->
   }
 
   claim if result { @places[book] == :reader(reader) } else { identical(self, old self) }
+  claim laws.other_loans_stay(old self, self, reader)
 
   is_theirs = @places[book] == :cart(branch, :held(reader))
   is_free = @places[book] == :shelf(branch) and @lines[title_of(book)].is_empty()
@@ -61,11 +65,14 @@ pub fn Collection.lend(edit self, book: Book, reader: Reader, branch: Branch) ->
   true
 }
 
-// A book stays at whichever branch it's returned to.
-pub fn Collection.take_back(edit self, book: Book, branch: Branch) {
-  claim if old @places[book] is :reader(_) { @places[book] == :cart(branch, :returns) }
+// A book stays at whichever branch it's returned to. Only the reader who has it can return it.
+pub fn Collection.take_back(edit self, book: Book, reader: Reader, branch: Branch) {
+  spec is_theirs = old @places[book] == :reader(reader)
 
-  if @places[book] is :reader(_) { @places[book] = :cart(branch, :returns) }
+  claim if is_theirs { @places[book] == :cart(branch, :returns) } else { identical(self, old self) }
+  claim laws.other_loans_stay(old self, self, reader)
+
+  if @places[book] == :reader(reader) { @places[book] = :cart(branch, :returns) }
 }
 
 pub fn Collection.shelve(edit self, book: Book) {

@@ -1,7 +1,7 @@
 test "a book is shelved where it's returned, and not where it came from" {
   var collection = Collection.new(_ => :highgate)
   expect collection.lend(7, 1, :highgate)
-  collection.take_back(7, :wharf)
+  collection.take_back(7, 1, :wharf)
   expect collection.places[7] == :cart(:wharf, :returns)
   collection.shelve(7)
   expect collection.places[7] == :shelf(:wharf)
@@ -13,6 +13,14 @@ test "a book can't be lent twice, or from another branch" {
   expect collection.lend(7, 1, :highgate)
   expect not collection.lend(7, 2, :highgate)
   expect collection.places[7] == :reader(1)
+}
+
+test "a book can only be returned by the reader who has it" {
+  var collection = Collection.new(_ => :highgate)
+  expect collection.lend(7, 1, :highgate)
+  collection.take_back(7, 2, :wharf)
+  collection.take_back(8, 1, :wharf)
+  expect collection.places[7..9] == [:reader(1), :shelf(:highgate)]
 }
 
 // Books 6 to 11 are the copies of title 1.
@@ -79,7 +87,7 @@ test "duplicates are sent before last copies, however much they appeal" {
 test "a duplicate that's waiting to be shelved counts" {
   var collection = Collection.new(book => if book % 6 == 0 { :highgate } else { :central })
   expect collection.lend(601, 1, :central)
-  collection.take_back(601, :highgate)
+  collection.take_back(601, 1, :highgate)
   expect collection.send_spare(:highgate, :austen, by_number) == 600
 }
 

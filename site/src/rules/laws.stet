@@ -2,7 +2,7 @@
 // proved of every method, including any that's added later. None of this code runs.
 import ./catalog { Book, book_count, title_count, title_of }
 import ./collection { Collection, Place }
-import ./network { Branch }
+import ./network { Branch, Reader }
 
 // A book stays where it is, or is passed on by one step. Only a van or a reader can take it to
 // another branch.
@@ -20,6 +20,23 @@ spec fn is_one_step(from: Place, to: Place) -> Bool {
     (:van(_) | :reader(_), :cart(_, :returns)) => true
     else => false
   }
+}
+
+// Nothing is lent or returned.
+pub spec fn loans_stay(was: Collection, now: Collection) -> Bool {
+  every book in 0..book_count { borrower(now.places[book]) == borrower(was.places[book]) }
+}
+
+// Nothing is lent to anybody but this reader, or taken from anybody else.
+pub spec fn other_loans_stay(was: Collection, now: Collection, reader: Reader) -> Bool {
+  every book in 0..book_count {
+    (before, after) = (borrower(was.places[book]), borrower(now.places[book]))
+    after == before or (before is none and after == reader) or (before == reader and after is none)
+  }
+}
+
+spec fn borrower(place: Place) -> Reader? {
+  if place is :reader(reader) { reader } else { none }
 }
 
 // A request only joins a line at the back, and only leaves it from the front.

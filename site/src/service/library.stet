@@ -3,6 +3,7 @@ import ../city/streets { Streets }
 import ../rules/allotment { Forecast, allot }
 import ../rules/catalog { Book, Title, book_count, title_count }
 import ../rules/collection { Collection, Request }
+import ../rules/laws
 import ../rules/network { Branch, Reader, Tick, Van, patience }
 import ../rules/timetable { Hop, Timetable }
 import ./fleet { Fleet }
@@ -24,6 +25,8 @@ pub type Library {
   pub readonly errands: List<Errand> = [],
   pub readonly now: Tick = 0,
 }
+  claim every method except [lend, take_back] { laws.loans_stay(old @collection, @collection) }
+  claim every method except [tick] { @now == old @now }
 
 pub fn Library.new(take collection: Collection, streets: Streets) -> Library {
   Library { collection, fleet: Fleet(streets) }
@@ -37,8 +40,8 @@ pub fn Library.lend(edit self, book: Book, reader: Reader, branch: Branch) -> Bo
   @collection.lend(book, reader, branch)
 }
 
-pub fn Library.take_back(edit self, book: Book, branch: Branch) {
-  @collection.take_back(book, branch)
+pub fn Library.take_back(edit self, book: Book, reader: Reader, branch: Branch) {
+  @collection.take_back(book, reader, branch)
 }
 
 pub fn Library.request(edit self, title: Title, reader: Reader, pickup: Branch) {

@@ -19,7 +19,7 @@ test "each kind of place is counted, and so is a book that has strayed" {
   elsewhere = if town.homes[0] == :wharf { Branch.central } else { :wharf }
   for book in 0..3 { expect collection.lend(book, 1, town.homes[book]) }
 
-  collection.take_back(0, elsewhere)
+  collection.take_back(0, 1, elsewhere)
   expect count_books(collection, town.homes)
     == Tally { on_shelves: 2589, on_carts: 1, with_readers: 2, in_stock: 2590, strays: 1 }
 }

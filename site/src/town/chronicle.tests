@@ -39,7 +39,7 @@ test "a book is stamped by each new branch that shelves it, and keeps its last e
 
   for next in journey {
     expect library.lend(5, 1, here)
-    library.take_back(5, next)
+    library.take_back(5, 1, next)
     while library.collection.places[5] is not :shelf(_) { _ = library.tick((_, _) => 0) }
     chronicle.observe(library, [])
     here = next

@@ -4,7 +4,11 @@ import ../city/lots { House }
 import ../city/plan { circus }
 import ../city/route { Route }
 import ../city/streets { Streets }
-import ../rules/catalog { Book, Subject, Title, copies_of, title_in, titles_per_subject }
+import ../rules/catalog {
+  Book, Subject, Title, book_count, copies_of, title_in, titles_per_subject,
+}
+import ../rules/collection { Collection }
+import ../rules/laws
 import ../rules/network { Branch, Reader, Tick }
 import ../service/library { Library, Notice }
 
@@ -29,6 +33,21 @@ pub type Household {
   has_hold: Bool = false,
   until: Tick,
 }
+  claim every method { @reader == old @reader }
+
+// Its bag has just the books that the collection says are with it.
+pub spec fn has_its_loans(household: Household, collection: Collection) -> Bool {
+  every book in 0..book_count {
+    household.bag.has(book) == (collection.places[book] == :reader(household.reader))
+  }
+}
+
+// A household deals only in its own loans, and can't touch the vans or turn back the clock.
+spec fn minds_its_own_business(reader: Reader, was: Library, now: Library) -> Bool {
+  laws.other_loans_stay(was.collection, now.collection, reader)
+    and now.now == was.now
+    and identical(now.fleet, was.fleet)
+}
 
 pub fn Household.new(reader: Reader, house: House, taste: Subject, edit rng: Rng) -> Household {
   Household { reader, house, taste, until: idle_ticks(edit rng) }
@@ -40,6 +59,15 @@ fn idle_ticks(edit rng: Rng) -> Tick {
 }
 
 pub fn Household.tick(edit self, edit library: Library, map: Streets, edit rng: Rng) {
+  proved require has_its_loans(self, library.collection)
+  claim has_its_loans(self, library.collection)
+  claim minds_its_own_business(@reader, old library, library)
+
+  // The books that it brings back stay at the branch that it has walked to.
+  claim if library.now >= old @until and old @doing is :going(_, branch) {
+    every book in old @bag { library.collection.places[book] == :cart(branch, :returns) }
+  }
+
   if library.now < @until { return }
   match copy @doing {
     :at_home => @set_out(map, library.now)
@@ -71,15 +99,39 @@ fn Household.ticks_at_home(self, edit rng: Rng) -> Tick {
 // ## At the library
 
 fn Household.visit(edit self, branch: Branch, edit library: Library, edit rng: Rng) {
-  has_come_to_return = not @bag.is_empty()
-  for book in replace(edit @bag, []) { library.take_back(book, branch) }
+  proved require has_its_loans(self, library.collection)
+  claim has_its_loans(self, library.collection)
+  claim minds_its_own_business(@reader, old library, library)
+  claim every book in old @bag { library.collection.places[book] == :cart(branch, :returns) }
 
+  has_come_to_return = not @bag.is_empty()
+  @return_books(branch, edit library)
   if @has_hold and branch == @house.local {
     if @awaited is some(title) { _ = @borrow(title, branch, edit library) }
     (@awaited, @has_hold) = (none, false)
   } else if not has_come_to_return {
     @browse(branch, edit library, edit rng)
   }
+}
+
+fn Household.return_books(edit self, branch: Branch, edit library: Library) {
+  proved require has_its_loans(self, library.collection)
+  claim has_its_loans(self, library.collection)
+  claim minds_its_own_business(@reader, old library, library)
+  claim every book in old @bag { library.collection.places[book] == :cart(branch, :returns) }
+
+  for done, book in @bag {
+    invariant minds_its_own_business(@reader, old library, library)
+    invariant every other in 0..book_count {
+      was = (old library).collection.places[other]
+      library.collection.places[other]
+        == if @bag[..done].has(other) { :cart(branch, :returns) } else { was }
+    }
+
+    library.take_back(book, @reader, branch)
+  }
+
+  @bag.clear()
 }
 
 // Neighbors talk, so at any time they all want the same few titles. That's what pulls every copy of
@@ -91,6 +143,8 @@ fn Household.talked_about(self, now: Tick, edit rng: Rng) -> Title {
 
 // They ask for the title that they came for if it isn't in, and may take something else as well.
 fn Household.browse(edit self, branch: Branch, edit library: Library, edit rng: Rng) {
+  proved require has_its_loans(self, library.collection)
+
   wanted = @talked_about(library.now, edit rng)
   is_worth_asking =
     library.fleet.serves(branch) and library.collection.lines[wanted].size < longest_line
@@ -104,6 +158,14 @@ fn Household.browse(edit self, branch: Branch, edit library: Library, edit rng: 
 }
 
 fn Household.borrow(edit self, title: Title, branch: Branch, edit library: Library) -> Bool {
+  proved require has_its_loans(self, library.collection)
+  claim has_its_loans(self, library.collection)
+  claim minds_its_own_business(@reader, old library, library)
+  claim every book in 0..book_count {
+    was = (old library).collection.places[book]
+    if was is :cart(_, :returns) { library.collection.places[book] == was }
+  }
+
   // A copy that's held for them comes first, or it would be left on the cart for good.
   held = copies_of(title).filter(book => library.collection.places[book] is :cart(_, :held(_)))
   for book in held + copies_of(title) {

@@ -24,15 +24,15 @@ fn meddle(edit town: Town, meddling: Meddling) {
   }
 }
 
-// The proofs let a van pick up or set down anywhere, since they don't know where it is.
-fn expect_vans_to_be_present(before: Collection, town: Town) {
+// The proofs don't know where a van or a reader is, so they let one pick up or set down anywhere.
+fn expect_carriers_to_be_present(before: Collection, town: Town) {
   for book, place in town.library.collection.places {
     was = before.places[book]
     if was == place { continue }
     if place is :van(van) { expect calling_at(town, van) is not none }
-    expect branch_of(was, town) == branch_of(place, town)
-      or was is :reader(_)
-      or place is :reader(_)
+
+    // In one tick, a book may come off a van, go on hold and be lent, but all at the same branch.
+    expect branch_of(was, town) is some(branch) and branch_of(place, town) == branch
   }
 }
 
@@ -41,11 +41,17 @@ fn calling_at(town: Town, van: Van) -> Branch? {
   if hop.leaves == town.now() { hop.from } else { none }
 }
 
+// A reader who has just been served is setting off home from the desk.
+fn visiting(town: Town, reader: Size) -> Branch? {
+  :coming_home(walk) = town.households[reader].doing else return none
+  if walk.began == town.now() { plan.branch_under(walk.route.at(0)) } else { none }
+}
+
 fn branch_of(place: Place, town: Town) -> Branch? {
   match place {
     :shelf(branch) | :cart(branch, _) => branch
     :van(van) => calling_at(town, van)
-    :reader(_) => none
+    :reader(reader) => visiting(town, reader)
   }
 }
 
@@ -105,13 +111,23 @@ fn expect_spares_to_follow_tastes(before: Collection, town: Town) {
   }
 }
 
+fn expect_bags_to_hold_the_loans(town: Town) {
+  places = town.library.collection.places
+  for household in town.households {
+    for book in household.bag { expect places[book] == :reader(household.reader) }
+  }
+
+  expect places.count(place => place is :reader(_)) == town.households.sum(home => home.bag.size)
+}
+
 fn watch(edit town: Town, ticks: Int) {
   for _ in 0..ticks {
     before = copy town.library.collection
     town.tick()
-    expect_vans_to_be_present(before, town)
+    expect_carriers_to_be_present(before, town)
     expect_nobody_to_be_dropped(before, town)
     expect_nothing_to_be_stranded(town)
+    expect_bags_to_hold_the_loans(town)
     expect_spares_to_follow_tastes(before, town)
   }
 }

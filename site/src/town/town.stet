@@ -8,7 +8,7 @@ import ../rules/collection { Collection }
 import ../rules/network { Branch, Tick, Van }
 import ../service/library { Library }
 import ./chronicle { Chronicle }
-import ./household { Household }
+import ./household { Household, has_its_loans }
 
 // `homes` has the branch that bought each book. `tastes` counts the households around each branch
 // that like each subject.
@@ -22,8 +22,16 @@ pub type Town {
   pub readonly chronicle: Chronicle,
   rng: Rng,
 }
+  // Each book that's on loan is in its reader's bag, and no other book is in anybody's.
+  claim every reader in 0..@households.size {
+    @households[reader].reader == reader and has_its_loans(@households[reader], @library.collection)
+  }
+  claim every place in @library.collection.places {
+    if place is :reader(reader) { reader < @households.size }
+  }
   // A town keeps the collection that it was founded with.
   claim every method { Collection.new never called }
+  claim every method except [tick, run] { @now() == old @now() }
 
 // Every branch starts with an even mix of subjects, and every van is parked.
 pub fn Town.new(seed: Int, taste_at: fn(Vec2) -> Subject) -> Town {
@@ -34,6 +42,9 @@ pub fn Town.new(seed: Int, taste_at: fn(Vec2) -> Subject) -> Town {
 
   var households = List<Household>()
   for reader, house in lots.houses {
+    invariant households.size == reader
+    invariant every k in 0..reader { households[k].reader == k and households[k].bag.is_empty() }
+
     households.push(Household(reader, house, taste_at(house.at), edit rng))
   }
 
@@ -68,6 +79,8 @@ fn Town.count_tastes(edit self) {
 pub fn Town.now(self) -> Tick { @library.now }
 
 pub fn Town.tick(edit self) {
+  claim @now() == old @now() + 1
+
   notices = @library.tick((branch, book) => @tastes[Int(branch)][Int(subject_of(title_of(book)))])
   for notice in notices {
     @households[notice.request.reader].hear(notice, @library.now)
