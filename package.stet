@@ -11,4 +11,8 @@ limits site
   only site/src/town/opening may use site/src/town/town.Town.new
   only site/src/state/world may use site/src/town/opening.town
 
+  // Whoever could make up a forecast could have any copy pulled for a request.
+  only site/src/service/fleet may use site/src/rules/timetable.Timetable.new
+  only site/src/service/fleet may use site/src/rules/allotment.Forecast.new
+
 ui site/

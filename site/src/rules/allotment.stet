@@ -2,12 +2,36 @@
 import ./catalog { Book, Title, book_count, copies_of, title_of }
 import ./collection { Collection, Place }
 import ./network { Branch, Tick, Van, branch_count }
-import ./timetable { Arrivals }
+import ./timetable { Arrivals, Hop, Timetable }
 
 // How soon a book could be anywhere, if it set out now from each branch or stayed aboard each van
 // as far as its next stop.
-pub data Forecast { from_branch: List<Arrivals>, from_van: List<Arrivals> }
+pub type Forecast { from_branch: List<Arrivals>, from_van: List<Arrivals> }
   where from_branch.size == branch_count and from_van.size == Van.all.size
+
+// `under_way` has the hop that each van is on.
+pub fn Forecast.new(timetable: Timetable, now: Tick, under_way: [Hop]) -> Forecast {
+  require under_way.size == Van.all.size
+  claim every pickup: Branch {
+    every branch: Branch {
+      every place in [Place.shelf(branch), :cart(branch, :returns), :cart(branch, :pulled)] {
+        result.arrival(place, pickup) == timetable.arrivals(branch, now).at(pickup)
+      }
+    }
+  }
+
+  claim every pickup: Branch {
+    every van: Van {
+      hop = under_way[Int(van)]
+      result.arrival(:van(van), pickup) == timetable.arrivals(hop.to, hop.arrives).at(pickup)
+    }
+  }
+
+  Forecast {
+    from_branch: Branch.all.map(branch => timetable.arrivals(branch, now)),
+    from_van: under_way.map(hop => timetable.arrivals(hop.to, hop.arrives)),
+  }
+}
 
 // Nobody knows when a reader will bring a book back, so one that's lent or held has no arrival.
 pub fn Forecast.arrival(self, place: Place, pickup: Branch) -> Tick? {

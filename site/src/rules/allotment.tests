@@ -1,5 +1,4 @@
 import ./collection { Request }
-import ./timetable { Hop, Timetable }
 
 // One van goes from Highgate to Central and on to the Wharf, and another from the Foundry to the
 // Wharf. Nothing calls at Larkfield.

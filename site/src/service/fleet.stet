@@ -1,5 +1,6 @@
 // The vans, and the rounds that they drive.
 import ../city/streets { Streets, gate_of }
+import ../rules/allotment { Forecast }
 import ../rules/network { Branch, Tick, Van }
 import ../rules/timetable { Hop, Timetable }
 
@@ -82,4 +83,8 @@ pub fn Fleet.timetable(self, until: Tick) -> Timetable {
   }
 
   Timetable(hops)
+}
+
+pub fn Fleet.forecast(self, timetable: Timetable, now: Tick) -> Forecast {
+  Forecast(timetable, now, @duties.map(duty => duty.hop))
 }

@@ -66,7 +66,7 @@ pub fn Library.tick(edit self, appeal: fn(Branch, Book) -> Int) -> List<Notice> 
   for hop in calls { @empty_van(hop) }
 
   timetable = @fleet.timetable(@now + patience)
-  notices = @work_through_lines(@forecast(timetable))
+  notices = @work_through_lines(@fleet.forecast(timetable, @now))
 
   departures = calls.filter(hop => hop.from != hop.to)
   for hop in departures { @load_requested(hop, timetable) }
@@ -81,16 +81,6 @@ pub fn Library.tick(edit self, appeal: fn(Branch, Book) -> Int) -> List<Notice> 
 fn Library.empty_van(edit self, hop: Hop) {
   for book in 0..book_count {
     if @collection.places[book] == :van(hop.van) { @collection.unload(book, hop.from) }
-  }
-}
-
-fn Library.forecast(self, timetable: Timetable) -> Forecast {
-  Forecast {
-    from_branch: Branch.all.map(branch => timetable.arrivals(branch, @now)),
-    from_van: Van.all.map(van => {
-      hop = @fleet.duty(van).hop
-      timetable.arrivals(hop.to, hop.arrives)
-    }),
   }
 }
 
