@@ -107,8 +107,16 @@ spec fn is_soonest(
 ) -> Bool {
   arrival = forecast.arrival(collection.places[book], pickup) else return false
   title_of(book) == title and not taken.has(book) and every other in 0..book_count {
-    if title_of(other) == title and not taken.has(other) {
-      arrival <= (forecast.arrival(collection.places[other], pickup) else arrival)
+    place = collection.places[other]
+    if title_of(other) == title
+        and not taken.has(other)
+        and forecast.arrival(place, pickup) is some(rival) {
+      // No copy leaves a branch's stock while one that's already on its way would do as well.
+      if collection.places[book].stocked_at() is not none and place.stocked_at() is none {
+        arrival < rival
+      } else {
+        arrival <= rival
+      }
     }
   }
 }

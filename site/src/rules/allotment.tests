@@ -36,9 +36,12 @@ test "nothing is allotted behind a request that no copy can reach" {
 }
 
 test "a tie goes to the copy that's already pulled" {
-  var collection = with_requests([:observatory])
-  collection.pull(4)
-  expect allot(collection, 0, forecast()) == [4]
+  var collection = with_requests([])
+  expect collection.lend(2, 9, :observatory)
+  collection.request(0, Request { reader: 1, pickup: :observatory, asked: 0 })
+  collection.pull_for(0, forecast())
+  collection.take_back(2, 9, :observatory)
+  expect allot(collection, 0, forecast()) == [3]
 }
 
 test "a copy that's lent isn't counted on" {

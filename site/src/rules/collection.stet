@@ -1,6 +1,7 @@
 // Where every book is, and who is waiting for each title. Other modules can only change a
 // Collection through these methods, so the laws in laws.stet hold whatever they do.
-import ./catalog { Book, Title, book_count, copies_of, title_count, title_of }
+import ./allotment { Forecast, allot }
+import ./catalog { Book, Title, book_count, copies_of, copies_per_title, title_count, title_of }
 import ./laws
 import ./network { Branch, Reader, Tick, Van, patience, ticks_per_day, van_room }
 
@@ -13,9 +14,20 @@ pub type Cart = returns | pulled | held(Reader)
 pub data Request { reader: Reader, pickup: Branch, asked: Tick }
 
 // Each book has one entry in `places`, so it can't be in two places or in none. Each title has a
-// line of requests, with the oldest first.
-pub type Collection { pub readonly places: List<Place>, pub readonly lines: List<List<Request>> }
-  where places.size == book_count and lines.size == title_count
+// line of requests, with the oldest first, and `allotted` has a copy each for the first of them.
+pub type Collection {
+  pub readonly places: List<Place>,
+  pub readonly lines: List<List<Request>>,
+  pub readonly allotted: List<List<Book>>,
+} where places.size == book_count and lines.size == title_count and allotted.size == title_count
+  // No more copies are allotted than there are readers waiting, and no other is on a pulled cart.
+  claim every title in 0..title_count { @allotted[title].size <= @lines[title].size }
+  claim every title in 0..title_count {
+    every book in @allotted[title] { title_of(book) == title }
+  }
+  claim every book in 0..book_count {
+    if @places[book] is :cart(_, :pulled) { @allotted[title_of(book)].has(book) }
+  }
   claim every method { laws.books_move_by_hand(old self, self) }
   claim every method except [lend, take_back] { laws.loans_stay(old self, self) }
   claim every method { laws.lines_keep_their_order(old self, self) }
@@ -23,6 +35,8 @@ pub type Collection { pub readonly places: List<Place>, pub readonly lines: List
   claim every method { laws.holds_go_to_the_front_of_the_line(old self, self) }
   claim every method { laws.nobody_jumps_the_line(old self, self) }
   claim every method { laws.books_are_pulled_only_for_requests(old self, self) }
+  claim every method except [pull_for] { laws.no_copy_is_picked(old self, self) }
+  claim every method except [load] { laws.no_pulled_book_boards(old self, self) }
   claim every method { laws.spares_leave_only_an_overflowing_branch(old self, self) }
   claim every method { laws.last_copies_go_last(old self, self) }
   claim every van: Van { @places.count(place => place == :van(van)) <= van_room }
@@ -33,6 +47,7 @@ pub fn Collection.new(home_of: fn(Book) -> Branch) -> Collection {
   Collection {
     places: List.filled_by(book_count, book => Place.shelf(home_of(book))),
     lines: List.filled(title_count, []),
+    allotted: List.filled(title_count, []),
   }
 }
 
@@ -101,48 +116,78 @@ pub fn Collection.give_up(edit self, title: Title, now: Tick) -> Request? {
 
   first = try @lines[title].first()
   if now - first.asked < patience { return none }
+  if not @allotted[title].is_empty() {
+    book = @allotted[title].remove(0)
+    @places[book] = @places[book].put_back()
+  }
+
   @lines[title].remove(0)
 }
 
-// Takes a book out of its branch's stock, if anybody is waiting for its title.
-pub fn Collection.pull(edit self, book: Book) {
-  claim if old @places[book].stocked_at() is some(here) and @lines[title_of(book)].size > 0 {
-    @places[book] == :cart(here, :pulled)
+// Pulls the copy that can arrive soonest for each request in a title's line. A copy that was
+// pulled, and is no longer the best one for anybody, goes back into stock.
+pub fn Collection.pull_for(edit self, title: Title, forecast: Forecast) {
+  claim @allotted[title] == allot(old self, title, forecast)
+  claim every book in @allotted[title] { @places[book] is :cart(_, :pulled) | :van(_) }
+  claim @lines == old @lines
+  claim every other in 0..title_count {
+    other == title or @allotted[other] == (old @allotted)[other]
   }
 
-  branch = @places[book].stocked_at() else return
-  if not @lines[title_of(book)].is_empty() { @places[book] = :cart(branch, :pulled) }
+  chosen = allot(self, title, forecast)
+  for book in title * copies_per_title..(title + 1) * copies_per_title {
+    @places[book] = if chosen.has(book) { @places[book].pull() } else { @places[book].put_back() }
+  }
+
+  @allotted[title] = chosen
 }
 
-pub fn Collection.put_back(edit self, book: Book) {
-  if @places[book] is :cart(branch, :pulled) { @places[book] = :cart(branch, :returns) }
+fn Place.pull(self) -> Place {
+  if @stocked_at() is some(branch) { :cart(branch, :pulled) } else { self }
 }
 
-// Holds a pulled book for the first reader in its line, if it has reached their branch. Returns the
-// request that this fills.
-pub fn Collection.fill(edit self, book: Book) -> Request? {
-  spec line = old @lines[title_of(book)]
-  spec has_arrived = line.size > 0 and old @places[book] == :cart(line[0].pickup, :pulled)
+fn Place.put_back(self) -> Place {
+  if self is :cart(branch, :pulled) { :cart(branch, :returns) } else { self }
+}
 
-  claim if has_arrived { result == line[0] and @places[book] is :cart(_, :held(_)) }
+// Holds a copy for the first reader in a title's line, if theirs has reached their branch. Returns
+// the request that this fills.
+pub fn Collection.fill(edit self, title: Title) -> Request? {
+  spec line = old @lines[title]
+  spec books = old @allotted[title]
+  spec has_arrived = books.size > 0 and (old @places)[books[0]] == :cart(line[0].pickup, :pulled)
+
+  claim if has_arrived {
+    result == line[0] and @places[books[0]] is :cart(_, :held(_))
+  }
+
   claim if not has_arrived { result is none and identical(self, old self) }
 
-  first = try @lines[title_of(book)].first()
+  book = try @allotted[title].first()
+  first = @lines[title][0]
   if @places[book] != :cart(first.pickup, :pulled) { return none }
   @places[book] = :cart(first.pickup, :held(first.reader))
-  @lines[title_of(book)].remove(0)
+  _ = @allotted[title].remove(0)
+  @lines[title].remove(0)
 }
 
 // ## Vans
 
 pub fn Collection.load_of(self, van: Van) -> Size { @places.count(place => place == :van(van)) }
 
-// Puts a pulled book on a van, if there's room.
-pub fn Collection.load(edit self, book: Book, van: Van) -> Bool {
-  claim result == (old @places[book] is :cart(_, :pulled) and old @load_of(van) < van_room)
+// Puts a pulled book on a van that has room, unless that would make it later for its request.
+// Otherwise it could be sent astray, and another pulled in its place, until none was left.
+pub fn Collection.load(edit self, book: Book, van: Van, forecast: Forecast) -> Bool {
+  claim result == (laws.may_board(old self, book, van, forecast) and old @load_of(van) < van_room)
   claim if result { @places[book] == :van(van) } else { identical(self, old self) }
+  claim every other in 0..book_count { other == book or @places[other] == (old @places)[other] }
 
-  if @places[book] is not :cart(_, :pulled) or @load_of(van) == van_room { return false }
+  if @places[book] is not :cart(_, :pulled) { return false }
+  turn = @allotted[title_of(book)].find(book) else panic("a pulled book has no request")
+  pickup = @lines[title_of(book)][turn].pickup
+  by_this_van = forecast.arrival(:van(van), pickup) else return false
+  due = forecast.arrival(@places[book], pickup) else by_this_van
+  if by_this_van > due or @load_of(van) == van_room { return false }
   @places[book] = :van(van)
   true
 }

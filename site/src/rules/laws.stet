@@ -1,8 +1,10 @@
 // What no change to a Collection may do. Each law compares the collection before and after, and is
-// proved of every method, including any that's added later. None of this code runs.
+// proved of every method, including any that's added later. Where Collection excepts a method from
+// a law, that method's own claims say what it may do. None of this code runs.
+import ./allotment { Forecast }
 import ./catalog { Book, book_count, title_count, title_of }
 import ./collection { Collection, Place }
-import ./network { Branch, Reader }
+import ./network { Branch, Reader, Van }
 
 // A book stays where it is, or is passed on by one step. Only a van or a reader can take it to
 // another branch.
@@ -64,13 +66,14 @@ pub spec fn requests_leave_only_when_filled(was: Collection, now: Collection) ->
 }
 
 // A book is only ever held for the oldest request for its title, at the branch that they chose, and
-// that takes the request out of the line.
+// that takes the request out of the line. It's the one copy that was allotted to them.
 pub spec fn holds_go_to_the_front_of_the_line(was: Collection, now: Collection) -> Bool {
   every book in 0..book_count {
     line = was.lines[title_of(book)]
     if now.places[book] != was.places[book] and now.places[book] is :cart(branch, :held(reader)) {
       line.size > 0
         and (line[0].reader, line[0].pickup) == (reader, branch)
+        and was.allotted[title_of(book)].first() == book
         and now.lines[title_of(book)] == line[1..]
     }
   }
@@ -88,13 +91,43 @@ pub spec fn nobody_jumps_the_line(was: Collection, now: Collection) -> Bool {
   }
 }
 
-// Otherwise rebalancing could get around the next two laws, by pulling a book and then loading it.
+// Rebalancing could get around its laws by pulling a book and then loading it, so the next four say
+// when that may be done.
 pub spec fn books_are_pulled_only_for_requests(was: Collection, now: Collection) -> Bool {
   every book in 0..book_count {
     if now.places[book] != was.places[book] and now.places[book] is :cart(_, :pulled) {
       not was.lines[title_of(book)].is_empty()
     }
   }
+}
+
+// Nothing is pulled, and each request that's still waiting keeps the copy that it was allotted.
+pub spec fn no_copy_is_picked(was: Collection, now: Collection) -> Bool {
+  is_none_pulled = every book in 0..book_count {
+    now.places[book] == was.places[book] or now.places[book] is not :cart(_, :pulled)
+  }
+
+  is_none_pulled and every title in 0..title_count {
+    (before, after) = (was.allotted[title], now.allotted[title])
+    has_left = now.lines[title].size < was.lines[title].size
+    after == if has_left and before.size > 0 { before[1..] } else { before[..] }
+  }
+}
+
+pub spec fn no_pulled_book_boards(was: Collection, now: Collection) -> Bool {
+  every book in 0..book_count {
+    was.places[book] is not :cart(_, :pulled) or now.places[book] is not :van(_)
+  }
+}
+
+// The book is pulled for a request, and this van gets it there as soon as anything could.
+pub spec fn may_board(collection: Collection, book: Book, van: Van, forecast: Forecast) -> Bool {
+  place = collection.places[book]
+  turn = collection.allotted[title_of(book)].find(book) else return false
+  pickup = collection.lines[title_of(book)][turn].pickup
+  place is :cart(_, :pulled)
+    and forecast.arrival(:van(van), pickup) is some(arrival)
+    and arrival <= (forecast.arrival(place, pickup) else arrival)
 }
 
 pub spec fn spares_leave_only_an_overflowing_branch(was: Collection, now: Collection) -> Bool {

@@ -1,6 +1,6 @@
 // The library service from tick to tick: vans call, requests pull copies, and returns are shelved.
 import ../city/streets { Streets }
-import ../rules/allotment { Forecast, allot }
+import ../rules/allotment { Forecast }
 import ../rules/catalog { Book, Title, book_count, title_count }
 import ../rules/collection { Collection, Request }
 import ../rules/laws
@@ -66,10 +66,11 @@ pub fn Library.tick(edit self, appeal: fn(Branch, Book) -> Int) -> List<Notice> 
   for hop in calls { @empty_van(hop) }
 
   timetable = @fleet.timetable(@now + patience)
-  notices = @work_through_lines(@fleet.forecast(timetable, @now))
+  forecast = @fleet.forecast(timetable, @now)
+  notices = @work_through_lines(forecast)
 
   departures = calls.filter(hop => hop.from != hop.to)
-  for hop in departures { @load_requested(hop, timetable) }
+  for hop in departures { @load_requested(hop, timetable, forecast) }
   for hop in departures {
     @load_spares(hop, catalog.books().map(book => appeal(hop.from, book) - appeal(hop.to, book)))
   }
@@ -88,7 +89,7 @@ fn Library.empty_van(edit self, hop: Hop) {
 
 fn Library.work_through_lines(edit self, forecast: Forecast) -> List<Notice> {
   var notices = List<Notice>()
-  last_errands = replace(edit @errands, [])
+  @errands.clear()
   for title in 0..title_count {
     while @collection.give_up(title, @now) is some(request) {
       notices.push(Notice { request, is_filled: false })
@@ -97,33 +98,23 @@ fn Library.work_through_lines(edit self, forecast: Forecast) -> List<Notice> {
     if not @collection.lines[title].is_empty() { @serve_line(title, forecast, edit notices) }
   }
 
-  // A copy that was pulled, and is no longer the best one for anybody, goes back into stock.
-  var is_wanted = [false; book_count]
-  for errand in @errands { is_wanted[errand.book] = true }
-  for errand in last_errands {
-    if not is_wanted[errand.book] { @collection.put_back(errand.book) }
-  }
-
   notices
 }
 
 // Pulls a copy for each request that can have one, and fills those at the front that have arrived.
 fn Library.serve_line(edit self, title: Title, forecast: Forecast, edit notices: List<Notice>) {
-  line = copy @collection.lines[title]
-  var is_first = true
-  for turn, book in allot(@collection, title, forecast) {
-    @collection.pull(book)
-    if is_first and @collection.fill(book) is some(request) {
-      notices.push(Notice { request, is_filled: true })
-      continue
-    }
+  @collection.pull_for(title, forecast)
+  while @collection.fill(title) is some(request) {
+    notices.push(Notice { request, is_filled: true })
+  }
 
-    is_first = false
-    arrival = forecast.arrival(@collection.places[book], line[turn].pickup) else {
+  for turn, book in @collection.allotted[title] {
+    request = @collection.lines[title][turn]
+    arrival = forecast.arrival(@collection.places[book], request.pickup) else {
       panic("a copy that can't arrive was allotted")
     }
 
-    @errands.push(Errand { book, request: line[turn], arrival })
+    @errands.push(Errand { book, request, arrival })
   }
 }
 
@@ -131,16 +122,12 @@ fn Library.serve_line(edit self, title: Title, forecast: Forecast, edit notices:
 
 // A book boards if no other van would get it there sooner, and waiting would make it later. The
 // oldest requests board first, in case the van fills up.
-fn Library.load_requested(edit self, hop: Hop, timetable: Timetable) {
-  by_this_van = timetable.arrivals(hop.to, hop.arrives)
+fn Library.load_requested(edit self, hop: Hop, timetable: Timetable, forecast: Forecast) {
   by_waiting = timetable.arrivals(hop.from, @now + 1)
   for errand in @errands.sorted_by(errand => errand.request.asked) {
-    (pickup, due) = (errand.request.pickup, errand.arrival)
     is_here = @collection.places[errand.book] == :cart(hop.from, :pulled)
-    if is_here
-        and by_this_van.is_there_by(pickup, due)
-        and not by_waiting.is_there_by(pickup, due) {
-      _ = @collection.load(errand.book, hop.van)
+    if is_here and not by_waiting.is_there_by(errand.request.pickup, errand.arrival) {
+      _ = @collection.load(errand.book, hop.van, forecast)
     }
   }
 }
