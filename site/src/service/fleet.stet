@@ -21,6 +21,7 @@ fn Duty.stop_after(self, branch: Branch) -> Branch {
 }
 
 pub type Fleet { duties: List<Duty>, hop_ticks: List<List<Tick>> }
+  claim @duties.size == Van.all.size and every van: Van { @duties[Int(van)].hop.van == van }
 
 // Every van starts out parked at Central.
 pub fn Fleet.new(streets: Streets) -> Fleet {
@@ -39,6 +40,12 @@ fn hop_ticks(streets: Streets, from: Branch, to: Branch) -> Tick {
 
 pub fn Fleet.duty(self, van: Van) -> read Duty { @duties[Int(van)] }
 
+// Where a van is taking books on and off on this tick, if anywhere.
+pub spec fn calling_at(fleet: Fleet, van: Van, now: Tick) -> Branch? {
+  hop = fleet.duty(van).hop
+  if hop.leaves == now { hop.from } else { none }
+}
+
 // The van finishes the hop that it's on first. A branch that's named twice is called at once.
 pub fn Fleet.set_round(edit self, van: Van, stops: [Branch]) {
   var round = List<Branch>()
@@ -56,10 +63,15 @@ pub fn Fleet.serves(self, branch: Branch) -> Bool {
 
 // Starts the next hop of each van that arrives on this tick, and returns those hops.
 pub fn Fleet.make_calls(edit self, now: Tick) -> List<Hop> {
-  calls = @duties.filter(duty => duty.hop.arrives == now).map(duty => @hop_after(duty.hop))
-  for hop in calls {
-    edit duty = @duties[Int(hop.van)]
+  claim every hop in result { calling_at(self, hop.van, now) == hop.from }
+
+  var calls = List<Hop>()
+  for van in Van.all {
+    if @duty(van).hop.arrives != now { continue }
+    hop = @hop_after(@duty(van).hop)
+    edit duty = @duties[Int(van)]
     (duty.came_from, duty.hop) = (duty.hop.from, hop)
+    calls.push(hop)
   }
 
   calls

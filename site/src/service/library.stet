@@ -2,11 +2,11 @@
 import ../city/streets { Streets }
 import ../rules/allotment { Forecast }
 import ../rules/catalog { Book, Title, book_count, title_count }
-import ../rules/collection { Collection, Request }
+import ../rules/collection { Collection, Place, Request }
 import ../rules/laws
 import ../rules/network { Branch, Reader, Tick, Van, patience }
 import ../rules/timetable { Hop, Timetable }
-import ./fleet { Fleet }
+import ./fleet { Fleet, calling_at }
 
 // The longest that a book lies on a returns cart.
 const shelving_ticks = 40
@@ -26,7 +26,27 @@ pub type Library {
   pub readonly now: Tick = 0,
 }
   claim every method except [lend, take_back] { laws.loans_stay(old @collection, @collection) }
+  claim every method except [lend, take_back] { books_stay_on_the_spot(old @collection, self) }
+  claim every method except [request] { Collection.request never called }
   claim every method except [tick] { @now == old @now }
+  claim every method except [tick, set_round] { identical(@fleet, old @fleet) }
+
+// A book only changes hands within one branch, so it gets on or off a van only where that's
+// calling.
+spec fn books_stay_on_the_spot(was: Collection, library: Library) -> Bool {
+  every book in 0..book_count {
+    (from, to) = (was.places[book], library.collection.places[book])
+    from == to or (branch_of(from, library) is some(branch) and branch_of(to, library) == branch)
+  }
+}
+
+spec fn branch_of(place: Place, library: Library) -> Branch? {
+  match place {
+    :shelf(branch) | :cart(branch, _) => branch
+    :van(van) => calling_at(library.fleet, van, library.now)
+    :reader(_) => none
+  }
+}
 
 pub fn Library.new(take collection: Collection, streets: Streets) -> Library {
   Library { collection, fleet: Fleet(streets) }
@@ -63,23 +83,40 @@ pub fn Library.tick(edit self, appeal: fn(Branch, Book) -> Int) -> List<Notice> 
   // A van that calls is emptied, and then loaded with whatever should go on. Every van is emptied
   // before any is loaded, so that books can change between two that meet.
   calls = @fleet.make_calls(@now)
-  for hop in calls { @empty_van(hop) }
+  for hop in calls {
+    invariant books_stay_on_the_spot(old @collection, self)
+
+    @empty_van(hop)
+  }
 
   timetable = @fleet.timetable(@now + patience)
   forecast = @fleet.forecast(timetable, @now)
   notices = @work_through_lines(forecast)
 
   departures = calls.filter(hop => hop.from != hop.to)
-  for hop in departures { @load_requested(hop, timetable, forecast) }
   for hop in departures {
+    invariant books_stay_on_the_spot(old @collection, self)
+
+    @load_requested(hop, timetable, forecast)
+  }
+
+  for hop in departures {
+    invariant books_stay_on_the_spot(old @collection, self)
+
     @load_spares(hop, catalog.books().map(book => appeal(hop.from, book) - appeal(hop.to, book)))
   }
 
-  for book in @now % shelving_ticks..book_count by shelving_ticks { @collection.shelve(book) }
+  @shelve_returns()
   notices
 }
 
+fn Library.shelve_returns(edit self) {
+  for book in @now % shelving_ticks..book_count by shelving_ticks { @collection.shelve(book) }
+}
+
 fn Library.empty_van(edit self, hop: Hop) {
+  proved require calling_at(@fleet, hop.van, @now) == hop.from
+
   for book in 0..book_count {
     if @collection.places[book] == :van(hop.van) { @collection.unload(book, hop.from) }
   }
@@ -91,7 +128,11 @@ fn Library.work_through_lines(edit self, forecast: Forecast) -> List<Notice> {
   var notices = List<Notice>()
   @errands.clear()
   for title in 0..title_count {
+    invariant books_stay_on_the_spot(old @collection, self)
+
     while @collection.give_up(title, @now) is some(request) {
+      invariant books_stay_on_the_spot(old @collection, self)
+
       notices.push(Notice { request, is_filled: false })
     }
 
@@ -105,6 +146,8 @@ fn Library.work_through_lines(edit self, forecast: Forecast) -> List<Notice> {
 fn Library.serve_line(edit self, title: Title, forecast: Forecast, edit notices: List<Notice>) {
   @collection.pull_for(title, forecast)
   while @collection.fill(title) is some(request) {
+    invariant books_stay_on_the_spot(old @collection, self)
+
     notices.push(Notice { request, is_filled: true })
   }
 
@@ -123,6 +166,8 @@ fn Library.serve_line(edit self, title: Title, forecast: Forecast, edit notices:
 // A book boards if no other van would get it there sooner, and waiting would make it later. The
 // oldest requests board first, in case the van fills up.
 fn Library.load_requested(edit self, hop: Hop, timetable: Timetable, forecast: Forecast) {
+  proved require calling_at(@fleet, hop.van, @now) == hop.from
+
   by_waiting = timetable.arrivals(hop.from, @now + 1)
   for errand in @errands.sorted_by(errand => errand.request.asked) {
     is_here = @collection.places[errand.book] == :cart(hop.from, :pulled)
@@ -136,5 +181,7 @@ fn Library.load_requested(edit self, hop: Hop, timetable: Timetable, forecast: F
 // otherwise passes some on. The first to go are those that the next stop would like most, and this
 // one least.
 fn Library.load_spares(edit self, hop: Hop, appeal: [Int]) {
+  proved require calling_at(@fleet, hop.van, @now) == hop.from
+
   while @collection.send_spare(hop.from, hop.van, appeal) is not none {}
 }

@@ -24,7 +24,7 @@ fn meddle(edit town: Town, meddling: Meddling) {
   }
 }
 
-// The proofs don't know where a van or a reader is, so they let one pick up or set down anywhere.
+// A book only goes to or from a van that's calling, or a reader who is standing at the desk.
 fn expect_carriers_to_be_present(before: Collection, town: Town) {
   for book, place in town.library.collection.places {
     was = before.places[book]
