@@ -1,0 +1,154 @@
+// The map under fingers. The nameplates show where it is, so none of this needs a GPU.
+import shading { Vec2, vec2 }
+import test_tabs { BrowserTab, css, open_blank_tab }
+import ../city/plan { circus }
+import ../helpers { in_window }
+import ../rules/network { Branch }
+
+with test_tabs
+
+fn open_tablet() -> BrowserTab {
+  tab = open_blank_tab()
+  tab.add_touch_screen()
+  tab.resize(840, 598)
+  tab.visit("/")
+  tab
+}
+
+fn put_down(tab: BrowserTab, at: Vec2, finger: Int = 1) {
+  (x, y) = in_window(at)
+  tab.finger_down(css("canvas"), x, y, finger: finger)
+}
+
+// Like `put_down`, this takes the place that was under the finger before the map moved.
+fn slide(tab: BrowserTab, to: Vec2, finger: Int = 1) {
+  (x, y) = in_window(to)
+  tab.finger_move(css("canvas"), x, y, finger: finger)
+}
+
+fn tap(tab: BrowserTab, at: Vec2) {
+  put_down(tab, at)
+  tab.finger_up()
+}
+
+// Whether the map has been scaled about a place, and then moved by `shift`.
+fn has_moved(tab: BrowserTab, shift: Vec2, scale: F32 = 1, about: Vec2 = vec2(0, 0)) -> Bool {
+  [Branch.highgate, :foundry].all(branch => {
+    name = circus(branch).center + vec2(0, circus(branch).radius * 0.39)
+    (x, y) = in_window(about + (name - about) * scale + shift)
+    box = tab.bounding_box(css(".nameplate b", text: branch.label))
+    (box.x + box.width / 2.0 - x).abs() < 1.0 and box.y < y < box.y + box.height
+  })
+}
+
+// How many times larger the map is than at first.
+fn scale_of(tab: BrowserTab) -> F32 {
+  (left, right) = (tab.bounding_box("Highgate"), tab.bounding_box("Larkfield"))
+  at_first = in_window(circus(:larkfield).center).0 - in_window(circus(:highgate).center).0
+  F32((right.x + right.width / 2.0 - left.x - left.width / 2.0) / at_first)
+}
+
+fn is_unmoved(tab: BrowserTab) -> Bool { has_moved(tab, vec2(0, 0)) }
+
+fn stops(tab: BrowserTab) -> List<Text> { tab.texts(css(".nameplate", showing: "stop")) }
+
+// This is clear of the notice that there is no GPU.
+const pivot = vec2(800, 250)
+
+test "a finger drags the map, and a tap opens a card" {
+  set_time_limit(300s)
+  tab = open_tablet()
+  expect is_unmoved(tab)
+
+  // This ends on the branch that it began on, and still isn't a tap.
+  wharf = circus(:wharf).center
+  put_down(tab, wharf)
+  slide(tab, wharf + vec2(200, -120))
+  tab.finger_up()
+  expect has_moved(tab, vec2(200, -120)) and tab.count(css(".inspector")) == 0
+
+  tap(tab, wharf + vec2(200, -120))
+  expect tab.texts(css(".inspector h2")) == ["The Wharf"]
+}
+
+test "a pinch zooms in and out, and keeps what's under each finger there" {
+  set_time_limit(300s)
+  tab = open_tablet()
+  put_down(tab, pivot)
+  put_down(tab, pivot + vec2(200, 0), finger: 2)
+  slide(tab, pivot + vec2(400, 0), finger: 2)
+  expect has_moved(tab, vec2(0, 0), scale: 2, about: pivot)
+
+  slide(tab, pivot + vec2(300, 0), finger: 2)
+  tab.finger_up(finger: 2)
+  tab.finger_up()
+  expect has_moved(tab, vec2(0, 0), scale: 1.5, about: pivot)
+  expect tab.count(css(".inspector")) == 0
+
+  tab.tap("Show all")
+  expect is_unmoved(tab)
+}
+
+test "a pinch can't shrink the city to a speck" {
+  set_time_limit(300s)
+  tab = open_tablet()
+  put_down(tab, pivot)
+  put_down(tab, pivot + vec2(600, 0), finger: 2)
+  slide(tab, pivot + vec2(60, 0), finger: 2)
+  expect (scale_of(tab) - 0.8).abs() < 0.002
+}
+
+test "one finger draws a round and leaves the map still, and a tap adds a stop" {
+  set_time_limit(300s)
+  tab = open_tablet()
+  tab.tap("Draw rounds")
+  put_down(tab, circus(:foundry).center)
+  slide(tab, circus(:old_market).center)
+  tab.finger_up()
+  tap(tab, circus(:highgate).center)
+  expect stops(tab) == ["Highgate stop 3", "Old Market stop 2", "Foundry stop 1"]
+  expect is_unmoved(tab)
+}
+
+test "with a tool in hand, two fingers move the map, and so does the one that's left" {
+  set_time_limit(300s)
+  tab = open_tablet()
+  tab.tap("Draw rounds")
+  (start, step) = (circus(:old_market).center, vec2(-160, 0))
+  put_down(tab, start)
+  put_down(tab, circus(:foundry).center, finger: 2)
+  slide(tab, start + step)
+  slide(tab, circus(:foundry).center + step, finger: 2)
+  tab.finger_up(finger: 2)
+  expect has_moved(tab, step)
+
+  slide(tab, start + step * 3)
+  tab.finger_up()
+  expect has_moved(tab, step * 3) and stops(tab) == []
+
+  // The tool works again once both are lifted.
+  tap(tab, start + step * 3)
+  expect stops(tab) == ["Old Market stop 1"]
+}
+
+test "a touch that's interrupted is over, and the next stroke starts a new round" {
+  set_time_limit(300s)
+  tab = open_tablet()
+  tab.tap("Draw rounds")
+  put_down(tab, circus(:foundry).center)
+  slide(tab, circus(:old_market).center)
+  tab.cancel_touch()
+
+  put_down(tab, circus(:highgate).center, finger: 2)
+  slide(tab, circus(:observatory).center, finger: 2)
+  tab.finger_up(finger: 2)
+  expect stops(tab) == ["Highgate stop 1", "Observatory stop 2"] and is_unmoved(tab)
+}
+
+test "the wheel zooms about the pointer" {
+  set_time_limit(300s)
+  tab = open_tablet()
+  tab.scroll_by(css("canvas"), 0.0, -100.0)
+  scale = scale_of(tab)
+  expect scale > 1.05 and has_moved(tab, vec2(0, 0), scale: scale, about: vec2(900, 570))
+}
