@@ -25,6 +25,13 @@ test "a van whose round is rubbed out finishes its hop, and parks" {
   expect fleet.duty(:austen).is_parked() and fleet.duty(:austen).hop.to == :wharf
 }
 
+test "a round with one stop serves nobody" {
+  var fleet = Fleet(Streets())
+  fleet.set_round(:austen, [:wharf])
+  expect drive(edit fleet, 1, 1000).map(hop => hop.to) == [:wharf]
+  expect not fleet.serves(:wharf)
+}
+
 test "the vans keep to the timetable" (first: List<Branch>, second: List<Branch>) {
   var fleet = Fleet(Streets())
   fleet.set_round(:austen, first)

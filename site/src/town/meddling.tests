@@ -111,6 +111,46 @@ fn expect_spares_to_follow_tastes(before: Collection, town: Town) {
   }
 }
 
+// Each request that can have a copy has the soonest one, by the vans' timetable as it is now. A
+// copy only boards if waiting would have made it later.
+fn expect_soonest_copies(before: Collection, town: Town) {
+  library = town.library
+  timetable = library.fleet.timetable(town.now() + 5 * ticks_per_day)
+  from_branch = Branch.all.map(branch => timetable.arrivals(branch, town.now()))
+  from_van = Van.all.map(van => {
+    timetable.arrivals(library.fleet.duty(van).hop.to, library.fleet.duty(van).hop.arrives)
+  })
+
+  var checked = 0
+  for title, line in library.collection.lines {
+    // Readers come after the library's turn, so what they've just brought or asked for doesn't
+    // count.
+    var left = copies_of(title).filter(book => before.places[book] is not :reader(_))
+    for request in line.filter(request => request.asked < town.now()) {
+      offers = left.filter_map(book => match library.collection.places[book] {
+        :reader(_) | :cart(_, :held(_)) => none
+        :shelf(at) | :cart(at, _) => (try from_branch[Int(at)].at(request.pickup), book)
+        :van(van) => (try from_van[Int(van)].at(request.pickup), book)
+      })
+
+      (soonest, _) = offers.min() else break
+      errand = library.errands.first_where(errand => errand.request == request) else {
+        panic("a request has no copy, though one could reach it")
+      }
+
+      expect errand.arrival == soonest and offers.has((soonest, errand.book))
+      if library.collection.places[errand.book] is :van(van) and calling_at(town, van) is some(at) {
+        expect not timetable.arrivals(at, town.now() + 1).is_there_by(request.pickup, soonest)
+      }
+
+      left.retain(book => book != errand.book)
+      checked += 1
+    }
+  }
+
+  expect checked == library.errands.size
+}
+
 fn expect_bags_to_hold_the_loans(town: Town) {
   places = town.library.collection.places
   for household in town.households {
@@ -127,6 +167,7 @@ fn watch(edit town: Town, ticks: Int) {
     expect_carriers_to_be_present(before, town)
     expect_nobody_to_be_dropped(before, town)
     expect_nothing_to_be_stranded(town)
+    expect_soonest_copies(before, town)
     expect_bags_to_hold_the_loans(town)
     expect_spares_to_follow_tastes(before, town)
   }

@@ -39,6 +39,12 @@ test "the books in readers' bags are just the ones that the collection says they
 
 test "every loan comes back, and every hold is collected" {
   var town = town_with_one_round()
+
+  // A commuter may hear of a hold on the way to another branch, and still has to fetch it.
+  if each(false, true) {
+    town.paint_commute(Brush { center: plan.middle, radius: 2000 }, :central)
+  }
+
   town.run(5 * ticks_per_day)
   out = copy town.library.collection.places
   var waiting = catalog.books().filter(book => out[book] is :reader(_) | :cart(_, :held(_)))
@@ -129,4 +135,21 @@ test "requests that the visitor makes are collected, each by a different househo
   }
 
   expect served.size == 3 and readers.all(reader => town.households[reader].house.local == :foundry)
+}
+
+test "a reader who gives up has waited five days, and is free to ask again" {
+  var town = plain_town()
+  elsewhere = catalog.books().first_where(book => {
+    catalog.copies_of(title_of(book)).all(one => town.homes[one] != :foundry)
+  })
+
+  title = title_of(elsewhere else panic("the Foundry has every title"))
+  town.request(title, :foundry)
+  reader = town.library.collection.lines[title][0].reader
+  town.run(5 * ticks_per_day)
+  expect town.library.collection.lines[title].is_empty()
+  expect town.chronicle.days_per_request() == 5.0
+
+  town.request(title, :foundry)
+  expect town.library.collection.lines[title][0].reader == reader
 }
