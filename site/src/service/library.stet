@@ -29,6 +29,9 @@ pub type Library {
   claim every method except [lend, take_back] { books_stay_on_the_spot(old @collection, self) }
   claim every method except [request] { Collection.request never called }
   claim every method except [tick] { @now == old @now }
+  claim every method except [tick] {
+    before Collection.give_up(_, _, time) { time == old @now }
+  }
   claim every method except [tick, set_round] { identical(@fleet, old @fleet) }
 
 // A book only changes hands within one branch, so it gets on or off a van only where that's
