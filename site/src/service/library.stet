@@ -86,22 +86,14 @@ pub fn Library.tick(edit self, appeal: fn(Branch, Book) -> Int) -> List<Notice> 
   // A van that calls is emptied, and then loaded with whatever should go on. Every van is emptied
   // before any is loaded, so that books can change between two that meet.
   calls = @fleet.make_calls(@now)
-  for hop in calls {
-    invariant books_stay_on_the_spot(old @collection, self)
-
-    @empty_van(hop)
-  }
+  for hop in calls { @empty_van(hop) }
 
   timetable = @fleet.timetable(@now + patience)
   forecast = @fleet.forecast(timetable, @now)
   notices = @work_through_lines(forecast)
 
   departures = calls.filter(hop => hop.from != hop.to)
-  for hop in departures {
-    invariant books_stay_on_the_spot(old @collection, self)
-
-    @load_requested(hop, timetable, forecast)
-  }
+  for hop in departures { @load_requested(hop, timetable, forecast) }
 
   for hop in departures {
     invariant books_stay_on_the_spot(old @collection, self)
@@ -134,8 +126,6 @@ fn Library.work_through_lines(edit self, forecast: Forecast) -> List<Notice> {
     invariant books_stay_on_the_spot(old @collection, self)
 
     while @collection.give_up(title, @now) is some(request) {
-      invariant books_stay_on_the_spot(old @collection, self)
-
       notices.push(Notice { request, is_filled: false })
     }
 

@@ -121,7 +121,6 @@ fn Household.return_books(edit self, branch: Branch, edit library: Library) {
   claim every book in old @bag { library.collection.places[book] == :cart(branch, :returns) }
 
   for done, book in @bag {
-    invariant minds_its_own_business(@reader, old library, library)
     invariant every other in 0..book_count {
       was = (old library).collection.places[other]
       library.collection.places[other]
