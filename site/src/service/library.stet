@@ -25,13 +25,15 @@ pub type Library {
   pub readonly errands: List<Errand> = [],
   pub readonly now: Tick = 0,
 }
+  // Only readers borrow, return and ask. Their patience goes by the clock, which only a tick moves.
   claim every method except [lend, take_back] { laws.loans_stay(old @collection, @collection) }
-  claim every method except [lend, take_back] { books_stay_on_the_spot(old @collection, self) }
   claim every method except [request] { Collection.request never called }
   claim every method except [tick] { @now == old @now }
   claim every method except [tick] {
     before Collection.give_up(_, _, time) { time == old @now }
   }
+  // A book only travels when its van does.
+  claim every method except [lend, take_back] { books_stay_on_the_spot(old @collection, self) }
   claim every method except [tick, set_round] { identical(@fleet, old @fleet) }
 
 // A book only changes hands within one branch, so it gets on or off a van only where that's
@@ -60,11 +62,22 @@ pub fn Library.set_round(edit self, van: Van, stops: [Branch]) { @fleet.set_roun
 // ## At the desk
 
 pub fn Library.lend(edit self, book: Book, reader: Reader, branch: Branch) -> Bool {
+  claim vans_keep_their_loads(old @collection, @collection)
+
   @collection.lend(book, reader, branch)
 }
 
 pub fn Library.take_back(edit self, book: Book, reader: Reader, branch: Branch) {
+  claim vans_keep_their_loads(old @collection, @collection)
+
   @collection.take_back(book, reader, branch)
+}
+
+spec fn vans_keep_their_loads(was: Collection, now: Collection) -> Bool {
+  every book in 0..book_count {
+    (from, to) = (was.places[book], now.places[book])
+    from == to or (from is not :van(_) and to is not :van(_))
+  }
 }
 
 pub fn Library.request(edit self, title: Title, reader: Reader, pickup: Branch) {
