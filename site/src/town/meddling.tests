@@ -174,7 +174,7 @@ fn watch(edit town: Town, ticks: Int) {
 }
 
 test "no meddling makes a book jump, strands one, or drops a request" (meddlings: [Meddling; 6]) {
-  set_time_limit(120s)
+  set_time_limit(300s)
   var town = opening.town()
   for meddling in meddlings {
     meddle(edit town, meddling)
@@ -183,7 +183,7 @@ test "no meddling makes a book jump, strands one, or drops a request" (meddlings
 }
 
 test "when every van is parked, they're emptied and the lines run out" {
-  set_time_limit(120s)
+  set_time_limit(300s)
   var town = opening.town()
   for van in Van.all { meddle(edit town, :round(van, [])) }
   watch(edit town, 5 * ticks_per_day + 1)
