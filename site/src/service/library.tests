@@ -75,6 +75,34 @@ test "a book changes vans, and a later request nearby waits for it to arrive" {
   expect (first, second) == (1, 2) and at == also_at
 }
 
+// Book 1 is at this branch, and the other copies of its title are out with reader 9.
+fn library_with_one_copy_at(branch: Branch) -> Library {
+  var library = library_with([branch])
+  for book in [0, 2, 3, 4, 5] { expect library.lend(book, 9, branch) }
+  library
+}
+
+test "a copy rides on past each stop, though another along the way would arrive with it" {
+  var library = library_with_one_copy_at(:highgate)
+  library.set_round(:austen, [:highgate, :observatory, :foundry, :wharf])
+  library.ask(1, :wharf)
+  while library.collection.load_of(:austen) == 0 { _ = library.run(1) }
+  library.take_back(0, 9, :foundry)
+  _ = library.run(800)
+  expect library.collection.places[..2] == [:shelf(:foundry), :cart(:wharf, :held(1))]
+}
+
+test "a request doesn't take a later one's copy, when its own would arrive as soon" {
+  var library = library_with_one_copy_at(:observatory)
+  library.set_round(:austen, [:highgate, :observatory, :wharf])
+  library.ask(1, :wharf)
+  _ = library.run(1)
+  library.take_back(0, 9, :highgate)
+  library.ask(2, :highgate)
+  [(first, at, true), (second, also_at, true)] = library.run(800) else panic("two should be filled")
+  expect (first, second) == (1, 2) and at == also_at
+}
+
 test "a reader whom no van can reach gives up after five days, and the line moves on" {
   var library = library_with([:highgate])
   library.ask(1, :foundry)
