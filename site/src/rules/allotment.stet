@@ -55,6 +55,11 @@ pub fn allot(collection: Collection, title: Title, forecast: Forecast) -> List<B
     is_soonest(result[turn], collection, title, line[turn].pickup, result[..turn], forecast)
   }
 
+  claim every turn in 0..result.size {
+    promised = collection.allotted[title][min(turn, collection.allotted[title].size)..]
+    upsets_nobody(result[turn], promised, collection, line[turn].pickup, result[..turn], forecast)
+  }
+
   claim if result.size < line.size {
     none_can_arrive(collection, title, line[result.size].pickup, result, forecast)
   }
@@ -117,6 +122,25 @@ spec fn is_soonest(
       } else {
         arrival <= rival
       }
+    }
+  }
+}
+
+// A request only drops the copy that it had for one that's sooner. It only takes a later request's
+// copy if that's sooner than any that's free. `promised` has its own copy, and then theirs.
+spec fn upsets_nobody(
+  book: Book,
+  promised: [Book],
+  collection: Collection,
+  pickup: Branch,
+  taken: [Book],
+  forecast: Forecast,
+) -> Bool {
+  arrival = forecast.arrival(collection.places[book], pickup) else return false
+  promised.first() == book or every other in 0..book_count {
+    is_instead = promised.first() == other or (promised.has(book) and not promised.has(other))
+    if is_instead and title_of(other) == title_of(book) and not taken.has(other) {
+      if forecast.arrival(collection.places[other], pickup) is some(rival) { arrival < rival }
     }
   }
 }
