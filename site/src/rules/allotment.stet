@@ -68,22 +68,31 @@ pub fn allot(collection: Collection, title: Title, forecast: Forecast) -> List<B
   for done, request in collection.lines[title] {
     invariant allotted.size == done
 
-    allotted.push(soonest_copy(collection, title, request.pickup, allotted, forecast) else break)
+    promised = collection.allotted[title][min(done, collection.allotted[title].size)..]
+    book = soonest_copy(collection, title, request.pickup, allotted, promised, forecast) else break
+    allotted.push(book)
   }
 
   allotted
 }
 
+// Earlier requests have just `taken` some copies. `promised` has the one that this request had
+// until now, and then those that later requests had.
 fn soonest_copy(
   collection: Collection,
   title: Title,
   pickup: Branch,
   taken: [Book],
+  promised: [Book],
   forecast: Forecast,
 ) -> Book? {
   claim match result {
     some(book) => is_soonest(book, collection, title, pickup, taken, forecast)
     none => none_can_arrive(collection, title, pickup, taken, forecast)
+  }
+
+  claim if result is some(book) {
+    upsets_nobody(book, promised, collection, pickup, taken, forecast)
   }
 
   offers = copies_of(title).filter_map(book => {
@@ -92,15 +101,22 @@ fn soonest_copy(
     Offer {
       book,
       arrival: try forecast.arrival(place, pickup),
-      is_in_stock: place.stocked_at() is not none,
+      upset: upset(book, place, promised),
     }
   })
 
-  // A tie goes to a copy that's already on its way, so that another needn't leave its shelf.
-  offers.min_by(offer => (offer.arrival, offer.is_in_stock))?.book
+  offers.min_by(offer => (offer.arrival, offer.upset))?.book
 }
 
-data Offer { book: Book, arrival: Tick, is_in_stock: Bool }
+data Offer { book: Book, arrival: Tick, upset: Int }
+
+// A tie goes to the copy that changes least: the request's own, then one that's out of stock
+// already, then one from stock, and last a later request's.
+fn upset(book: Book, place: Place, promised: [Book]) -> Int {
+  if promised.first() == book { return 0 }
+  if promised.has(book) { return 3 }
+  if place.stocked_at() is none { 1 } else { 2 }
+}
 
 spec fn is_soonest(
   book: Book,
@@ -112,22 +128,15 @@ spec fn is_soonest(
 ) -> Bool {
   arrival = forecast.arrival(collection.places[book], pickup) else return false
   title_of(book) == title and not taken.has(book) and every other in 0..book_count {
-    place = collection.places[other]
-    if title_of(other) == title
-        and not taken.has(other)
-        and forecast.arrival(place, pickup) is some(rival) {
-      // No copy leaves a branch's stock while one that's already on its way would do as well.
-      if collection.places[book].stocked_at() is not none and place.stocked_at() is none {
-        arrival < rival
-      } else {
-        arrival <= rival
-      }
+    if title_of(other) == title and not taken.has(other) {
+      if forecast.arrival(collection.places[other], pickup) is some(rival) { arrival <= rival }
     }
   }
 }
 
-// A request only drops the copy that it had for one that's sooner. It only takes a later request's
-// copy if that's sooner than any that's free. `promised` has its own copy, and then theirs.
+// A request keeps its copy unless another is sooner. It takes a later request's only if that's
+// sooner than any that's free, and one from stock only if that's sooner than any that's free and
+// out of stock already.
 spec fn upsets_nobody(
   book: Book,
   promised: [Book],
@@ -137,10 +146,15 @@ spec fn upsets_nobody(
   forecast: Forecast,
 ) -> Bool {
   arrival = forecast.arrival(collection.places[book], pickup) else return false
+  is_from_stock = collection.places[book].stocked_at() is not none
   promised.first() == book or every other in 0..book_count {
-    is_instead = promised.first() == other or (promised.has(book) and not promised.has(other))
-    if is_instead and title_of(other) == title_of(book) and not taken.has(other) {
-      if forecast.arrival(collection.places[other], pickup) is some(rival) { arrival < rival }
+    place = collection.places[other]
+    is_gentler = promised.first() == other
+      or (not promised.has(other)
+        and (promised.has(book) or (is_from_stock and place.stocked_at() is none)))
+
+    if is_gentler and title_of(other) == title_of(book) and not taken.has(other) {
+      if forecast.arrival(place, pickup) is some(rival) { arrival < rival }
     }
   }
 }
