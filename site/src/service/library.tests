@@ -161,6 +161,19 @@ test "when a van can't take every request, the oldest go first and the rest take
   expect log.filter(((_, at, _)) => at > log[0].1).map(((reader, _, _)) => reader) == [0, 1]
 }
 
+test "a van has no room for copies whose readers will have given up before it arrives" {
+  var library = library_with([:highgate], stock: 600)
+  for title in 0..60 { library.ask(title, :wharf, title: title) }
+  _ = library.run(2 * ticks_per_day)
+  library.ask(60, :wharf, title: 60)
+
+  // The van calls at Highgate in time for all of them, but reaches the Wharf only for the last.
+  _ = library.run(2 * ticks_per_day)
+  library.set_round(:austen, [:highgate, :foundry, :wharf, :larkfield])
+  log = library.run(4 * ticks_per_day)
+  expect log.size == 61 and log.filter(((_, _, is_filled)) => is_filled).map(end => end.0) == [60]
+}
+
 test "the spares that go are those that the next stop would like" {
   var library = library_with([:central], stock: Branch.highgate.room + 2)
   library.set_round(:austen, [:highgate, :wharf])
