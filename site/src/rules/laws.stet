@@ -4,7 +4,7 @@
 import ./allotment { Forecast }
 import ./catalog { Book, book_count, title_count, title_of }
 import ./collection { Collection, Place }
-import ./network { Branch, Reader, Van }
+import ./network { Branch, Reader, Van, ticks_per_day }
 
 // A book stays where it is, or is passed on by one step. Only a van or a reader can take it to
 // another branch.
@@ -120,14 +120,16 @@ pub spec fn no_pulled_book_boards(was: Collection, now: Collection) -> Bool {
   }
 }
 
-// The book is pulled for a request, and this van gets it there as soon as anything could.
+// The book is pulled for a request, and this van gets it there as soon as anything could, while its
+// reader is still waiting.
 pub spec fn may_board(collection: Collection, book: Book, van: Van, forecast: Forecast) -> Bool {
   place = collection.places[book]
   turn = collection.allotted[title_of(book)].find(book) else return false
-  pickup = collection.lines[title_of(book)][turn].pickup
+  request = collection.lines[title_of(book)][turn]
   place is :cart(_, :pulled)
-    and forecast.arrival(:van(van), pickup) is some(arrival)
-    and arrival <= (forecast.arrival(place, pickup) else arrival)
+    and forecast.arrival(:van(van), request.pickup) is some(arrival)
+    and arrival <= (forecast.arrival(place, request.pickup) else arrival)
+    and arrival - request.asked < 5 * ticks_per_day
 }
 
 pub spec fn spares_leave_only_an_overflowing_branch(was: Collection, now: Collection) -> Bool {
