@@ -13,6 +13,9 @@ pub type Cart = returns | pulled | held(Reader)
 
 pub data Request { reader: Reader, pickup: Branch, asked: Tick }
 
+// Whether its reader will still be waiting at this time, if it hasn't been filled.
+pub fn Request.lasts_until(self, time: Tick) -> Bool { time - @asked < patience }
+
 // Each book has one entry in `places`, so it can't be in two places or in none. Each title has a
 // line of requests, with the oldest first, and `allotted` has a copy each for the first of them.
 pub type Collection {
@@ -115,7 +118,7 @@ pub fn Collection.give_up(edit self, title: Title, now: Tick) -> Request? {
   claim every other in 0..title_count { other == title or @lines[other] == (old @lines)[other] }
 
   first = try @lines[title].first()
-  if now - first.asked < patience { return none }
+  if first.lasts_until(now) { return none }
   if not @allotted[title].is_empty() {
     book = @allotted[title].remove(0)
     @places[book] = @places[book].put_back()
@@ -176,7 +179,8 @@ pub fn Collection.fill(edit self, title: Title) -> Request? {
 pub fn Collection.load_of(self, van: Van) -> Size { @places.count(place => place == :van(van)) }
 
 // Puts a pulled book on a van that has room, unless that would make it later for its request.
-// Otherwise it could be sent astray, and another pulled in its place, until none was left.
+// Otherwise it could be sent astray, and another pulled in its place, until none was left. One that
+// would come after its reader has given up stays behind, and leaves the room to others.
 pub fn Collection.load(edit self, book: Book, van: Van, forecast: Forecast) -> Bool {
   claim result == (laws.may_board(old self, book, van, forecast) and old @load_of(van) < van_room)
   claim if result { @places[book] == :van(van) } else { identical(self, old self) }
@@ -184,10 +188,11 @@ pub fn Collection.load(edit self, book: Book, van: Van, forecast: Forecast) -> B
 
   if @places[book] is not :cart(_, :pulled) { return false }
   turn = @allotted[title_of(book)].find(book) else panic("a pulled book has no request")
-  pickup = @lines[title_of(book)][turn].pickup
-  by_this_van = forecast.arrival(:van(van), pickup) else return false
-  due = forecast.arrival(@places[book], pickup) else by_this_van
-  if by_this_van > due or @load_of(van) == van_room { return false }
+  request = @lines[title_of(book)][turn]
+  by_this_van = forecast.arrival(:van(van), request.pickup) else return false
+  due = forecast.arrival(@places[book], request.pickup) else by_this_van
+  if by_this_van > due or not request.lasts_until(by_this_van) { return false }
+  if @load_of(van) == van_room { return false }
   @places[book] = :van(van)
   true
 }

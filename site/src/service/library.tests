@@ -40,7 +40,10 @@ fn time_to_fill(copies: [Branch], pickup: Branch, rounds: [List<Branch>]) -> (Ti
   for k, round in rounds { library.set_round(Van.all[k], round) }
   library.ask(1, pickup)
   if library.run(1) is [(_, at, _)] { return (at, at) }
-  foretold = library.errands.first()?.arrival
+
+  // A copy that's due after its reader has given up never sets out.
+  due = library.errands.first()?.arrival
+  foretold = if due is some(at) and at < patience { due } else { none }
   for _ in 1..patience - 1 {
     if library.run(1) is [(_, at, true)] { return (foretold, at) }
 
@@ -48,8 +51,7 @@ fn time_to_fill(copies: [Branch], pickup: Branch, rounds: [List<Branch>]) -> (Ti
     if foretold is not none { expect library.errands.first()?.arrival == foretold }
   }
 
-  // The reader gives up before a copy that's due any later than this.
-  (if foretold is some(at) and at < patience { at } else { none }, none)
+  (foretold, none)
 }
 
 test "a request is filled when foretold, and as soon as either copy alone could fill it" (

@@ -18,7 +18,11 @@ pub fn whereabouts(place: Place) -> Text {
 }
 
 pub fn prospects(errand: Errand?, now: Tick) -> Text {
-  some(Errand { book, arrival, .. }) = errand else return "has no copy coming yet"
+  some(Errand { book, request, arrival }) = errand else return "has no copy coming yet"
+  if not request.lasts_until(arrival) {
+    return "will give up before copy {copy_number(book)} can come"
+  }
+
   hours = (arrival - now).ceil_div(ticks_per_day / 24)
   if hours == 0 { return "has copy {copy_number(book)}, and waits its turn" }
   "gets copy {copy_number(book)} in {hours.with_noun("hour")}"
