@@ -1,5 +1,8 @@
 // The map for somebody who has no mouse. None of this needs a GPU.
+import shading { vec2 }
 import test_tabs { BrowserTab, css, open_tab }
+import ../helpers { stroke }
+import ../rules/network { Branch }
 
 with test_tabs
 
@@ -35,4 +38,39 @@ test "after a control has been used, the keys can still move the map, and reques
   waiting = tab.count(css(".line li"))
   tab.press_in("Request it at", "enter")
   expect tab.count(css(".line li")) == waiting + 1
+}
+
+// What a tap has done: the card that's open, the rounds, and the tastes around a branch.
+fn outcome(tab: BrowserTab, branch: Branch) -> List<Text> {
+  shown = tab.texts(css(".inspector h2, .copies [aria-pressed=true], .nameplate"))
+  tab.click("Look")
+  tab.press_in(branch.label, "enter")
+  shown + tab.texts(css(".inspector h3, .likeness"))
+}
+
+test "with any tool, Enter on the map does what a tap in the middle of the window does" {
+  set_time_limit(300s)
+
+  // These are a spine, a garden's path, a garden, and streets that are far from any garden.
+  (tool, keys, at, branch) = each(
+    ("Look", "right up up up shift+right shift+right", vec2(1084, 211.2), Branch.central),
+    (
+      "Look",
+      "right up up shift+down shift+down shift+down shift+down",
+      vec2(1068, 362.8),
+      Branch.central,
+    ),
+    ("Draw rounds", "down shift+left", vec2(892, 689.6), Branch.old_market),
+    ("Paint tastes", "left left left left shift+up", vec2(228, 562), Branch.wharf),
+  )
+
+  (typed, tapped, untouched) = (open_window(), open_window(), open_window())
+  for tab in [typed, tapped, untouched] { tab.click(tool) }
+
+  tab_to_map(typed)
+  for key in keys.split(' ') { typed.press(key) }
+  typed.press("enter")
+  stroke(tapped, [at])
+  by_tapping = outcome(tapped, branch)
+  expect outcome(typed, branch) == by_tapping and by_tapping != outcome(untouched, branch)
 }
