@@ -13,6 +13,21 @@ html, body { margin: 0; height: 100%; overflow: hidden; background: #0f1a22; }
 canvas { position: fixed; inset: 0; width: 100%; height: 100%; touch-action: none; cursor: grab; }
 canvas.drawing { cursor: crosshair; }
 
+/* The cross shows that the map has the keyboard, and where Enter will tap. */
+canvas:focus-visible { outline: none; }
+canvas:focus-visible + .cross {
+  --bar: linear-gradient(white, white) center no-repeat;
+  position: fixed;
+  inset: 0;
+  width: 25px;
+  height: 25px;
+  margin: auto;
+  background: var(--bar), var(--bar);
+  background-size: 100% 1px, 1px 100%;
+  filter: drop-shadow(0 0 1px black) drop-shadow(0 0 2px black);
+  pointer-events: none;
+}
+
 .panel {
   position: fixed;
   padding: 0.75rem 1rem;

@@ -9,6 +9,9 @@ const bottom_margin = 104.0
 
 const closest_scale = 8.0
 
+// With Shift, an arrow moves the map by this many pixels, which is little enough to aim at a spine.
+const fine_step = 4.0
+
 var window = (1280, 800)
 
 task follow_window {
@@ -52,8 +55,8 @@ pub fn follow(motion: Motion) {
 
   // The middle of the window has to stay over the city, so that it can't be lost.
   (x, y) = moved.point_under(@width / 2.0, @height / 2.0)
-  middle = vec2(F32(x), F32(y))
-  excess = middle - middle.max(plan.middle - plan.extent / 2).min(plan.middle + plan.extent / 2)
+  aim = vec2(F32(x), F32(y))
+  excess = aim - aim.max(plan.middle - plan.extent / 2).min(plan.middle + plan.extent / 2)
   moved.x += F64(excess.x) * moved.scale
   moved.y += F64(excess.y) * moved.scale
   @chosen = moved
@@ -71,7 +74,9 @@ pub fn zoom(factor: F64) {
 pub fn press_key(event: KeyEvent) {
   motion = gestures.key(event, @width, @height) else return
   event.prevent_default()
-  if motion.scale == 1.0 { follow(motion) } else { zoom(motion.scale) }
+  if motion.scale != 1.0 { return zoom(motion.scale) }
+  share = if event.shift { fine_step / max(motion.dx.abs(), motion.dy.abs()) } else { 1.0 }
+  follow(Motion { ..motion, dx: motion.dx * share, dy: motion.dy * share })
 }
 
 // The place on the map that's under a point of the window.
@@ -79,6 +84,8 @@ pub fn place_under(x: F64, y: F64) -> Vec2 {
   (across, down) = @placement.point_under(x, y)
   vec2(F32(across), F32(down))
 }
+
+pub fn middle() -> Vec2 { place_under(@width / 2.0, @height / 2.0) }
 
 pub fn current() -> Camera2d {
   top_left = place_under(0.0, 0.0)

@@ -29,7 +29,8 @@ pub view About() {
       <dd>"Somebody is at home, reading."</dd>
     </dl>
     <p>
-      "Scroll or pinch to zoom. With a tool in hand, drag with the right button or two fingers."
+      "Scroll or pinch to zoom. With a tool in hand, drag with the right button or two fingers. "
+      "Or Tab to the map: the arrows move it, finely with Shift, + and − zoom, and Enter taps it."
     </p>
     <shortcuts.Sheet commands={commands.all}/>
     <footer>

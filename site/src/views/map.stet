@@ -9,6 +9,7 @@ import ../state/tools
 import ../state/world
 
 // One finger or the main button uses the tool. Anything else moves the map, as does the Look tool.
+// From the keyboard, the arrows move the map under a cross, and Enter taps there.
 pub view MapView(on.ready: HTMLCanvasElement) {
   var pointers = gestures.Pointers.new()
   var is_using_tool = false
@@ -36,10 +37,14 @@ pub view MapView(on.ready: HTMLCanvasElement) {
   }
 
   <canvas
-    role="img"
+    role="application"
+    tabindex="0"
     aria-label="A city at dusk, whose libraries are great fans of colored books."
     class.drawing={tools.tool != :look}
     on.mount={on.ready(element)}
+    on.keydown={
+      if event.key == "Enter" { tools.tap(camera.middle()) } else { camera.press_key(event) }
+    }
     on.pointerdown={press(event)}
     on.pointermove={move(event)}
     on.pointerup={lift(event)}
@@ -51,6 +56,7 @@ pub view MapView(on.ready: HTMLCanvasElement) {
     on.contextmenu={event.prevent_default()}
     on.wheel.prevent={camera.follow(gestures.wheel(event, always_zooms: true))}
   ></canvas>
+  <div class="cross"></div>
   for branch in Branch.all { <Nameplate branch={branch}/> }
 }
 
