@@ -1,5 +1,5 @@
 import shading { vec2 }
-import test_tabs { css, open_tab }
+import test_tabs { BrowserTab, css, open_tab }
 import ../city/plan { circus }
 import ../helpers { brightness, color_on_map, open_town, skip_ahead, stroke }
 import ../town/opening
@@ -41,4 +41,23 @@ test "tapping a garden picks out its branch, and tapping the river lets it go" w
 
   stroke(tab, [vec2(1300, 540)])
   expect tab.count(css(".inspector")) == 0
+}
+
+test "on a phone that's held sideways, a branch's name opens its card" with test_tabs {
+  set_time_limit(300s)
+  tab = open_tab("/")
+  tab.resize(667, 320)
+  tab.press_in("Observatory", "enter")
+  by_key = tab.texts(css(".inspector h2"))
+  tab.press("escape")
+  tap_name(tab, :highgate, 0.05)
+  expect by_key + tab.texts(css(".inspector h2")) == ["Observatory", "Highgate"]
+}
+
+// Taps a name at this share of the way along it.
+fn tap_name(tab: BrowserTab, branch: Branch, share: F64) {
+  box = tab.bounding_box(css(".nameplate b", text: branch.label))
+  tab.point_at(css("canvas"), box.x + box.width * share, box.y + box.height / 2.0)
+  tab.pointer_down()
+  tab.pointer_up()
 }
