@@ -85,7 +85,7 @@ pub fn place_under(x: F64, y: F64) -> Vec2 {
   vec2(F32(across), F32(down))
 }
 
-pub fn middle() -> Vec2 { place_under(@width / 2.0, @height / 2.0) }
+pub fn middle_of_window() -> (F64, F64) { (@width / 2.0, @height / 2.0) }
 
 pub fn current() -> Camera2d {
   top_left = place_under(0.0, 0.0)

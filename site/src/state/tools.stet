@@ -59,9 +59,10 @@ pub fn focus() -> Focus {
 
 fn pen_stroke() -> (Branch, Vec2)? { (try @sketch.stops.last(), try @pointer) }
 
-pub fn tap(at: Vec2) {
+// `name` is the branch whose name is written over this place, if any.
+pub fn tap(at: Vec2, name: Branch?) {
   match @tool {
-    :look => look_at(at)
+    :look => if name is some(branch) { press_name(branch) } else { look_at(at) }
     :rounds => if plan.branch_under(at) is some(branch) { toggle_on_round(branch) }
     :tastes | :commutes => touch(at)
   }
@@ -72,7 +73,7 @@ pub fn press_name(branch: Branch) {
   garden = circus(branch)
   neighborhood = Brush { center: garden.center, radius: garden.radius + 90 }
   match @tool {
-    :look => look_at(garden.center)
+    :look => (@watched, @is_card_on_left) = (:branch(branch), camera.is_on_right(garden.center))
     :rounds => toggle_on_round(branch)
     :tastes => world.paint_taste(neighborhood, @taste)
     :commutes => world.paint_commute(neighborhood, @workplace)

@@ -65,12 +65,12 @@ fn tap_name(tab: BrowserTab, branch: Branch, share: F64) {
 test "every part of every name opens its branch's card, however small the map" with test_tabs {
   set_time_limit(300s)
   tab = open_tab("/")
-  tab.resize(each(390, 1000), 760)
-
-  // This zooms out as far as it goes, and then moves the names clear of the notice about the GPU.
+  width = each(390, 1000)
+  tab.resize(width, 760)
   for _ in 0..10 { tab.scroll_by(css("canvas"), 0.0, 200.0) }
 
-  tab.press("up")
+  // On a phone, this moves the names clear of the notice that there is no GPU.
+  if width == 390 { tab.press("up") }
   for branch in Branch.all {
     tab.press_in(branch.label, "enter")
     expect tab.texts(css(".inspector h2")) == ["{branch.label}"]

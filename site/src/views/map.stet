@@ -14,6 +14,15 @@ pub view MapView(on.ready: HTMLCanvasElement) {
   var pointers = gestures.Pointers.new()
   var is_using_tool = false
 
+  // The names let the pointer through, so that a drag can begin on one. A tap has to look for them.
+  var names = Map<Branch, HTMLElement>()
+
+  fn tap(point: (F64, F64)) {
+    (x, y) = point
+    name = Branch.all.first_where(branch => @names.get(branch) is some(text) and covers(text, x, y))
+    tools.tap(camera.place_under(x, y), name)
+  }
+
   fn press(event: PointerEvent) {
     @pointers.press(event)
     @is_using_tool = @pointers.count() == 1 and event.button == 0
@@ -32,7 +41,7 @@ pub view MapView(on.ready: HTMLCanvasElement) {
 
   fn lift(event: PointerEvent) {
     is_tap = @pointers.lift(event)
-    if is_tap and @is_using_tool { tools.tap(camera.place_under(event.x, event.y)) }
+    if is_tap and @is_using_tool { tap((event.x, event.y)) }
     tools.end_drag()
   }
 
@@ -43,7 +52,7 @@ pub view MapView(on.ready: HTMLCanvasElement) {
     class.drawing={tools.tool != :look}
     on.mount={on.ready(element)}
     on.keydown={
-      if event.key == "Enter" { tools.tap(camera.middle()) } else { camera.press_key(event) }
+      if event.key == "Enter" { tap(camera.middle_of_window()) } else { camera.press_key(event) }
     }
     on.pointerdown={press(event)}
     on.pointermove={move(event)}
@@ -57,10 +66,17 @@ pub view MapView(on.ready: HTMLCanvasElement) {
     on.wheel.prevent={camera.follow(gestures.wheel(event, always_zooms: true))}
   ></canvas>
   <div class="cross"></div>
-  for branch in Branch.all { <Nameplate branch={branch}/> }
+  for branch in Branch.all {
+    <Nameplate branch={branch} on.ready={@names[branch] = value}/>
+  }
 }
 
-view Nameplate(branch: Branch) {
+fn covers(element: HTMLElement, x: F64, y: F64) -> Bool {
+  box = element.get_bounding_client_rect()
+  box.left <= x <= box.right and box.top <= y <= box.bottom
+}
+
+view Nameplate(branch: Branch, on.ready: HTMLElement) {
   live at = camera.in_window(circus(branch).center + vec2(0, circus(branch).radius * 0.39))
   live room = world.town.library.collection.room_at(branch)
   live is_served = world.town.library.fleet.serves(branch)
@@ -75,7 +91,7 @@ view Nameplate(branch: Branch) {
     style.top="{@at.1}px"
     style.font-size="{camera.placement.scale.sqrt() * 16.0}px"
   >
-    <b>{branch.label}</b>
+    <b on.mount={on.ready(element)}>{branch.label}</b>
     if tools.tool == :rounds and @stop_number is some(position) {
       <small class="stop">"stop {position + 1}"</small>
     } else if @room < -10 {
