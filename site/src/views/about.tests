@@ -1,4 +1,6 @@
+import shading { vec2 }
 import test_tabs { css, open_tab }
+import ../helpers { stroke }
 
 with test_tabs
 
@@ -36,4 +38,15 @@ test "on a phone, everything stays inside the window" {
   }
 
   expect not tab.overflows_horizontally(css("[role=tablist]"))
+}
+
+test "in a narrow window, the eraser for commutes is in sight, and a card's request is uncovered" {
+  set_time_limit(300s)
+  tab = open_tab("/")
+  tab.resize(700, 598)
+  stroke(tab, [vec2(240, 250)])
+  is_covered = tab.bounding_box("Pickup branch").overlaps(tab.bounding_box(css(".zoom")))
+  tab.click("Paint commutes")
+  eraser = tab.bounding_box("Rub out")
+  expect (eraser.x + eraser.width <= 700.0, is_covered) == (true, false)
 }
