@@ -50,3 +50,27 @@ test "in a narrow window, the eraser for commutes is in sight, and a card's requ
   eraser = tab.bounding_box("Rub out")
   expect (eraser.x + eraser.width <= 700.0, is_covered) == (true, false)
 }
+
+test "at any width, every choice is in sight, and nothing lies over the tools or a card" {
+  set_time_limit(300s)
+  tab = open_tab("/")
+
+  // These are the narrowest widths for each of the style sheet's layouts, and two phones on their
+  // sides.
+  for (width, height) in [
+    (561, 598), (667, 375), (844, 390), (901, 598), (1081, 598), (1201, 598),
+  ] {
+    tab.resize(width, height)
+    for tool in ["Paint commutes", "Paint tastes", "Draw rounds", "Look"] {
+      tab.press_in(tool, "enter")
+      expect not tab.overflows_horizontally(css(".choices"))
+      expect not tab.bounding_box(css(".zoom")).overlaps(tab.bounding_box(css(".toolbox")))
+    }
+
+    for name in ["Highgate", "Larkfield"] {
+      tab.press_in(name, "enter")
+      card = tab.bounding_box(css(".inspector"))
+      expect not tab.bounding_boxes(css(".zoom, .toolbox")).any(box => box.overlaps(card))
+    }
+  }
+}
