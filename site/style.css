@@ -78,7 +78,7 @@ canvas:focus-visible + .cross {
 .toolbox [role="tablist"] { justify-content: center; margin: 0; }
 .toolbox [role="tab"] { padding-block: 0.35rem; min-height: 0; }
 .toolbox [role="tabpanel"] { margin: 0; padding: 0.45rem 0 0; }
-.choices { display: flex; justify-content: safe center; gap: 0.3rem; overflow-x: auto; scrollbar-width: none; }
+.choices { display: flex; flex-wrap: wrap; justify-content: center; gap: 0.3rem; }
 .hint { margin: 0.3rem 0 0; text-align: center; font-size: 0.8rem; color: var(--faded); }
 
 .choice {
@@ -188,6 +188,7 @@ canvas:focus-visible + .cross {
 
 @media (max-width: 1200px) {
   .zoom { bottom: 7.5rem; }
+  main:has(.inspector:not(.left)) .zoom { right: 22.5rem; }
 }
 
 @media (max-width: 1080px) {
@@ -198,8 +199,15 @@ canvas:focus-visible + .cross {
   .tally dd, .day { font-size: 1rem; }
 }
 
+/* The choices close up, to stay on one row for as long as they can. */
+@media (560px < width <= 900px) {
+  .choice { padding-inline: 0.4rem; font-size: 0.8rem; }
+}
+
 @media (max-width: 820px) {
   .tally { display: none; }
+  .zoom { bottom: 9.25rem; }
+  .inspector { max-height: calc(100dvh - 14rem); }
 }
 
 @media (max-width: 560px) {
@@ -210,6 +218,5 @@ canvas:focus-visible + .cross {
   .zoom, .toolbox [role="tab"] svg { display: none; }
   .toolbox { padding-inline: 0.5rem; }
   .toolbox [role="tablist"] { gap: 0; justify-content: space-around; font-size: 0.85rem; }
-  .choices { flex-wrap: wrap; }
   .inspector, .inspector.left { inset: auto 0.5rem 0.6rem; width: auto; max-height: 48dvh; background: #0d1322; }
 }

@@ -58,7 +58,7 @@ test "at any width, every choice is in sight, and nothing lies over the tools or
   // These are the narrowest widths for each of the style sheet's layouts, and two phones on their
   // sides.
   for (width, height) in [
-    (561, 598), (667, 375), (844, 390), (901, 598), (1081, 598), (1201, 598),
+    (561, 598), (667, 375), (821, 598), (844, 390), (901, 598), (1081, 598), (1201, 598),
   ] {
     tab.resize(width, height)
     for tool in ["Paint commutes", "Paint tastes", "Draw rounds", "Look"] {
