@@ -32,6 +32,30 @@ test "a stroke paints the roofs along it, and the rim of their branch" {
   expect brightness(color_on_map(tab, vec2(525, 130))) > 350  // The brush's ring is here.
 }
 
+test "a quick stroke paints a roof that it crosses, even with the finest brush" {
+  set_time_limit(300s)
+  (tab, house) = (open_town(), house_near(opening.town(), vec2(1068, 570)))
+  tab.set_gpu_drawing(false)
+  tab.press("right")
+  for _ in 0..4 { tab.click("Zoom in") }
+
+  tab.click("Paint tastes")
+  tab.click("Nature")
+  skip_ahead(tab, 60ms)
+
+  // The map is now at eight times its size, with (1068, 570) in the middle.
+  (x, y) = (420.0 + F64(house.x - 1068) * 8.0, 299.0 + F64(house.y - 570) * 8.0)
+  expect not is_green(tab.color_at(css("canvas"), x, y))
+
+  tab.set_gpu_drawing(false)
+  tab.point_at(css("canvas"), x - 150.0, y)
+  tab.pointer_down()
+  tab.point_at(css("canvas"), x + 150.0, y)
+  tab.pointer_up()
+  skip_ahead(tab, 60ms)
+  expect is_green(tab.color_at(css("canvas"), x, y))
+}
+
 test "painted commutes light up, and fill their branch until it overflows" {
   set_time_limit(300s)
   (tab, town) = (open_town(), opening.town())
