@@ -97,10 +97,8 @@ fn toggle_on_round(branch: Branch) {
 
 pub fn end_drag() { @sketch = Sketch() }
 
-// A quick pointer skips a long way between events, so this touches the places in between too.
 pub fn drag(from: Vec2, to: Vec2) {
-  steps = ((to - from).length() / 20).to_int_clamped(1, 200)
-  for step in 0..=steps { touch(from.mix(to, F32(step) / F32(steps))) }
+  for at in brush_at(from).dragged_to(to) { touch(at) }
 }
 
 fn touch(at: Vec2) {

@@ -113,6 +113,12 @@ pub fn Brush.covers(self, household: Household) -> Bool {
   (household.house.at - @center).length() < reach
 }
 
+// A quick pointer skips a long way between events, so a stroke touches the places in between too.
+pub fn Brush.dragged_to(self, end: Vec2) -> List<Vec2> {
+  steps = ((end - @center).length() / 20).to_int_clamped(1, 200)
+  List.filled_by(steps + 1, step => @center.mix(end, F32(step) / F32(steps)))
+}
+
 pub fn Town.paint_taste(edit self, brush: Brush, taste: Subject) {
   for edit household in @households {
     if brush.covers(household) { household.taste = taste }

@@ -109,6 +109,21 @@ test "a branch keeps what its streets like, and sends what the next stop's stree
   }
 }
 
+// The brush is 70 pixels in radius, so these reach across a window of 4,000.
+test "a stroke of any length, with a brush of any size, covers every house that it crosses" {
+  home = plain_town().households[0]
+  for radius in [F32(8.75), 12, 17.5, 35, 85] {
+    for tenths in 1..600 by 7 {
+      span = shading.direction(F32(tenths)) * (radius * F32(tenths) / 10)
+      for share in [F32(0), 0.13, 0.25, 0.5, 0.81, 1] {
+        brush = Brush { center: home.house.at - span * share, radius }
+        dabs = brush.dragged_to(brush.center + span)
+        expect dabs.any(center => Brush { center, radius }.covers(home))
+      }
+    }
+  }
+}
+
 test "a commute can be painted out, and none leads to a household's own branch" {
   var town = plain_town()
   town.paint_commute(around(:wharf), :wharf)
