@@ -115,7 +115,7 @@ pub fn Brush.covers(self, household: Household) -> Bool {
 
 // A quick pointer skips a long way between events, so a stroke touches the places in between too.
 pub fn Brush.dragged_to(self, end: Vec2) -> List<Vec2> {
-  steps = ((end - @center).length() / 20).to_int_clamped(1, 200)
+  steps = ((end - @center).length() / min(@radius / 2, 20)).to_int_clamped(1, 200)
   List.filled_by(steps + 1, step => @center.mix(end, F32(step) / F32(steps)))
 }
 
