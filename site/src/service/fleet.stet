@@ -46,6 +46,14 @@ pub spec fn calling_at(fleet: Fleet, van: Van, now: Tick) -> Branch? {
   if hop.leaves == now { hop.from } else { none }
 }
 
+// No van turns aside or jumps. Each stays on its hop, or has just ended it and goes on from there.
+pub spec fn vans_drive_on(was: Fleet, fleet: Fleet, now: Tick) -> Bool {
+  every van: Van {
+    (last, hop) = (was.duty(van).hop, fleet.duty(van).hop)
+    hop == last or (last.arrives == now and hop.leaves == now and hop.from == last.to)
+  }
+}
+
 // The van finishes the hop that it's on first. A branch that's named twice is called at once.
 pub fn Fleet.set_round(edit self, van: Van, stops: [Branch]) {
   var round = List<Branch>()
@@ -64,6 +72,7 @@ pub fn Fleet.serves(self, branch: Branch) -> Bool {
 // Starts the next hop of each van that arrives on this tick, and returns those hops.
 pub fn Fleet.make_calls(edit self, now: Tick) -> List<Hop> {
   claim every hop in result { calling_at(self, hop.van, now) == hop.from }
+  claim vans_drive_on(old self, self, now)
 
   var calls = List<Hop>()
   for van in Van.all {

@@ -39,3 +39,19 @@ test "the vans keep to the timetable" (first: List<Branch>, second: List<Branch>
   promised = fleet.timetable(600).hops
   expect drive(edit fleet, 1, 600) == promised
 }
+
+test "the vans keep to a new timetable, whenever their rounds are redrawn" (
+  redrawings: [(Van, List<Branch>, u8); 6],
+) {
+  var fleet = Fleet(Streets()), now = 0
+  for (van, stops, ticks) in redrawings {
+    _ = drive(edit fleet, now + 1, now + ticks)
+    now += ticks
+    fleet.set_round(van, stops)
+
+    var later = copy fleet
+    under_way = Van.all.map(each_van => fleet.duty(each_van).hop).filter(hop => hop.from != hop.to)
+    driven = under_way.sorted_by(hop => hop.leaves) + drive(edit later, now + 1, now + 1200)
+    expect fleet.timetable(now + 1200).hops == driven
+  }
+}

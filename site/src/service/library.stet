@@ -6,7 +6,7 @@ import ../rules/collection { Collection, Place, Request }
 import ../rules/laws
 import ../rules/network { Branch, Reader, Tick, Van, patience }
 import ../rules/timetable { Hop, Timetable }
-import ./fleet { Fleet, calling_at }
+import ./fleet { Fleet, calling_at, vans_drive_on }
 
 // The longest that a book lies on a returns cart.
 const shelving_ticks = 40
@@ -35,6 +35,7 @@ pub type Library {
   // A book only travels when its van does.
   claim every method except [lend, take_back] { books_stay_on_the_spot(old @collection, self) }
   claim every method except [tick, set_round] { identical(@fleet, old @fleet) }
+  claim every method { vans_drive_on(old @fleet, @fleet, @now) }
 
 // A book only changes hands within one branch, so it gets on or off a van only where that's
 // calling.
