@@ -55,8 +55,8 @@ pub fn follow(motion: Motion) {
 
   // The middle of the window has to stay over the city, so that it can't be lost.
   (x, y) = moved.point_under(@width / 2.0, @height / 2.0)
-  aim = vec2(F32(x), F32(y))
-  excess = aim - aim.max(plan.middle - plan.extent / 2).min(plan.middle + plan.extent / 2)
+  middle = vec2(F32(x), F32(y))
+  excess = middle - middle.max(plan.middle - plan.extent / 2).min(plan.middle + plan.extent / 2)
   moved.x += F64(excess.x) * moved.scale
   moved.y += F64(excess.y) * moved.scale
   @chosen = moved
