@@ -170,8 +170,8 @@ fn Library.serve_line(edit self, title: Title, forecast: Forecast, edit notices:
 
 // ## Loading
 
-// A book boards if no other van would get it there sooner, and waiting would make it later. The
-// oldest requests board first, in case the van fills up.
+// A book boards if it will be in time, no other van would get it there sooner, and waiting would
+// make it later. The oldest requests board first, in case the van fills up.
 fn Library.load_requested(edit self, hop: Hop, timetable: Timetable, forecast: Forecast) {
   proved require calling_at(@fleet, hop.van, @now) == hop.from
 
