@@ -1,4 +1,4 @@
-import test_tabs { BrowserTab, css, open_tab, wait }
+import test_tabs { BrowserTab, css, open_tab, role, wait }
 import ../helpers { brightness, color_on_map, open_town, skip_ahead, stroke }
 import ../layout/layout { Layout }
 import ../town/opening
@@ -88,4 +88,21 @@ test "requests join the line in order, and are told which copy is coming and whe
   hours = (first.arrival - town.now() + 9) / 10
   expect tab.texts(css(".line li"))[0]
     == "{pickups[0].label} gets copy {first.book % 6 + 1} in {hours} hours"
+}
+
+// "Among the Hares", whose copies are all on the shelves at the opening.
+const hares = catalog.title_in(:nature, 38)
+
+test "the 370th request at the Wharf is refused in words, which go when the Foundry is chosen" {
+  set_time_limit(300s)
+  tab = open_card(opening.town(), copies_of(hares)[1])
+  tab.click("Pause")
+  for _ in 0..370 { tab.click("Request it at") }
+  expect tab.count(css(".line li")) == 369
+  expect tab.texts(role(:status)) == ["Every household near The Wharf already has a request."]
+
+  tab.type("Pickup branch", "foundry")
+  expect not tab.has_text(css(".inspector"), "Every household")
+  tab.click("Request it at")
+  expect tab.texts(css(".line b"))[369..] == ["Foundry"]
 }
