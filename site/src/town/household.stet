@@ -29,7 +29,7 @@ pub type Household {
   pub commute: Branch? = none,
   pub readonly bag: List<Book> = [],
   pub readonly doing: Doing = :at_home,
-  awaited: Title? = none,
+  pub readonly awaited: Title? = none,
   has_hold: Bool = false,
   until: Tick,
 }

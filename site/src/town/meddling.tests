@@ -20,7 +20,7 @@ fn meddle(edit town: Town, meddling: Meddling) {
     :round(van, stops) => town.set_round(van, stops)
     :taste(branch, subject) => town.paint_taste(around(branch), subject)
     :commute(branch, to) => town.paint_commute(around(branch), to)
-    :request(title, pickup) => town.request(title % 3, pickup)
+    :request(title, pickup) => expect town.request(title % 3, pickup)
   }
 }
 

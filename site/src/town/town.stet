@@ -96,11 +96,27 @@ pub fn Town.run(edit self, ticks: Int) {
 
 pub fn Town.set_round(edit self, van: Van, stops: [Branch]) { @library.set_round(van, stops) }
 
-// Has somebody who lives near this branch ask for a title.
-pub fn Town.request(edit self, title: Title, pickup: Branch) {
-  for edit household in @households {
-    if household.house.local == pickup and household.ask_for(title, edit @library) { return }
+// Has somebody who lives near this branch ask for a title. Returns false if they all have a request
+// already.
+pub fn Town.request(edit self, title: Title, pickup: Branch) -> Bool {
+  spec was = old @library.collection.lines[title]
+
+  claim result == any household in old @households {
+    household.house.local == pickup and household.awaited is none
   }
+
+  claim if result {
+    line = @library.collection.lines[title]
+    line.size == was.size + 1 and line[was.size].pickup == pickup
+  }
+
+  claim if not result { identical(@library, old @library) }
+
+  for edit household in @households {
+    if household.house.local == pickup and household.ask_for(title, edit @library) { return true }
+  }
+
+  false
 }
 
 // ## Painting neighborhoods

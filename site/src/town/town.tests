@@ -137,7 +137,7 @@ test "a commute can be painted out, and none leads to a household's own branch" 
 test "requests that the visitor makes are collected, each by a different household" {
   var town = town_with_one_round()
   poem = catalog.title_in(:poetry, 40)
-  for _ in 0..3 { town.request(poem, :foundry) }
+  for _ in 0..3 { expect town.request(poem, :foundry) }
   readers = town.library.collection.lines[poem].map(request => request.reader)
   expect Set.of(readers).size == 3
 
@@ -159,12 +159,12 @@ test "a reader who gives up has waited five days, and is free to ask again" {
   })
 
   title = title_of(elsewhere else panic("the Foundry has every title"))
-  town.request(title, :foundry)
+  expect town.request(title, :foundry)
   reader = town.library.collection.lines[title][0].reader
   town.run(5 * ticks_per_day)
   expect town.library.collection.lines[title].is_empty()
   expect town.chronicle.days_per_request() == 5.0
 
-  town.request(title, :foundry)
+  expect town.request(title, :foundry)
   expect town.library.collection.lines[title][0].reader == reader
 }

@@ -1,3 +1,4 @@
+import random
 import test_tabs { BrowserTab, css, open_tab, role, wait }
 import ../helpers { brightness, color_on_map, open_town, skip_ahead, stroke }
 import ../layout/layout { Layout }
@@ -72,7 +73,7 @@ test "requests join the line in order, and are told which copy is coming and whe
   for branch in pickups {
     tab.type("Pickup branch", branch.name)
     tab.click("Request it at")
-    town.request(book / 6, branch)
+    expect town.request(book / 6, branch)
   }
 
   expect tab.texts(css(".line b")) == pickups.map(branch => "{branch.label}")
@@ -105,4 +106,61 @@ test "the 370th request at the Wharf is refused in words, which go when the Foun
   expect not tab.has_text(css(".inspector"), "Every household")
   tab.click("Request it at")
   expect tab.texts(css(".line b"))[369..] == ["Foundry"]
+}
+
+type Step = press | choose_branch(Branch) | choose_copy(Int)
+
+// Every household near Old Market is given a request, and few near the Foundry have one.
+test "a press adds a request or says why not, until a press succeeds or another choice is made" {
+  set_time_limit(300s)
+  town = opening.town()
+  tab = open_town()
+  tab.click("Pause")
+  stroke(tab, [Layout(town, 0).books[copies_of(hares)[1]].at])
+  tab.type("Pickup branch", "old_market")
+  refusal = "Every household near Old Market already has a request."
+  for _ in town.households {
+    tab.click("Request it at")
+    if tab.is_visible(refusal) { break }
+  }
+
+  var rng = random.new(1), pickup = Branch.old_market, followed = 2, is_refused = true
+  for _ in 0..80 {
+    waiting = tab.count(css(".line li"))
+    steps: [Step; 6] = [
+      :press, :press, :choose_branch(:old_market), :choose_branch(:foundry), :choose_copy(1),
+      :choose_copy(2),
+    ]
+
+    match steps[rng.below(steps.size)] {
+      :press => {
+        tab.click("Request it at")
+        is_refused = pickup == :old_market
+        expect tab.count(css(".line li")) == waiting + (if is_refused { 0 } else { 1 })
+      }
+      :choose_branch(branch) => {
+        tab.type("Pickup branch", branch.name)
+        (is_refused, pickup) = (is_refused and branch == pickup, branch)
+      }
+      :choose_copy(number) => {
+        tab.click(css(".copies li:nth-child({number}) button"))
+        (is_refused, followed) = (is_refused and number == followed, number)
+      }
+    }
+
+    expect tab.has_text(css(".inspector"), "Every household") == is_refused
+    expect tab.texts(role(:status)).has(refusal) == is_refused
+    expect tab.value("Pickup branch") == pickup.name
+  }
+
+  // Once a neighbor has collected a hold, they're free to ask again.
+  tab.type("Pickup branch", "old_market")
+  tab.click("Request it at")
+  tab.click("Play")
+  skip_ahead(tab, 10s)
+  tab.click("Pause")
+  expect tab.is_visible(refusal)
+  waiting = tab.count(css(".line li"))
+  tab.click("Request it at")
+  expect tab.count(css(".line li")) == waiting + 1 and not tab.is_visible(refusal)
 }
