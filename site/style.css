@@ -153,6 +153,8 @@ canvas:focus-visible + .cross {
 .line b { font-weight: normal; color: var(--cream); }
 .request { display: flex; flex-direction: row; gap: 0.4rem; margin: 0.6rem 0 0; }
 .request button, .request select { flex: 1; height: 2rem; min-height: 0; margin: 0; padding-block: 0; }
+.inspector .refusal { color: #ffa070; scroll-margin-bottom: 0.75rem; }
+.inspector .refusal:empty { margin: 0; }
 
 /* The About sheet */
 

@@ -35,4 +35,5 @@ pub fn paint_taste(brush: Brush, taste: Subject) { @town.paint_taste(brush, tast
 
 pub fn paint_commute(brush: Brush, to: Branch?) { @town.paint_commute(brush, to) }
 
-pub fn request(title: Title, pickup: Branch) { @town.request(title, pickup) }
+// Returns false if every household near the branch has a request already.
+pub fn request(title: Title, pickup: Branch) -> Bool { @town.request(title, pickup) }

@@ -25,7 +25,7 @@ pub view BookCard(book: Book) {
   <Copies title={@title} followed={book}/>
   <h3>"The line for it"</h3>
   <Line title={@title}/>
-  <RequestForm title={@title}/>
+  <RequestForm book={book}/>
 }
 
 view Copies(title: Title, followed: Book) {
@@ -53,13 +53,35 @@ view Line(title: Title) {
   </ol>
 }
 
-view RequestForm(title: Title) {
+view RequestForm(book: Book) {
   var pickup = Branch.wharf
+  var refused_at: Branch? = none
 
-  <form class="request" on.submit={world.request(title, @pickup)}>
+  task forget_refusal {
+    restart on book, @pickup
+
+    @refused_at = none
+  }
+
+  // A long line can leave the form at the very bottom of the card, with the refusal out of sight.
+  action request() {
+    restart if running
+
+    @refused_at = if world.request(title_of(book), @pickup) { none } else { @pickup }
+    if @refused_at is none { return }
+    await next_draw()
+    Window.scroll_into_view("refusal")
+  }
+
+  <form class="request" on.submit={request()}>
     <button class="small">"Request it at"</button>
     <select aria-label="Pickup branch" value={edit @pickup}>
       for branch in Branch.all { <option value={branch.name}>{branch.label}</option> }
     </select>
   </form>
+
+  // This is there even when it's empty, since a screen reader only announces a change to it.
+  <p id="refusal" class="refusal" role="status">
+    if @refused_at is some(branch) { "Every household near {branch.label} already has a request." }
+  </p>
 }

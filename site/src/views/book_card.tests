@@ -101,6 +101,8 @@ test "the 370th request at the Wharf is refused in words, which go when the Foun
   for _ in 0..370 { tab.click("Request it at") }
   expect tab.count(css(".line li")) == 369
   expect tab.texts(role(:status)) == ["Every household near The Wharf already has a request."]
+  (words, card) = (tab.bounding_box(role(:status)), tab.bounding_box(css(".inspector")))
+  expect card.y <= words.y and words.y + words.height <= card.y + card.height
 
   tab.type("Pickup branch", "foundry")
   expect not tab.has_text(css(".inspector"), "Every household")
