@@ -44,48 +44,55 @@ pub fn Forecast.arrival(self, place: Place, pickup: Branch) -> Tick? {
   }
 }
 
-// The copies for the first requests in a title's line, in the same order. Each request gets the
-// copy that can reach it soonest, of those that earlier requests have left. The list stops at the
-// first request that no copy can reach, since the ones behind it have to wait anyway.
-pub fn allot(collection: Collection, title: Title, forecast: Forecast) -> List<Book> {
+// A copy for each request in a title's line, in the same order. Each request gets the copy that can
+// reach it soonest, of those that earlier requests have left, or none if none of those can reach
+// it.
+pub fn allot(collection: Collection, title: Title, forecast: Forecast) -> List<Book?> {
   spec line = collection.lines[title]
 
-  claim result.size <= line.size
-  claim every turn in 0..result.size {
-    is_soonest(result[turn], collection, title, line[turn].pickup, result[..turn], forecast)
+  claim result.size == line.size
+  claim every turn in 0..line.size {
+    (pickup, taken) = (line[turn].pickup, copies_in(result[..turn]))
+    match result[turn] {
+      some(book) => is_soonest(book, collection, title, pickup, taken, forecast)
+      none => none_can_arrive(collection, title, pickup, taken, forecast)
+    }
   }
 
-  claim every turn in 0..result.size {
-    promised = collection.allotted[title][min(turn, collection.allotted[title].size)..]
-    upsets_nobody(result[turn], promised, collection, line[turn].pickup, result[..turn], forecast)
+  claim every turn in 0..line.size {
+    (pickup, taken) = (line[turn].pickup, copies_in(result[..turn]))
+    if result[turn] is some(book) {
+      upsets_nobody(book, collection.allotted[title][turn..], collection, pickup, taken, forecast)
+    }
   }
 
-  claim if result.size < line.size {
-    none_can_arrive(collection, title, line[result.size].pickup, result, forecast)
-  }
+  // A line may have thousands of requests, but `taken` never has more than six copies to search.
+  var allotted = List<Book?>(), taken = List<Book>()
+  for turn, request in collection.lines[title] {
+    invariant allotted.size == turn and taken == copies_in(allotted)
 
-  var allotted = List<Book>()
-  for done, request in collection.lines[title] {
-    invariant allotted.size == done
-
-    promised = collection.allotted[title][min(done, collection.allotted[title].size)..]
-    book = soonest_copy(collection, title, request.pickup, allotted, promised, forecast) else break
-    allotted.push(book)
+    promised = collection.allotted[title][turn..]
+    choice = soonest_copy(collection, title, request.pickup, taken, promised, forecast)
+    if choice is some(book) { taken.push(book) }
+    allotted.push(choice)
   }
 
   allotted
 }
 
-// Earlier requests have just `taken` some copies. `promised` has the one that this request had
-// until now, and then those that later requests had.
+spec fn copies_in(allotted: [Book?]) -> [Book] { allotted.filter_map(book => book) }
+
+// Earlier requests have just `taken` some copies. `promised` has what this request had until now,
+// and then what each later request had.
 fn soonest_copy(
   collection: Collection,
   title: Title,
   pickup: Branch,
   taken: [Book],
-  promised: [Book],
+  promised: [Book?],
   forecast: Forecast,
 ) -> Book? {
+  require not promised.is_empty()
   claim match result {
     some(book) => is_soonest(book, collection, title, pickup, taken, forecast)
     none => none_can_arrive(collection, title, pickup, taken, forecast)
@@ -112,8 +119,8 @@ data Offer { book: Book, arrival: Tick, upset: Int }
 
 // A tie goes to the copy that changes least: the request's own, then one that's out of stock
 // already, then one from stock, and last a later request's.
-fn upset(book: Book, place: Place, promised: [Book]) -> Int {
-  if promised.first() == book { return 0 }
+fn upset(book: Book, place: Place, promised: [Book?]) -> Int {
+  if promised[0] == book { return 0 }
   if promised.has(book) { return 3 }
   if place.stocked_at() is none { 1 } else { 2 }
 }
@@ -139,7 +146,7 @@ spec fn is_soonest(
 // out of stock already.
 spec fn upsets_nobody(
   book: Book,
-  promised: [Book],
+  promised: [Book?],
   collection: Collection,
   pickup: Branch,
   taken: [Book],
@@ -147,9 +154,9 @@ spec fn upsets_nobody(
 ) -> Bool {
   arrival = forecast.arrival(collection.places[book], pickup) else return false
   is_from_stock = collection.places[book].stocked_at() is not none
-  promised.first() == book or every other in 0..book_count {
+  promised[0] == book or every other in 0..book_count {
     place = collection.places[other]
-    is_gentler = promised.first() == other
+    is_gentler = promised[0] == other
       or (not promised.has(other)
         and (promised.has(book) or (is_from_stock and place.stocked_at() is none)))
 

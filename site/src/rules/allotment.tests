@@ -28,11 +28,12 @@ fn with_requests(pickups: [Branch]) -> Collection {
 }
 
 test "the first request gets the copy that arrives soonest, though another has a shorter ride" {
-  expect allot(with_requests([:wharf, :wharf, :wharf]), 0, forecast()) == [1, 0]
+  expect allot(with_requests([:wharf, :wharf, :wharf]), 0, forecast()) == [1, 0, none]
 }
 
-test "nothing is allotted behind a request that no copy can reach" {
-  expect allot(with_requests([:larkfield, :wharf]), 0, forecast()) == []
+test "the requests behind one that no copy can reach get copies, as if it weren't there" {
+  pickups = [Branch.larkfield, :wharf, :larkfield, :wharf, :wharf, :observatory]
+  expect allot(with_requests(pickups), 0, forecast()) == [none, 1, none, 0, none, 2]
 }
 
 test "a tie goes to the copy that's already pulled" {

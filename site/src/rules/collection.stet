@@ -17,17 +17,20 @@ pub data Request { reader: Reader, pickup: Branch, asked: Tick }
 pub fn Request.lasts_until(self, time: Tick) -> Bool { time - @asked < patience }
 
 // Each book has one entry in `places`, so it can't be in two places or in none. Each title has a
-// line of requests, with the oldest first, and `allotted` has a copy each for the first of them.
+// line of requests, with the oldest first, and `allotted` has the copy, if any, for each of them.
 pub type Collection {
   pub readonly places: List<Place>,
   pub readonly lines: List<List<Request>>,
-  pub readonly allotted: List<List<Book>>,
+  pub readonly allotted: List<List<Book?>>,
 } where places.size == book_count and lines.size == title_count and allotted.size == title_count
-  // No more copies are allotted than there are readers waiting, and no other is on a pulled cart.
-  claim every title in 0..title_count { @allotted[title].size <= @lines[title].size }
+  // A request has at most one copy, which no other request has, and no other is on a pulled cart.
+  claim every title in 0..title_count { @allotted[title].size == @lines[title].size }
   claim every title in 0..title_count {
-    every book in @allotted[title] { title_of(book) == title }
+    every choice in @allotted[title] {
+      if choice is some(book) { title_of(book) == title }
+    }
   }
+  claim every title in 0..title_count { laws.no_copy_is_shared(@allotted[title]) }
   claim every book in 0..book_count {
     if @places[book] is :cart(_, :pulled) { @allotted[title_of(book)].has(book) }
   }
@@ -105,6 +108,7 @@ pub fn Collection.request(edit self, title: Title, request: Request) {
   claim @lines[title] == old @lines[title] + [request]
 
   @lines[title].push(request)
+  @allotted[title].push(none)
 }
 
 // Everyone is equally patient, so the reader who gives up is always the one at the front.
@@ -119,11 +123,7 @@ pub fn Collection.give_up(edit self, title: Title, now: Tick) -> Request? {
 
   first = try @lines[title].first()
   if first.lasts_until(now) { return none }
-  if not @allotted[title].is_empty() {
-    book = @allotted[title].remove(0)
-    @places[book] = @places[book].put_back()
-  }
-
+  if @allotted[title].remove(0) is some(book) { @places[book] = @places[book].put_back() }
   @lines[title].remove(0)
 }
 
@@ -131,7 +131,10 @@ pub fn Collection.give_up(edit self, title: Title, now: Tick) -> Request? {
 // pulled, and is no longer the best one for anybody, goes back into stock.
 pub fn Collection.pull_for(edit self, title: Title, forecast: Forecast) {
   claim @allotted[title] == allot(old self, title, forecast)
-  claim every book in @allotted[title] { @places[book] is :cart(_, :pulled) | :van(_) }
+  claim every choice in @allotted[title] {
+    if choice is some(book) { @places[book] is :cart(_, :pulled) | :van(_) }
+  }
+
   claim @lines == old @lines
   claim every other in 0..title_count {
     other == title or @allotted[other] == (old @allotted)[other]
@@ -157,17 +160,17 @@ fn Place.put_back(self) -> Place {
 // the request that this fills.
 pub fn Collection.fill(edit self, title: Title) -> Request? {
   spec line = old @lines[title]
-  spec books = old @allotted[title]
-  spec has_arrived = books.size > 0 and (old @places)[books[0]] == :cart(line[0].pickup, :pulled)
+  spec theirs = if line.is_empty() { none } else { (old @allotted)[title][0] }
+  spec has_arrived = theirs is some(book) and (old @places)[book] == :cart(line[0].pickup, :pulled)
 
   claim if has_arrived {
-    result == line[0] and @places[books[0]] is :cart(_, :held(_))
+    result == line[0] and theirs is some(book) and @places[book] is :cart(_, :held(_))
   }
 
   claim if not has_arrived { result is none and identical(self, old self) }
 
-  book = try @allotted[title].first()
-  first = @lines[title][0]
+  first = try @lines[title].first()
+  book = try @allotted[title][0]
   if @places[book] != :cart(first.pickup, :pulled) { return none }
   @places[book] = :cart(first.pickup, :held(first.reader))
   _ = @allotted[title].remove(0)

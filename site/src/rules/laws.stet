@@ -73,7 +73,7 @@ pub spec fn holds_go_to_the_front_of_the_line(was: Collection, now: Collection) 
     if now.places[book] != was.places[book] and now.places[book] is :cart(branch, :held(reader)) {
       line.size > 0
         and (line[0].reader, line[0].pickup) == (reader, branch)
-        and was.allotted[title_of(book)].first() == book
+        and was.allotted[title_of(book)][0] == book
         and now.lines[title_of(book)] == line[1..]
     }
   }
@@ -91,6 +91,15 @@ pub spec fn nobody_jumps_the_line(was: Collection, now: Collection) -> Bool {
   }
 }
 
+// No copy is given to two of the requests in a line.
+pub spec fn no_copy_is_shared(allotted: [Book?]) -> Bool {
+  every later in 0..allotted.size {
+    every earlier in 0..later {
+      allotted[later] is none or allotted[earlier] != allotted[later]
+    }
+  }
+}
+
 // Rebalancing could get around its laws by pulling a book and then loading it, so the next four say
 // when that may be done.
 pub spec fn books_are_pulled_only_for_requests(was: Collection, now: Collection) -> Bool {
@@ -101,7 +110,8 @@ pub spec fn books_are_pulled_only_for_requests(was: Collection, now: Collection)
   }
 }
 
-// Nothing is pulled, and each request that's still waiting keeps the copy that it was allotted.
+// Nothing is pulled, each request that's still waiting keeps the copy that it was allotted, and a
+// new one has none.
 pub spec fn no_copy_is_picked(was: Collection, now: Collection) -> Bool {
   is_none_pulled = every book in 0..book_count {
     now.places[book] == was.places[book] or now.places[book] is not :cart(_, :pulled)
@@ -110,7 +120,14 @@ pub spec fn no_copy_is_picked(was: Collection, now: Collection) -> Bool {
   is_none_pulled and every title in 0..title_count {
     (before, after) = (was.allotted[title], now.allotted[title])
     has_left = now.lines[title].size < was.lines[title].size
-    after == if has_left and before.size > 0 { before[1..] } else { before[..] }
+    has_joined = now.lines[title].size > was.lines[title].size
+    if has_left {
+      after == before[1..]
+    } else if has_joined {
+      after == before + [none]
+    } else {
+      after == before
+    }
   }
 }
 

@@ -158,7 +158,8 @@ fn Library.serve_line(edit self, title: Title, forecast: Forecast, edit notices:
     notices.push(Notice { request, is_filled: true })
   }
 
-  for turn, book in @collection.allotted[title] {
+  for turn, choice in @collection.allotted[title] {
+    book = choice else continue
     request = @collection.lines[title][turn]
     arrival = forecast.arrival(@collection.places[book], request.pickup) else {
       panic("a copy that can't arrive was allotted")

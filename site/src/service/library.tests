@@ -114,6 +114,32 @@ test "a reader whom no van can reach gives up after five days, and the line move
   expect library.run(6 * ticks_per_day) == [(1, five_days, false), (2, five_days, true)]
 }
 
+test "a request that a van can now reach takes the only copy from a later one" {
+  var library = library_with_one_copy_at(:highgate)
+  library.set_round(:austen, [:highgate, :observatory])
+  library.ask(1, :foundry)
+  library.ask(2, :observatory)
+  expect library.run(ticks_per_day) == []
+  expect library.collection.places[1] == :cart(:observatory, :pulled)
+
+  library.set_round(:austen, [:highgate, :observatory, :foundry])
+  _ = library.run(1)
+  expect library.collection.allotted[0] == [1, none]
+  expect library.run(3 * ticks_per_day) is [(1, _, true)]
+  expect library.collection.places[1] == :cart(:foundry, :held(1))
+}
+
+test "requests that get their copies in any order are filled in order, on one tick" {
+  var library = library_with([:highgate, :wharf])
+  library.set_round(:austen, [:highgate, :observatory])
+  for reader, pickup in [Branch.foundry, :observatory, :wharf] { library.ask(reader, pickup) }
+  expect library.run(ticks_per_day) == []
+
+  library.set_round(:borges, [:wharf, :foundry])
+  log = library.run(3 * ticks_per_day)
+  expect log == [(0, log[0].1, true), (1, log[0].1, true), (2, log[0].1, true)]
+}
+
 test "readers who asked together give up together" {
   var library = library_with([:highgate])
   for reader in 1..=2 { library.ask(reader, :foundry) }

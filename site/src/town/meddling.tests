@@ -72,6 +72,16 @@ fn expect_nobody_to_be_dropped(before: Collection, town: Town) {
   }
 }
 
+// Nobody at the front of a line is left waiting once their copy is there.
+fn expect_arrivals_to_be_held(town: Town) {
+  now = town.library.collection
+  for title, line in now.lines {
+    first = line.first() else continue
+    book = now.allotted[title][0] else continue
+    expect now.places[book] != :cart(first.pickup, :pulled)
+  }
+}
+
 fn expect_nothing_to_be_stranded(town: Town) {
   for book, place in town.library.collection.places {
     if place is :cart(_, :pulled) {
@@ -111,8 +121,8 @@ fn expect_spares_to_follow_tastes(before: Collection, town: Town) {
   }
 }
 
-// Each request that can have a copy has the soonest one, by the vans' timetable as it is now. A
-// copy only boards if waiting would have made it later.
+// Each request that can have a copy has the soonest one, by the vans' timetable as it is now,
+// whether or not those ahead have one. A copy only boards if waiting would have made it later.
 fn expect_soonest_copies(before: Collection, town: Town) {
   library = town.library
   timetable = library.fleet.timetable(town.now() + 5 * ticks_per_day)
@@ -133,7 +143,7 @@ fn expect_soonest_copies(before: Collection, town: Town) {
         :van(van) => (try from_van[Int(van)].at(request.pickup), book)
       })
 
-      (soonest, _) = offers.min() else break
+      (soonest, _) = offers.min() else continue
       errand = library.errands.first_where(errand => errand.request == request) else {
         panic("a request has no copy, though one could reach it")
       }
@@ -166,6 +176,7 @@ fn watch(edit town: Town, ticks: Int) {
     town.tick()
     expect_carriers_to_be_present(before, town)
     expect_nobody_to_be_dropped(before, town)
+    expect_arrivals_to_be_held(town)
     expect_nothing_to_be_stranded(town)
     expect_soonest_copies(before, town)
     expect_bags_to_hold_the_loans(town)
@@ -189,4 +200,16 @@ test "when every van is parked, they're emptied and the lines run out" {
   watch(edit town, 5 * ticks_per_day + 1)
   expect town.library.collection.places.all(place => place is not :van(_) | :cart(_, :pulled))
   expect town.library.collection.lines.all(line => line.is_empty())
+}
+
+test "when the rounds are split in two and joined again, every line keeps moving" {
+  set_time_limit(300s)
+  var town = opening.town()
+  town.set_round(:austen, [:observatory, :highgate, :wharf])
+  town.set_round(:christie, [:old_market, :central, :foundry])
+  watch(edit town, 5 * ticks_per_day + 1)
+  expect town.library.collection.allotted.count(line => line is [none, some(_), ..]) > 0
+
+  town.set_round(:dumas, [:wharf, :central])
+  watch(edit town, ticks_per_day)
 }
