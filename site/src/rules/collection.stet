@@ -111,6 +111,16 @@ pub fn Collection.request(edit self, title: Title, request: Request) {
   @allotted[title].push(none)
 }
 
+// The request that a book is allotted to, if any.
+pub fn Collection.request_for(self, book: Book) -> Request? {
+  claim if @places[book] is :cart(_, :pulled) { result is not none }
+  claim every turn, choice in @allotted[title_of(book)] {
+    if choice == book { result == @lines[title_of(book)][turn] }
+  }
+
+  @lines[title_of(book)][try @allotted[title_of(book)].find(book)]
+}
+
 // Everyone is equally patient, so the reader who gives up is always the one at the front.
 // Returns their request, if their time is up.
 pub fn Collection.give_up(edit self, title: Title, now: Tick) -> Request? {
@@ -190,8 +200,7 @@ pub fn Collection.load(edit self, book: Book, van: Van, forecast: Forecast) -> B
   claim every other in 0..book_count { other == book or @places[other] == (old @places)[other] }
 
   if @places[book] is not :cart(_, :pulled) { return false }
-  turn = @allotted[title_of(book)].find(book) else panic("a pulled book has no request")
-  request = @lines[title_of(book)][turn]
+  request = @request_for(book) else panic("a pulled book has no request")
   by_this_van = forecast.arrival(:van(van), request.pickup) else return false
   due = forecast.arrival(@places[book], request.pickup) else by_this_van
   if by_this_van > due or not request.lasts_until(by_this_van) { return false }

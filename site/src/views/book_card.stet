@@ -34,7 +34,7 @@ view Copies(title: Title, followed: Book) {
       <li>
         <button class="plain" aria-pressed={book == followed} on.click={tools.watch(:book(book))}>
           <b>{wording.copy_number(book)}</b>
-          {wording.whereabouts(world.town.library.collection.places[book])}
+          {wording.whereabouts(world.town.library.collection, book)}
         </button>
       </li>
     }

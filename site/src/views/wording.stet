@@ -1,16 +1,19 @@
 // How the cards put things.
 import ../rules/catalog { Book, copies_per_title }
-import ../rules/collection { Place }
+import ../rules/collection { Collection }
 import ../rules/network { Tick, ticks_per_day }
 import ../service/library { Errand }
 
 pub fn copy_number(book: Book) -> Int { book % copies_per_title + 1 }
 
-pub fn whereabouts(place: Place) -> Text {
-  match place {
+pub fn whereabouts(collection: Collection, book: Book) -> Text {
+  match collection.places[book] {
     :shelf(branch) => "On the shelf at {branch.label}"
     :cart(branch, :returns) => "Waiting to be shelved at {branch.label}"
-    :cart(branch, :pulled) => "Pulled for a request at {branch.label}"
+    :cart(branch, :pulled) => {
+      request = collection.request_for(book) else panic("a pulled book has no request")
+      "Pulled at {branch.label}, for a reader at {request.pickup.label}"
+    }
     :cart(branch, :held(_)) => "Held for a reader at {branch.label}"
     :van(van) => "On the van {van.label}"
     :reader(_) => "Out with a reader"
@@ -29,4 +32,3 @@ pub fn prospects(errand: Errand?, now: Tick) -> Text {
 }
 
 expect copy_number(6) == 1 and copy_number(11) == 6
-expect whereabouts(:cart(:wharf, :held(3))) == "Held for a reader at The Wharf"

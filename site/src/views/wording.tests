@@ -1,4 +1,6 @@
+import ../city/streets { Streets }
 import ../rules/collection { Request }
+import ../service/library { Library }
 
 // The reader asked at tick 100, so they give up at tick 1,300.
 fn due_at(arrival: Tick) -> Errand {
@@ -8,4 +10,20 @@ fn due_at(arrival: Tick) -> Errand {
 test "a card promises a copy only if it comes before its reader gives up" {
   expect prospects(due_at(1299), 1000) == "gets copy 3 in 30 hours"
   expect prospects(due_at(1300), 1000) == "will give up before copy 3 can come"
+}
+
+test "a pulled copy says where it is and where its own reader is, and a held one where it's held" {
+  var library = Library(Collection.new(_ => :highgate), Streets())
+  library.set_round(:austen, [:highgate, :wharf])
+  library.request(0, 1, :foundry)
+  library.request(0, 2, :wharf)
+  library.request(0, 3, :highgate)
+  library.request(1, 4, :highgate)
+  _ = library.tick((_, _) => 0)
+  expect [0, 1, 2, 6].map(book => whereabouts(library.collection, book)) == [
+    "Pulled at Highgate, for a reader at The Wharf",
+    "Pulled at Highgate, for a reader at Highgate",
+    "On the shelf at Highgate",
+    "Held for a reader at Highgate",
+  ]
 }
