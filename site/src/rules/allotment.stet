@@ -125,6 +125,30 @@ fn upset(book: Book, place: Place, promised: [Book?]) -> Int {
   if place.stocked_at() is none { 1 } else { 2 }
 }
 
+// Whether a title has free copies, and none of them can reach this branch. A copy is free if it
+// isn't lent, held or `taken` by an earlier request.
+pub fn is_cut_off(
+  collection: Collection,
+  title: Title,
+  pickup: Branch,
+  taken: [Book],
+  forecast: Forecast,
+) -> Bool {
+  spec is_any_free = any book in 0..book_count {
+    title_of(book) == title
+      and not taken.has(book)
+      and collection.places[book] is :shelf(_) | :cart(_, :returns | :pulled) | :van(_)
+  }
+
+  claim result == (is_any_free and none_can_arrive(collection, title, pickup, taken, forecast))
+
+  free = copies_of(title).filter(book => {
+    not taken.has(book) and collection.places[book] is not :reader(_) | :cart(_, :held(_))
+  })
+
+  not free.is_empty() and free.all(book => forecast.arrival(collection.places[book], pickup) is none)
+}
+
 spec fn is_soonest(
   book: Book,
   collection: Collection,

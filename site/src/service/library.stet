@@ -60,6 +60,9 @@ pub fn Library.new(take collection: Collection, streets: Streets) -> Library {
 
 pub fn Library.set_round(edit self, van: Van, stops: [Branch]) { @fleet.set_round(van, stops) }
 
+// It looks as far ahead as any reader will wait.
+pub fn Library.timetable(self) -> Timetable { @fleet.timetable(@now + patience) }
+
 // ## At the desk
 
 pub fn Library.lend(edit self, book: Book, reader: Reader, branch: Branch) -> Bool {
@@ -102,7 +105,7 @@ pub fn Library.tick(edit self, appeal: fn(Branch, Book) -> Int) -> List<Notice> 
   calls = @fleet.make_calls(@now)
   for hop in calls { @empty_van(hop) }
 
-  timetable = @fleet.timetable(@now + patience)
+  timetable = @timetable()
   forecast = @fleet.forecast(timetable, @now)
   notices = @work_through_lines(forecast)
 

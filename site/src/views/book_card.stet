@@ -2,6 +2,7 @@
 import ../draw/colors
 import ../rules/catalog { Book, Title, copies_of, subject_of, title_of }
 import ../rules/network { Branch }
+import ../service/outlook
 import ../state/tools
 import ../state/world
 import ../town/titles
@@ -43,12 +44,14 @@ view Copies(title: Title, followed: Book) {
 
 view Line(title: Title) {
   live requests = world.town.library.collection.lines[title]
+  live outlooks = outlook.of_line(world.town.library, title)
 
   if @requests.is_empty() { <p>"Nobody is waiting."</p> }
   <ol class="line">
-    for request in @requests key request.reader {
-      errand = world.town.library.errands.first_where(errand => errand.request == request)
-      <li><b>{request.pickup.label}</b>" " {wording.prospects(errand, world.town.now())}</li>
+    for turn, request in @requests key request.reader {
+      <li>
+        <b>{request.pickup.label}</b>" " {wording.prospects(@outlooks[turn], world.town.now())}
+      </li>
     }
   </ol>
 }

@@ -1,5 +1,5 @@
 import random
-import test_tabs { BrowserTab, css, open_tab, role, wait }
+import test_tabs { BrowserTab, css, open_blank_tab, open_tab, role, wait }
 import ../helpers { brightness, color_on_map, open_town, skip_ahead, stroke }
 import ../layout/layout { Layout }
 import ../town/opening
@@ -165,4 +165,57 @@ test "a press adds a request or says why not, until a press succeeds or another 
   waiting = tab.count(css(".line li"))
   tab.click("Request it at")
   expect tab.count(css(".line li")) == waiting + 1 and not tab.is_visible(refusal)
+}
+
+// The card for copy 2 of "Among the Hares", before the clock has moved. From here, 100 ms is a
+// tick.
+fn paused_at_opening() -> BrowserTab {
+  tab = open_blank_tab()
+  tab.add_gpu()
+  tab.resize(840, 598)
+  tab.set_frame_rate(20)
+  tab.visit("/")
+  tab.click("Pause")
+  stroke(tab, [Layout(opening.town(), 0).books[copies_of(hares)[1]].at])
+  wait(120ms)
+  tab
+}
+
+fn request_at(tab: BrowserTab, pickup: Branch) {
+  tab.type("Pickup branch", pickup.name)
+  tab.click("Request it at")
+}
+
+fn play(tab: BrowserTab, ticks: Int) {
+  tab.click("Play")
+  wait(100ms * ticks)
+  tab.click("Pause")
+}
+
+test "the card shows why a line is stuck, and who a pulled copy is for" {
+  set_time_limit(300s)
+  tab = paused_at_opening()
+  for control in ["Draw rounds", "Christie", "Park Christie", "Look"] { tab.click(control) }
+  request_at(tab, :old_market)
+  play(tab, 20)
+  request_at(tab, :foundry)
+  expect tab.texts(css(".line li"))
+    == ["Old Market is cut off from the free copies", "Foundry has no copy coming yet"]
+
+  play(tab, 1)
+  expect tab.texts(css(".line li")) == [
+    "Old Market is cut off from the free copies",
+    "Foundry will have copy 2 in 10 hours, and then wait its turn",
+  ]
+
+  expect tab.texts(css(".copies li"))[1] == "2 Pulled at Larkfield, for a reader at Foundry"
+}
+
+test "with the opening rounds, Old Market gets its copy from Highgate" {
+  set_time_limit(300s)
+  tab = paused_at_opening()
+  request_at(tab, :old_market)
+  play(tab, 1)
+  expect tab.texts(css(".line li")) == ["Old Market gets copy 1 in 41 hours"]
+  expect tab.texts(css(".copies li"))[0] == "1 Pulled at Highgate, for a reader at Old Market"
 }

@@ -1,8 +1,10 @@
 // A title's line behind a request that no van can reach, in the town as it opens.
 import ../rules/catalog { copies_of, title_in }
 import ../rules/collection { Place, Request }
+import ../service/outlook
 import ../town/opening
 import ../town/town { Town }
+import ./wording
 import ../rules/network
 
 // Copy 1 is at Highgate, 2 and 3 at Larkfield, 4 at Central, 5 at Observatory and 6 at the Wharf.
@@ -17,6 +19,10 @@ fn line(town: Town) -> List<Request> { town.library.collection.lines[hares] }
 // The number of the copy that each request has.
 fn copies_given(town: Town) -> List<Int?> {
   town.library.collection.allotted[hares].map(choice => choice.map(book => book % 6 + 1))
+}
+
+fn words_for_line(town: Town) -> List<Text> {
+  outlook.of_line(town.library, hares).map(outlook => wording.prospects(outlook, town.now()))
 }
 
 fn run_until(edit town: Town, ticks_since_opening: Int) {
@@ -38,12 +44,16 @@ test "a copy goes to the second reader, and is held on the tick that the first g
   second = copy line(town)[1]
   town.tick()
   expect copies_given(town) == [none, 2] and place_of(town, 2) == :cart(:larkfield, :pulled)
+  expect words_for_line(town)
+    == ["is cut off from the free copies", "will have copy 2 in 10 hours, and then wait its turn"]
 
   run_until(edit town, 116)
   expect place_of(town, 2) == :van(:borges)
   for ticks in 117..1200 {
     run_until(edit town, ticks)
     expect place_of(town, 2) == :cart(:foundry, :pulled) and line(town)[1] == second
+    expect words_for_line(town)[..2]
+      == ["is cut off from the free copies", "has copy 2, and waits its turn"]
   }
 
   town.tick()

@@ -3,6 +3,7 @@ import ../rules/catalog { Book, copies_per_title }
 import ../rules/collection { Collection }
 import ../rules/network { Tick, ticks_per_day }
 import ../service/library { Errand }
+import ../service/outlook { Outlook }
 
 pub fn copy_number(book: Book) -> Int { book % copies_per_title + 1 }
 
@@ -20,15 +21,25 @@ pub fn whereabouts(collection: Collection, book: Book) -> Text {
   }
 }
 
-pub fn prospects(errand: Errand?, now: Tick) -> Text {
-  some(Errand { book, request, arrival }) = errand else return "has no copy coming yet"
+pub fn prospects(outlook: Outlook, now: Tick) -> Text {
+  Errand { book, request, arrival } = match outlook {
+    :no_copy => return "has no copy coming yet"
+    :cut_off => return "is cut off from the free copies"
+    :waits_for_copy(errand) | :held_up(errand) => errand
+  }
+
   if not request.lasts_until(arrival) {
     return "will give up before copy {copy_number(book)} can come"
   }
 
   hours = (arrival - now).ceil_div(ticks_per_day / 24)
   if hours == 0 { return "has copy {copy_number(book)}, and waits its turn" }
-  "gets copy {copy_number(book)} in {hours.with_noun("hour")}"
+  promise = "copy {copy_number(book)} in {hours.with_noun("hour")}"
+  if outlook is :held_up(_) {
+    "will have {promise}, and then wait its turn"
+  } else {
+    "gets {promise}"
+  }
 }
 
 expect copy_number(6) == 1 and copy_number(11) == 6

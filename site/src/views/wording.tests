@@ -8,8 +8,17 @@ fn due_at(arrival: Tick) -> Errand {
 }
 
 test "a card promises a copy only if it comes before its reader gives up" {
-  expect prospects(due_at(1299), 1000) == "gets copy 3 in 30 hours"
-  expect prospects(due_at(1300), 1000) == "will give up before copy 3 can come"
+  expect prospects(:waits_for_copy(due_at(1299)), 1000) == "gets copy 3 in 30 hours"
+  expect prospects(:waits_for_copy(due_at(1300)), 1000) == "will give up before copy 3 can come"
+  expect prospects(:held_up(due_at(1300)), 1000) == "will give up before copy 3 can come"
+}
+
+test "a request that's held up is told so until its copy is there" {
+  expect [1299, 1001, 1000].map(arrival => prospects(:held_up(due_at(arrival)), 1000)) == [
+    "will have copy 3 in 30 hours, and then wait its turn",
+    "will have copy 3 in 1 hour, and then wait its turn",
+    "has copy 3, and waits its turn",
+  ]
 }
 
 test "a pulled copy says where it is and where its own reader is, and a held one where it's held" {

@@ -1,0 +1,86 @@
+import ../city/streets { Streets }
+import ../rules/collection { Collection }
+import ../rules/network { Branch, Van, ticks_per_day }
+
+// The first copies of title 0 are at these branches, and the rest are out with reader 9.
+fn library_with(copies: [Branch]) -> Library {
+  var library = Library(Collection.new(book => copies.get(book) else :central), Streets())
+  for book in copies.size..6 { expect library.lend(book, 9, :central) }
+  library
+}
+
+fn ask_at(edit library: Library, pickups: [Branch]) {
+  for reader, pickup in pickups { library.request(0, reader, pickup) }
+}
+
+fn run(edit library: Library, ticks: Int) {
+  for _ in 0..ticks { _ = library.tick((_, _) => 0) }
+}
+
+test "a copy that a later request has is still free, and one that an earlier request has isn't" {
+  var library = library_with([:highgate])
+  library.set_round(:austen, [:highgate, :observatory])
+  ask_at(edit library, [:foundry, :observatory, :foundry])
+  run(edit library, ticks_per_day)
+  expect of_line(library, 0) is [:cut_off, :held_up(_), :no_copy]
+
+  library.set_round(:austen, [:highgate, :observatory, :foundry])
+  run(edit library, 1)
+  expect of_line(library, 0) is [:waits_for_copy(_), :no_copy, :no_copy]
+}
+
+test "a branch that no van serves isn't cut off from copies that are lent or held" {
+  var library = library_with(each([], [Branch.wharf]))
+  if library.collection.places[0] == :shelf(:wharf) { library.request(0, 8, :wharf) }
+  ask_at(edit library, [:foundry])
+  run(edit library, 1)
+  expect of_line(library, 0) == [:no_copy]
+}
+
+test "before the clock moves, a request is cut off only if the rounds as they are can't reach it" {
+  var library = library_with([:highgate])
+  ask_at(edit library, [:wharf])
+  expect of_line(library, 0) == [:cut_off]
+
+  library.set_round(:austen, [:highgate, :wharf])
+  expect of_line(library, 0) == [:no_copy]
+}
+
+test "a request is held up by any ahead whose copy is due later, but not by one that's due with it" {
+  var library = library_with([:highgate, :highgate, :highgate, :highgate, :highgate])
+  library.set_round(:austen, [:highgate, :observatory, :foundry, :wharf])
+  ask_at(edit library, [:foundry, :observatory, :observatory, :foundry, :wharf])
+  run(edit library, 1)
+  expect of_line(library, 0)
+    is [:waits_for_copy(_), :held_up(_), :held_up(_), :waits_for_copy(_), :waits_for_copy(_)]
+}
+
+test "a request is filled when its copy is due if it waits for nothing else, and not otherwise" (
+  copies: [Branch; 4],
+  pickups: [Branch; 3],
+  rounds: [[Branch; 3]; 2],
+) {
+  set_time_limit(120s)
+  var library = library_with(copies)
+  for k, round in rounds { library.set_round(Van.all[k], round) }
+  ask_at(edit library, pickups)
+  run(edit library, 1)
+  (line, outlooks) = (copy library.collection.lines[0], of_line(library, 0))
+
+  var filled = Map<Size, Int>()
+  while not library.collection.lines[0].is_empty() {
+    for notice in library.tick((_, _) => 0) {
+      if notice.is_filled { filled[notice.request.reader] = library.now }
+    }
+  }
+
+  for turn, request in line {
+    time = filled.get(request.reader)
+    match outlooks[turn] {
+      :waits_for_copy(errand) if request.lasts_until(errand.arrival) =>
+        expect time == errand.arrival
+      :held_up(errand) => if time is some(at) { expect at > errand.arrival }
+      else => expect time is none
+    }
+  }
+}
