@@ -147,7 +147,7 @@ canvas:focus-visible + .cross {
 .stamps li:nth-child(even) { rotate: 1.5deg; }
 .stamps li:last-child { color: var(--cream); }
 .copies button { display: flex; gap: 0.6rem; width: 100%; padding: 0.1rem 0.4rem; border-radius: 5px; }
-.copies button { justify-content: start; color: var(--faded); }
+.copies button { justify-content: start; align-items: baseline; color: var(--faded); }
 .copies button[aria-pressed="true"] { color: var(--cream); background: #ffffff1a; }
 .line { color: var(--faded); }
 .line b { font-weight: normal; color: var(--cream); }

@@ -46,6 +46,18 @@ test "before the clock moves, a request is cut off only if the rounds as they ar
   expect of_line(library, 0) == [:no_copy]
 }
 
+test "a copy that's more than five days' ride away can't reach a request, until it's nearer" {
+  var library = library_with([:observatory])
+  zigzag = [Branch.highgate, :foundry, :wharf, :larkfield, :old_market, :observatory, :central]
+  library.set_round(:austen, zigzag)
+  ask_at(edit library, [:old_market])
+  run(edit library, 1)
+  expect of_line(library, 0) == [:cut_off]
+
+  run(edit library, 4 * ticks_per_day)
+  expect of_line(library, 0) is [:waits_for_copy(own)] and not own.request.lasts_until(own.arrival)
+}
+
 test "a request is held up by any ahead whose copy is due later, but not by one that's due with it" {
   var library = library_with([:highgate, :highgate, :highgate, :highgate, :highgate])
   library.set_round(:austen, [:highgate, :observatory, :foundry, :wharf])
