@@ -44,9 +44,8 @@ pub fn Forecast.arrival(self, place: Place, pickup: Branch) -> Tick? {
   }
 }
 
-// A copy for each request in a title's line, in the same order. Each request gets the copy that can
-// reach it soonest, of those that earlier requests have left, or none if none of those can reach
-// it.
+// A copy for each request in a title's line, in the same order. Each gets the one that can reach it
+// soonest, of those that earlier requests have left, and goes without if none of those can.
 pub fn allot(collection: Collection, title: Title, forecast: Forecast) -> List<Book?> {
   spec line = collection.lines[title]
 
@@ -146,7 +145,8 @@ pub fn is_cut_off(
     not taken.has(book) and collection.places[book] is not :reader(_) | :cart(_, :held(_))
   })
 
-  not free.is_empty() and free.all(book => forecast.arrival(collection.places[book], pickup) is none)
+  not free.is_empty()
+    and free.all(book => forecast.arrival(collection.places[book], pickup) is none)
 }
 
 spec fn is_soonest(
@@ -166,8 +166,8 @@ spec fn is_soonest(
 }
 
 // A request keeps its copy unless another is sooner. It takes a later request's only if that's
-// sooner than any that's free, and one from stock only if that's sooner than any that's free and
-// out of stock already.
+// sooner than any that no request has, and one from stock only if that's sooner than any of those
+// that's out of stock already.
 spec fn upsets_nobody(
   book: Book,
   promised: [Book?],
