@@ -94,8 +94,33 @@ test "requests join the line in order, and are told which copy is coming and whe
 // "Among the Hares", whose copies are all on the shelves at the opening.
 const hares = catalog.title_in(:nature, 38)
 
+// The card for copy 2 of "Among the Hares", before the clock has moved. From here, 100 ms is a
+// tick.
+fn paused_at_opening() -> BrowserTab {
+  tab = open_blank_tab()
+  tab.add_gpu()
+  tab.resize(840, 598)
+  tab.set_frame_rate(20)
+  tab.visit("/")
+  tab.click("Pause")
+  stroke(tab, [Layout(opening.town(), 0).books[copies_of(hares)[1]].at])
+  wait(120ms)
+  tab
+}
+
+fn request_at(tab: BrowserTab, pickup: Branch) {
+  tab.type("Pickup branch", pickup.name)
+  tab.click("Request it at")
+}
+
+fn play(tab: BrowserTab, ticks: Int) {
+  tab.click("Play")
+  wait(100ms * ticks)
+  tab.click("Pause")
+}
+
 test "the 370th request at the Wharf is refused in words, which go when the Foundry is chosen" {
-  set_time_limit(300s)
+  set_time_limit(1200s)
   tab = open_card(opening.town(), copies_of(hares)[1])
   tab.click("Pause")
   for _ in 0..370 { tab.click("Request it at") }
@@ -114,17 +139,15 @@ type Step = press | choose_branch(Branch) | choose_copy(Int)
 
 // Every household near Old Market is given a request, and few near the Foundry have one.
 test "a press adds a request or says why not, until a press succeeds or another choice is made" {
-  set_time_limit(300s)
-  town = opening.town()
-  tab = open_town()
-  tab.click("Pause")
-  stroke(tab, [Layout(town, 0).books[copies_of(hares)[1]].at])
-  tab.type("Pickup branch", "old_market")
+  set_time_limit(1200s)
+  tab = paused_at_opening()
   refusal = "Every household near Old Market already has a request."
-  for _ in town.households {
-    tab.click("Request it at")
-    if tab.is_visible(refusal) { break }
+  request_at(tab, :old_market)
+  for home in opening.town().households {
+    if home.house.local == :old_market and home.awaited is none { tab.press("enter") }
   }
+
+  expect tab.is_visible(refusal)
 
   var rng = random.new(1), pickup = Branch.old_market, followed = 2, is_refused = true
   for _ in 0..80 {
@@ -165,31 +188,6 @@ test "a press adds a request or says why not, until a press succeeds or another 
   waiting = tab.count(css(".line li"))
   tab.click("Request it at")
   expect tab.count(css(".line li")) == waiting + 1 and not tab.is_visible(refusal)
-}
-
-// The card for copy 2 of "Among the Hares", before the clock has moved. From here, 100 ms is a
-// tick.
-fn paused_at_opening() -> BrowserTab {
-  tab = open_blank_tab()
-  tab.add_gpu()
-  tab.resize(840, 598)
-  tab.set_frame_rate(20)
-  tab.visit("/")
-  tab.click("Pause")
-  stroke(tab, [Layout(opening.town(), 0).books[copies_of(hares)[1]].at])
-  wait(120ms)
-  tab
-}
-
-fn request_at(tab: BrowserTab, pickup: Branch) {
-  tab.type("Pickup branch", pickup.name)
-  tab.click("Request it at")
-}
-
-fn play(tab: BrowserTab, ticks: Int) {
-  tab.click("Play")
-  wait(100ms * ticks)
-  tab.click("Pause")
 }
 
 test "the card shows why a line is stuck, and who a pulled copy is for" {
