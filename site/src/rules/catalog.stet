@@ -39,6 +39,14 @@ pub fn title_in(subject: Subject, rank: Int) -> Title {
   Int(subject) * titles_per_subject + rank
 }
 
+pub fn titles_of(subject: Subject) -> List<Title> {
+  claim result.size == titles_per_subject
+  claim every rank in 0..titles_per_subject { result[rank] == title_in(subject, rank) }
+  claim every title in 0..title_count { result.has(title) == (subject_of(title) == subject) }
+
+  List.filled_by(titles_per_subject, rank => title_in(subject, rank))
+}
+
 pub fn copies_of(title: Title) -> [Book; copies_per_title] {
   claim every book in 0..book_count { result.has(book) == (title_of(book) == title) }
 

@@ -1,7 +1,11 @@
 // Where every book is, and who is waiting for each title. Other modules can only change a
 // Collection through these methods, so the laws in laws.stet hold whatever they do.
 import ./allotment { Forecast, allot }
-import ./catalog { Book, Title, book_count, copies_of, copies_per_title, title_count, title_of }
+import ./catalog {
+  Book, Subject, Title, book_count, copies_of, copies_per_title, subject_of, title_count, title_of,
+  titles_of,
+}
+import ./goals { Goal, Goals }
 import ./laws
 import ./network { Branch, Reader, Tick, Van, patience, ticks_per_day, van_room }
 
@@ -22,6 +26,7 @@ pub type Collection {
   pub readonly places: List<Place>,
   pub readonly lines: List<List<Request>>,
   pub readonly allotted: List<List<Book?>>,
+  pub readonly goals: Goals,
 } where places.size == book_count and lines.size == title_count and allotted.size == title_count
   // A request has at most one copy, which no other request has, and no other is on a pulled cart.
   claim every title in 0..title_count { @allotted[title].size == @lines[title].size }
@@ -45,6 +50,8 @@ pub type Collection {
   claim every method except [load] { laws.no_pulled_book_boards(old self, self) }
   claim every method { laws.spares_leave_only_an_overflowing_branch(old self, self) }
   claim every method { laws.last_copies_go_last(old self, self) }
+  claim every method { laws.goals_keep_last_copies(old self, self) }
+  claim every method except [set_goal] { identical(@goals, old @goals) }
   claim every van: Van { @places.count(place => place == :van(van)) <= van_room }
 
 pub fn Collection.new(home_of: fn(Book) -> Branch) -> Collection {
@@ -54,6 +61,7 @@ pub fn Collection.new(home_of: fn(Book) -> Branch) -> Collection {
     places: List.filled_by(book_count, book => Place.shelf(home_of(book))),
     lines: List.filled(title_count, []),
     allotted: List.filled(title_count, []),
+    goals: Goals(),
   }
 }
 
@@ -215,6 +223,27 @@ pub fn Collection.unload(edit self, book: Book, branch: Branch) {
   if @places[book] is :van(_) { @places[book] = :cart(branch, :returns) }
 }
 
+// ## Goals
+
+// Returns false if the branch's goals would add up to more than its room.
+pub fn Collection.set_goal(edit self, branch: Branch, subject: Subject, goal: Goal) -> Bool {
+  claim if result { @goals.at(branch, subject) == goal } else { identical(self, old self) }
+
+  @goals.set(branch, subject, goal)
+}
+
+// How many copies of a title a branch has in stock.
+pub fn Collection.copies_at(self, branch: Branch, title: Title) -> Int {
+  copies_of(title).count(book => @places[book].stocked_at() == branch)
+}
+
+// How many different titles of a subject a branch has in stock.
+pub fn Collection.titles_at(self, branch: Branch, subject: Subject) -> Int {
+  claim result == laws.titles_stocked(self, branch, subject)
+
+  titles_of(subject).count(title => @copies_at(branch, title) > 0)
+}
+
 // ## Rebalancing
 
 // How many more books a branch has room for. It's negative if the branch is overflowing.
@@ -240,21 +269,25 @@ pub fn Collection.stock_at(self, branch: Branch) -> List<Book> {
   catalog.books().filter(book => @places[book].stocked_at() == branch)
 }
 
-// The duplicate with the least appeal, or failing that, the last copy with the least.
+// The duplicate with the least appeal, or failing that, the last copy with the least of those in
+// subjects that are above their goals.
 fn Collection.choose_spare(self, branch: Branch, appeal: [Int]) -> Book? {
   require appeal.size == book_count
-  claim (result is none) == @stock_at(branch).is_empty()
+  claim if @room_at(branch) < 0 { result is not none }
   claim if result is some(spare) { @places[spare].stocked_at() == branch }
   claim if result is some(spare) and not @has_twin_at(spare, branch) {
-    not laws.has_duplicates(self, branch)
+    not laws.has_duplicates(self, branch) and laws.is_above_goal(self, branch, spare)
   }
 
   claim if result is some(spare) { laws.appeals_least(self, spare, branch, appeal) }
 
   stock = @stock_at(branch)
   duplicates = stock.filter(book => @has_twin_at(book, branch))
-  candidates = if duplicates.is_empty() { stock } else { duplicates }
-  candidates.min_by(book => appeal[book])
+  if not duplicates.is_empty() { return duplicates.min_by(book => appeal[book]) }
+
+  above_goal =
+    Subject.all.filter(subject => @titles_at(branch, subject) > @goals.at(branch, subject))
+  stock.filter(book => above_goal.has(subject_of(title_of(book)))).min_by(book => appeal[book])
 }
 
 // Puts one book from an overflowing branch on a van that has room. `appeal` says how much the

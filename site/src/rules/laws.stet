@@ -2,7 +2,7 @@
 // proved of every method, including any that's added later. Where Collection excepts a method from
 // a law, that method's own claims say what it may do. None of this code runs.
 import ./allotment { Forecast }
-import ./catalog { Book, book_count, title_count, title_of }
+import ./catalog { Book, Subject, book_count, subject_of, title_count, title_of, titles_of }
 import ./collection { Collection, Place }
 import ./network { Branch, Reader, Van, ticks_per_day }
 
@@ -171,6 +171,26 @@ pub spec fn last_copies_go_last(was: Collection, now: Collection) -> Bool {
   }
 }
 
+// It only takes a last copy in a subject of which the branch stocks more titles than its goal.
+pub spec fn goals_keep_last_copies(was: Collection, now: Collection) -> Bool {
+  every branch: Branch {
+    every book in 0..book_count {
+      if is_stock(was.places[book], branch) and now.places[book] is :van(_) {
+        stocks_title(now, branch, title_of(book)) or is_above_goal(was, branch, book)
+      }
+    }
+  }
+}
+
+pub spec fn is_above_goal(collection: Collection, branch: Branch, book: Book) -> Bool {
+  subject = subject_of(title_of(book))
+  titles_stocked(collection, branch, subject) > collection.goals.at(branch, subject)
+}
+
+pub spec fn titles_stocked(collection: Collection, branch: Branch, subject: Subject) -> Int {
+  titles_of(subject).count(title => stocks_title(collection, branch, title))
+}
+
 spec fn is_stock(place: Place, branch: Branch) -> Bool {
   place == :shelf(branch) or place == :cart(branch, :returns)
 }
@@ -204,7 +224,8 @@ pub spec fn appeals_least(
 
   every book in 0..book_count {
     if is_stock(collection.places[book], branch) and appeal[book] < appeal[spare] {
-      is_duplicate(collection, spare, branch) and not is_duplicate(collection, book, branch)
+      not is_duplicate(collection, book, branch)
+        and (is_duplicate(collection, spare, branch) or not is_above_goal(collection, branch, book))
     }
   }
 }

@@ -1,8 +1,9 @@
 // The library service from tick to tick: vans call, requests pull copies, and returns are shelved.
 import ../city/streets { Streets }
 import ../rules/allotment { Forecast }
-import ../rules/catalog { Book, Title, book_count, title_count }
+import ../rules/catalog { Book, Subject, Title, book_count, title_count }
 import ../rules/collection { Collection, Place, Request }
+import ../rules/goals { Goal }
 import ../rules/laws
 import ../rules/network { Branch, Reader, Tick, Van, patience }
 import ../rules/timetable { Hop, Timetable }
@@ -59,6 +60,11 @@ pub fn Library.new(take collection: Collection, streets: Streets) -> Library {
 }
 
 pub fn Library.set_round(edit self, van: Van, stops: [Branch]) { @fleet.set_round(van, stops) }
+
+// Returns false if the branch's goals would add up to more than its room.
+pub fn Library.set_goal(edit self, branch: Branch, subject: Subject, goal: Goal) -> Bool {
+  @collection.set_goal(branch, subject, goal)
+}
 
 // It looks as far ahead as any reader will wait.
 pub fn Library.timetable(self) -> Timetable { @fleet.timetable(@now + patience) }

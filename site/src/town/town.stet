@@ -5,6 +5,7 @@ import ../city/lots { Lots, Tree }
 import ../city/streets { Streets }
 import ../rules/catalog { Book, Subject, Title, subject_of, title_of }
 import ../rules/collection { Collection }
+import ../rules/goals { Goal }
 import ../rules/network { Branch, Tick, Van }
 import ../service/library { Library }
 import ./chronicle { Chronicle }
@@ -95,6 +96,11 @@ pub fn Town.run(edit self, ticks: Int) {
 }
 
 pub fn Town.set_round(edit self, van: Van, stops: [Branch]) { @library.set_round(van, stops) }
+
+// Returns false if the branch's goals would add up to more than its room.
+pub fn Town.set_goal(edit self, branch: Branch, subject: Subject, goal: Goal) -> Bool {
+  @library.set_goal(branch, subject, goal)
+}
 
 // Has somebody who lives near this branch ask for a title. Returns false if they all have a request
 // already.
