@@ -10,11 +10,11 @@ import ./pose { Pose }
 pub const rack_size = vec2(30, 14)
 pub const carts_per_branch = 3
 
-// Which of a branch's carts this is, from left to right.
+// Which of a branch's carts this is, from left to right. Books that wait for a van share the last.
 pub table cart_number(cart: Cart) -> Int {
-  :returns => 0
-  :held(_) => 1
-  :pulled  => 2
+  :returns               => 0
+  :held(_)               => 1
+  :pulled or :in_transit => 2
 }
 
 // The carts stand side by side, in the gap at the bottom of the fan.

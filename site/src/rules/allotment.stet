@@ -14,7 +14,12 @@ pub fn Forecast.new(timetable: Timetable, now: Tick, under_way: [Hop]) -> Foreca
   require under_way.size == Van.all.size
   claim every pickup: Branch {
     every branch: Branch {
-      every place in [Place.shelf(branch), :cart(branch, :returns), :cart(branch, :pulled)] {
+      every place in [
+        Place.shelf(branch),
+        :cart(branch, :returns),
+        :cart(branch, :pulled),
+        :cart(branch, :in_transit),
+      ] {
         result.arrival(place, pickup) == timetable.arrivals(branch, now).at(pickup)
       }
     }
@@ -136,7 +141,9 @@ pub fn is_cut_off(
   spec is_any_free = any book in 0..book_count {
     title_of(book) == title
       and not taken.has(book)
-      and collection.places[book] is :shelf(_) | :cart(_, :returns | :pulled) | :van(_)
+      and collection.places[book] is :shelf(_)
+        | :cart(_, :returns | :pulled | :in_transit)
+        | :van(_)
   }
 
   claim result == (is_any_free and none_can_arrive(collection, title, pickup, taken, forecast))

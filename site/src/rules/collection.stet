@@ -8,12 +8,13 @@ import ./catalog {
 import ./goals { Goal, Goals }
 import ./laws
 import ./network { Branch, Reader, Tick, Van, patience, ticks_per_day, van_room }
+import ./transfers
 
 pub type Place = shelf(Branch) | cart(Branch, Cart) | van(Van) | reader(Reader)
 
-// Each branch has a cart of books to be shelved, a cart of books that were pulled for requests, and
-// a cart of books that are held for a reader by name.
-pub type Cart = returns | pulled | held(Reader)
+// Each branch has a cart of books to be shelved, a cart of books that were pulled for requests, a
+// cart of books that are held for a reader by name, and a cart of transfers that are between vans.
+pub type Cart = returns | pulled | held(Reader) | in_transit
 
 pub data Request { reader: Reader, pickup: Branch, asked: Tick }
 
@@ -22,11 +23,13 @@ pub fn Request.lasts_until(self, time: Tick) -> Bool { time - @asked < patience 
 
 // Each book has one entry in `places`, so it can't be in two places or in none. Each title has a
 // line of requests, with the oldest first, and `allotted` has the copy, if any, for each of them.
+// `transfers` has the branch that each transfer is bound for, with the oldest first.
 pub type Collection {
   pub readonly places: List<Place>,
   pub readonly lines: List<List<Request>>,
   pub readonly allotted: List<List<Book?>>,
   pub readonly goals: Goals,
+  pub readonly transfers: Map<Book, Branch> = Map(),
 } where places.size == book_count and lines.size == title_count and allotted.size == title_count
   // A request has at most one copy, which no other request has, and no other is on a pulled cart.
   claim every title in 0..title_count { @allotted[title].size == @lines[title].size }
@@ -38,6 +41,14 @@ pub type Collection {
   claim every title in 0..title_count { laws.no_copy_is_shared(@allotted[title]) }
   claim every book in 0..book_count {
     if @places[book] is :cart(_, :pulled) { @allotted[title_of(book)].has(book) }
+  }
+  // A transfer is on a van or between vans, and no other book is on that cart.
+  claim every book in 0..book_count {
+    if @transfers.has(book) {
+      @places[book] is :van(_) | :cart(_, :in_transit)
+    } else {
+      @places[book] is not :cart(_, :in_transit)
+    }
   }
   claim every method { laws.books_move_by_hand(old self, self) }
   claim every method except [lend, take_back] { laws.loans_stay(old self, self) }
@@ -51,6 +62,9 @@ pub type Collection {
   claim every method { laws.spares_leave_only_an_overflowing_branch(old self, self) }
   claim every method { laws.last_copies_go_last(old self, self) }
   claim every method { laws.goals_keep_last_copies(old self, self) }
+  claim every method {
+    laws.transfers_are_duplicates_that_are_needed(old self, self)
+  }
   claim every method except [set_goal] { identical(@goals, old @goals) }
   claim every van: Van { @places.count(place => place == :van(van)) <= van_room }
 
@@ -217,10 +231,17 @@ pub fn Collection.load(edit self, book: Book, van: Van, forecast: Forecast) -> B
   true
 }
 
+// A book joins the returns, unless it's a transfer that has further to go.
 pub fn Collection.unload(edit self, book: Book, branch: Branch) {
-  claim if old @places[book] is :van(_) { @places[book] == :cart(branch, :returns) }
+  spec goes_on = (old @transfers).get(book) is some(to) and to != branch
 
-  if @places[book] is :van(_) { @places[book] = :cart(branch, :returns) }
+  claim if old @places[book] is :van(_) {
+    @places[book] == :cart(branch, if goes_on { :in_transit } else { :returns })
+  }
+
+  if @places[book] is not :van(_) { return }
+  if @transfers.get(book) == branch { @transfers.retain((other, _) => other != book) }
+  @places[book] = :cart(branch, if @transfers.has(book) { :in_transit } else { :returns })
 }
 
 // ## Goals
@@ -242,6 +263,34 @@ pub fn Collection.titles_at(self, branch: Branch, subject: Subject) -> Int {
   claim result == laws.titles_stocked(self, branch, subject)
 
   titles_of(subject).count(title => @copies_at(branch, title) > 0)
+}
+
+// ## Transfers
+
+// Puts one duplicate from this branch on a van that has room, bound for whichever of the
+// `destinations` has the largest shortfall that it can lessen.
+pub fn Collection.send_transfer(
+  edit self,
+  branch: Branch,
+  van: Van,
+  destinations: [Branch],
+) -> Book? {
+  transfer = try transfers.choose(self, branch, destinations)
+  if @load_of(van) == van_room { return none }
+  @places[transfer.book] = :van(van)
+  @transfers[transfer.book] = transfer.to
+  transfer.book
+}
+
+// Puts a transfer that's between vans on one that has room.
+pub fn Collection.load_transfer(edit self, book: Book, van: Van) -> Bool {
+  claim result == (old @places[book] is :cart(_, :in_transit) and old @load_of(van) < van_room)
+  claim if result { @places[book] == :van(van) } else { identical(self, old self) }
+  claim every other in 0..book_count { other == book or @places[other] == (old @places)[other] }
+
+  if @places[book] is not :cart(_, :in_transit) or @load_of(van) == van_room { return false }
+  @places[book] = :van(van)
+  true
 }
 
 // ## Rebalancing

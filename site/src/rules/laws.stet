@@ -20,6 +20,7 @@ spec fn is_one_step(from: Place, to: Place) -> Bool {
     (:cart(here, _), :shelf(there) | :cart(there, _)) => here == there
     (:shelf(_) | :cart(_, _), :van(_) | :reader(_)) => true
     (:van(_) | :reader(_), :cart(_, :returns)) => true
+    (:van(_), :cart(_, :in_transit)) => true
     else => false
   }
 }
@@ -153,7 +154,7 @@ pub spec fn spares_leave_only_an_overflowing_branch(was: Collection, now: Collec
   every branch: Branch {
     every book in 0..book_count {
       if is_stock(was.places[book], branch) and now.places[book] is :van(_) {
-        was.places.count(place => is_stock(place, branch)) > branch.room
+        now.transfers.has(book) or was.places.count(place => is_stock(place, branch)) > branch.room
       }
     }
   }
@@ -189,6 +190,32 @@ pub spec fn is_above_goal(collection: Collection, branch: Branch, book: Book) ->
 
 pub spec fn titles_stocked(collection: Collection, branch: Branch, subject: Subject) -> Int {
   titles_of(subject).count(title => stocks_title(collection, branch, title))
+}
+
+// A book only becomes a transfer by boarding a van from a branch that still has its title
+// afterward. It's bound for a branch that lacks the title and has a shortfall, and is never sent on
+// to another.
+pub spec fn transfers_are_duplicates_that_are_needed(was: Collection, now: Collection) -> Bool {
+  every book in 0..book_count {
+    if now.transfers.get(book) is some(to) and was.transfers.get(book) != to {
+      was.places[book] is :shelf(from) | :cart(from, :returns)
+        and now.places[book] is :van(_)
+        and stocks_title(now, from, title_of(book))
+        and lacks(was, to, title_of(book))
+        and shortfall(was, to, subject_of(title_of(book))) > 0
+    }
+  }
+}
+
+pub spec fn lacks(collection: Collection, branch: Branch, title: Int) -> Bool {
+  not stocks_title(collection, branch, title) and every book in 0..book_count {
+    title_of(book) != title or collection.transfers.get(book) != branch
+  }
+}
+
+pub spec fn shortfall(collection: Collection, branch: Branch, subject: Subject) -> Int {
+  collection.goals.at(branch, subject)
+    - titles_of(subject).count(title => not lacks(collection, branch, title))
 }
 
 spec fn is_stock(place: Place, branch: Branch) -> Bool {

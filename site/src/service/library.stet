@@ -1,4 +1,5 @@
-// The library service from tick to tick: vans call, requests pull copies, and returns are shelved.
+// The library service from tick to tick: vans call, requests pull copies, transfers are sent, and
+// returns are shelved.
 import ../city/streets { Streets }
 import ../rules/allotment { Forecast }
 import ../rules/catalog { Book, Subject, Title, book_count, title_count }
@@ -117,6 +118,7 @@ pub fn Library.tick(edit self, appeal: fn(Branch, Book) -> Int) -> List<Notice> 
 
   departures = calls.filter(hop => hop.from != hop.to)
   for hop in departures { @load_requested(hop, timetable, forecast) }
+  for hop in departures { @load_transfers(hop, destinations(hop, timetable, forecast)) }
 
   for hop in departures {
     invariant books_stay_on_the_spot(old @collection, self)
@@ -192,6 +194,30 @@ fn Library.load_requested(edit self, hop: Hop, timetable: Timetable, forecast: F
       _ = @collection.load(errand.book, hop.van, forecast)
     }
   }
+}
+
+// The branches whose transfers board this van as it leaves. As with a requested book, no other van
+// would get them there sooner, and waiting would make them later.
+fn destinations(hop: Hop, timetable: Timetable, forecast: Forecast) -> List<Branch> {
+  by_waiting = timetable.arrivals(hop.from, hop.leaves + 1)
+  Branch.all.filter(to => {
+    arrival = forecast.arrival(:van(hop.van), to) else return false
+    soonest = forecast.arrival(:shelf(hop.from), to) else arrival
+    arrival <= soonest and not by_waiting.is_there_by(to, arrival)
+  })
+}
+
+// The transfers that are waiting board first, from the oldest, and then as many new ones as can.
+fn Library.load_transfers(edit self, hop: Hop, destinations: [Branch]) {
+  proved require calling_at(@fleet, hop.van, @now) == hop.from
+
+  for book, to in copy @collection.transfers {
+    if @collection.places[book] == :cart(hop.from, :in_transit) and destinations.has(to) {
+      _ = @collection.load_transfer(book, hop.van)
+    }
+  }
+
+  while @collection.send_transfer(hop.from, hop.van, destinations) is not none {}
 }
 
 // Spares have no address. They get off at the next stop, which keeps them if it has room, and

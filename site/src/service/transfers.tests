@@ -3,9 +3,12 @@ import ../city/streets { Streets }
 import ../rules/catalog { Book, Subject, Title, book_count, subject_of, title_in, title_of }
 import ../rules/collection { Collection }
 import ../rules/network { Branch, Tick, Van }
+import ../views/wording
 import ./library { Library }
 
 const a = title_in(:history, 20)
+const b = title_in(:history, 10)
+const c = title_in(:history, 30)
 
 // Each entry is a title, a branch and how many copies it has. Every other book is with a reader.
 fn library_of(stock: [(Title, Branch, Int)]) -> Library {
@@ -59,4 +62,145 @@ test "last copies stop going when their subject is down to its goal" {
 test "a branch whose goals fill its room still sends what it has no room for" {
   goals = Subject.all.map(subject => (subject, if subject == :poetry { 42 } else { 54 }))
   expect first_spares(423, 0, goals).map(subject_of) == [:poetry, :poetry, :poetry]
+}
+
+// The title of each transfer and where it's bound, with the oldest first.
+fn on_the_way(library: Library) -> List<(Title, Branch)> {
+  library.collection.transfers.map((book, to) => (title_of(book), to))
+}
+
+// What the cards say of the copies of A that aren't with readers.
+fn copies_of_a(library: Library) -> List<Text> {
+  words = catalog.copies_of(a).map(book => wording.whereabouts(library.collection, book))
+  words.filter(text => text != "Out with a reader")
+}
+
+test "a branch is sent one duplicate of each title that it lacks, and no last copy" {
+  var library =
+    library_of([(a, :central, 3), (b, :central, 2), (c, :central, 1), (b, :observatory, 1)])
+  expect library.set_goal(:observatory, :history, 10)
+  library.set_round(:austen, [:central, :observatory])
+  for tick in 1..=600 {
+    run_until(edit library, tick)
+    expect aboard(library, :austen) == if tick < 62 { [a] } else { [] }
+    expect library.collection.copies_at(:observatory, a) == Int(tick >= 62)
+  }
+}
+
+// A duplicate of A has to go from Larkfield to Central with Borges, and then on with Austen.
+fn with_a_change_of_vans() -> Library {
+  var library = library_of([(a, :larkfield, 2)])
+  expect library.set_goal(:observatory, :history, 10)
+  library.set_round(:austen, [:central, :observatory, :highgate, :wharf])
+  library.set_round(:borges, [:central, :larkfield])
+  library
+}
+
+test "a transfer sets out as late as it can, and waits on a cart between vans" {
+  var library = with_a_change_of_vans()
+  for (until, words) in [
+    (180, "On the shelf at Larkfield"),
+    (240, "On the van Borges, bound for Observatory's shelves"),
+    (317, "Waiting at Central, bound for Observatory's shelves"),
+    (378, "On the van Austen, bound for Observatory's shelves"),
+    (379, "Waiting to be shelved at Observatory"),
+  ] {
+    while library.now < until {
+      run_until(edit library, library.now + 1)
+      expect copies_of_a(library) == [words, "On the shelf at Larkfield"]
+      expect library.collection.stock_at(:central) == []
+    }
+  }
+
+  expect on_the_way(library) == []
+}
+
+test "a transfer that's between vans can't be borrowed" {
+  var library = with_a_change_of_vans()
+  run_until(edit library, 250)
+  expect not catalog.copies_of(a).any(book => library.lend(book, 1, :central))
+}
+
+// One copy each of this many romances and cookery books.
+fn singles(count: Int, branch: Branch) -> List<(Title, Branch, Int)> {
+  List.filled_by(count, title => (title, branch, 1))
+}
+
+test "requests board first, and the rest of the room goes to the largest shortfalls" {
+  var library = library_of([(a, :central, 5), (b, :central, 3)] + singles(58, :central))
+  for title in 0..58 { library.request(title, title, :observatory) }
+  expect library.set_goal(:observatory, :history, 11) and library.set_goal(:highgate, :history, 10)
+  library.set_round(:austen, [:central, :observatory, :highgate])
+  run_until(edit library, 1)
+  expect aboard(library, :austen) == List.filled_by(58, title => title) + [a, a]
+  expect on_the_way(library) == [(a, :observatory), (a, :highgate)]
+
+  second = library.collection.transfers.key_at(1)
+  for tick in 2..116 {
+    run_until(edit library, tick)
+    expect library.collection.places[second] == :van(:austen)
+  }
+
+  run_until(edit library, 116)
+  expect library.collection.places[second] == :cart(:highgate, :returns)
+}
+
+test "equal shortfalls go by branch, then by subject, then to the title with most copies" {
+  (romance, poem) = (title_in(:romance, 5), title_in(:poetry, 5))
+  var library =
+    library_of([(poem, :central, 6), (a, :central, 4), (b, :central, 3), (romance, :central, 2)])
+  for (branch, subject) in [
+    (Branch.observatory, Subject.romance),
+    (:highgate, :poetry),
+    (:highgate, :history),
+  ] {
+    expect library.set_goal(branch, subject, 2)
+  }
+
+  library.set_round(:austen, [:central, :observatory, :highgate])
+  run_until(edit library, 1)
+  expect on_the_way(library)
+    == [(a, :highgate), (poem, :highgate), (romance, :observatory), (b, :highgate)]
+}
+
+test "a transfer takes the van that gets it there sooner, though another is loaded first" {
+  var library = library_of([(a, :central, 2)])
+  expect library.set_goal(:observatory, :history, 1)
+  library.set_round(:austen, [:central, :wharf, :observatory])
+  library.set_round(:dumas, [:central, :observatory])
+  run_until(edit library, 1)
+  expect aboard(library, :austen) == [] and aboard(library, :dumas) == [a]
+}
+
+test "at a later stop, requested books take the place of the newest transfers, which go before new ones" {
+  poems = catalog.titles_of(:poetry)
+  var library = library_of(
+    [(a, :central, 3), (b, :central, 2), (poems[0], :observatory, 2)] + singles(59, :observatory)
+  )
+  expect library.set_goal(:highgate, :history, 2)
+  library.set_round(:austen, [:central, :observatory, :highgate])
+  run_until(edit library, 1)
+  expect on_the_way(library) == [(a, :highgate), (b, :highgate)]
+
+  for title in 0..59 { library.request(title, title, :highgate) }
+  expect library.set_goal(:highgate, :poetry, 54)
+  run_until(edit library, 62)
+  expect aboard(library, :austen) == List.filled_by(59, title => title) + [a]
+  expect library.collection.places[b * 6] == :cart(:observatory, :in_transit)
+}
+
+test "transfers board before spares, and join the returns at a branch that's overflowing" {
+  var library = library_of(
+    List.filled_by(100, title => (title, :central, 5))
+      + List.filled_by(50, k => (200 + k, :observatory, 6))
+      + [(a, :central, 2)]
+  )
+  expect library.set_goal(:observatory, :romance, 54)
+    and library.set_goal(:observatory, :history, 1)
+  library.set_round(:austen, [:central, :observatory])
+  run_until(edit library, 1)
+  expect library.collection.transfers.size == 55 and library.collection.load_of(:austen) == 60
+
+  run_until(edit library, 62)
+  expect library.collection.titles_at(:observatory, :romance) == 54 and on_the_way(library) == []
 }

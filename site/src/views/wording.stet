@@ -8,6 +8,12 @@ import ../service/outlook { Outlook }
 pub fn copy_number(book: Book) -> Int { book % copies_per_title + 1 }
 
 pub fn whereabouts(collection: Collection, book: Book) -> Text {
+  bound = if collection.transfers.get(book) is some(to) {
+    ", bound for {to.label}'s shelves"
+  } else {
+    ""
+  }
+
   match collection.places[book] {
     :shelf(branch) => "On the shelf at {branch.label}"
     :cart(branch, :returns) => "Waiting to be shelved at {branch.label}"
@@ -16,7 +22,8 @@ pub fn whereabouts(collection: Collection, book: Book) -> Text {
       "Pulled at {branch.label}, for a reader at {request.pickup.label}"
     }
     :cart(branch, :held(_)) => "Held for a reader at {branch.label}"
-    :van(van) => "On the van {van.label}"
+    :cart(branch, :in_transit) => "Waiting at {branch.label}{bound}"
+    :van(van) => "On the van {van.label}{bound}"
     :reader(_) => "Out with a reader"
   }
 }
