@@ -65,6 +65,9 @@ pub type Collection {
   claim every method {
     laws.transfers_are_duplicates_that_are_needed(old self, self)
   }
+  claim every method except [pull_for, unload, end_transfer] {
+    laws.transfers_go_on(old self, self)
+  }
   claim every method except [set_goal] { identical(@goals, old @goals) }
   claim every van: Van { @places.count(place => place == :van(van)) <= van_room }
 
@@ -160,11 +163,18 @@ pub fn Collection.give_up(edit self, title: Title, now: Tick) -> Request? {
 }
 
 // Pulls the copy that can arrive soonest for each request in a title's line. A copy that was
-// pulled, and is no longer the best one for anybody, goes back into stock.
+// pulled, and is no longer the best one for anybody, goes back into stock. A copy that's chosen is
+// no longer a transfer.
 pub fn Collection.pull_for(edit self, title: Title, forecast: Forecast) {
   claim @allotted[title] == allot(old self, title, forecast)
   claim every choice in @allotted[title] {
-    if choice is some(book) { @places[book] is :cart(_, :pulled) | :van(_) }
+    if choice is some(book) {
+      @places[book] is :cart(_, :pulled) | :van(_) and not @transfers.has(book)
+    }
+  }
+
+  claim every book in 0..book_count {
+    @allotted[title].has(book) or @transfers.get(book) == (old @transfers).get(book)
   }
 
   claim @lines == old @lines
@@ -177,11 +187,18 @@ pub fn Collection.pull_for(edit self, title: Title, forecast: Forecast) {
     @places[book] = if chosen.has(book) { @places[book].pull() } else { @places[book].put_back() }
   }
 
+  if copies_of(title).any(book => @transfers.has(book) and chosen.has(book)) {
+    @transfers.retain((book, _) => not chosen.has(book))
+  }
+
   @allotted[title] = chosen
 }
 
 fn Place.pull(self) -> Place {
-  if @stocked_at() is some(branch) { :cart(branch, :pulled) } else { self }
+  match self {
+    :shelf(branch) | :cart(branch, :returns | :in_transit) => :cart(branch, :pulled)
+    else => self
+  }
 }
 
 fn Place.put_back(self) -> Place {
@@ -239,6 +256,10 @@ pub fn Collection.unload(edit self, book: Book, branch: Branch) {
     @places[book] == :cart(branch, if goes_on { :in_transit } else { :returns })
   }
 
+  claim every other in 0..book_count {
+    (other == book and not goes_on) or @transfers.get(other) == (old @transfers).get(other)
+  }
+
   if @places[book] is not :van(_) { return }
   if @transfers.get(book) == branch { @transfers.retain((other, _) => other != book) }
   @places[book] = :cart(branch, if @transfers.has(book) { :in_transit } else { :returns })
@@ -291,6 +312,30 @@ pub fn Collection.load_transfer(edit self, book: Book, van: Van) -> Bool {
   if @places[book] is not :cart(_, :in_transit) or @load_of(van) == van_room { return false }
   @places[book] = :van(van)
   true
+}
+
+// Ends a transfer if its goal is 0, or the timetable can't get it there. It joins the stock where
+// it's waiting, or stays on its van like a spare.
+pub fn Collection.end_transfer(edit self, book: Book, forecast: Forecast) {
+  spec place = old @places[book]
+  spec is_over = (old @transfers).get(book) is some(to)
+    and ((old @goals).at(to, subject_of(title_of(book))) == 0
+      or forecast.arrival(place, to) is none)
+
+  claim if is_over { not @transfers.has(book) } else { identical(self, old self) }
+  claim if is_over {
+    @places[book] == if place is :cart(branch, _) { :cart(branch, :returns) } else { place }
+  }
+
+  claim every other in 0..book_count {
+    other == book or @transfers.get(other) == (old @transfers).get(other)
+  }
+
+  to = @transfers.get(book) else return
+  has_goal = @goals.at(to, subject_of(title_of(book))) > 0
+  if has_goal and forecast.arrival(@places[book], to) is not none { return }
+  @transfers.retain((other, _) => other != book)
+  if @places[book] is :cart(branch, _) { @places[book] = :cart(branch, :returns) }
 }
 
 // ## Rebalancing

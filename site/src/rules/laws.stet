@@ -207,6 +207,10 @@ pub spec fn transfers_are_duplicates_that_are_needed(was: Collection, now: Colle
   }
 }
 
+pub spec fn transfers_go_on(was: Collection, now: Collection) -> Bool {
+  every book in 0..book_count { not was.transfers.has(book) or now.transfers.has(book) }
+}
+
 pub spec fn lacks(collection: Collection, branch: Branch, title: Int) -> Bool {
   not stocks_title(collection, branch, title) and every book in 0..book_count {
     title_of(book) != title or collection.transfers.get(book) != branch

@@ -114,6 +114,7 @@ pub fn Library.tick(edit self, appeal: fn(Branch, Book) -> Int) -> List<Notice> 
 
   timetable = @timetable()
   forecast = @fleet.forecast(timetable, @now)
+  @end_transfers(forecast)
   notices = @work_through_lines(forecast)
 
   departures = calls.filter(hop => hop.from != hop.to)
@@ -140,6 +141,10 @@ fn Library.empty_van(edit self, hop: Hop) {
   for book in 0..book_count {
     if @collection.places[book] == :van(hop.van) { @collection.unload(book, hop.from) }
   }
+}
+
+fn Library.end_transfers(edit self, forecast: Forecast) {
+  for book in @collection.transfers.keys() { @collection.end_transfer(book, forecast) }
 }
 
 // ## Requests

@@ -204,3 +204,77 @@ test "transfers board before spares, and join the returns at a branch that's ove
   run_until(edit library, 62)
   expect library.collection.titles_at(:observatory, :romance) == 54 and on_the_way(library) == []
 }
+
+// ## How a transfer ends
+
+test "a request takes a transfer that's waiting at its branch, and the last copy stays" {
+  var library = with_a_change_of_vans()
+  run_until(edit library, 250)
+  library.request(a, 1, :central)
+  for tick in 251..900 {
+    run_until(edit library, tick)
+    expect copies_of_a(library) == ["Held for a reader at Central", "On the shelf at Larkfield"]
+    expect on_the_way(library) == []
+  }
+}
+
+test "a request takes a transfer that's on a van, which then goes to its reader" {
+  var library = with_a_change_of_vans()
+  run_until(edit library, 200)
+  library.request(a, 1, :highgate)
+  run_until(edit library, 201)
+  expect copies_of_a(library) == ["On the van Borges", "On the shelf at Larkfield"]
+
+  run_until(edit library, 500)
+  expect copies_of_a(library) == ["Held for a reader at Highgate", "On the shelf at Larkfield"]
+}
+
+test "a transfer goes on if a request has a sooner copy, or if it's no longer needed" {
+  var library = with_a_change_of_vans()
+  run_until(edit library, 250)
+  library.request(a, 1, :larkfield)
+  for book in [a * 6 + 5, b * 6] { library.take_back(book, 999, :observatory) }
+  expect library.set_goal(:observatory, :history, 1)
+  run_until(edit library, 379)
+  expect copies_of_a(library) == [
+    "Waiting to be shelved at Observatory",
+    "Held for a reader at Larkfield",
+    "On the shelf at Observatory",
+  ]
+}
+
+test "a transfer that the timetable can't get there joins the stock where it waits" {
+  var library = with_a_change_of_vans()
+  run_until(edit library, 250)
+  library.set_round(:austen, [])
+  run_until(edit library, 251)
+  expect library.collection.stock_at(:central) == [a * 6] and on_the_way(library) == []
+}
+
+test "a transfer that ends on a van joins the stock at its next stop" {
+  var library = with_a_change_of_vans()
+  run_until(edit library, 200)
+  if each(true, false) {
+    expect library.set_goal(:observatory, :history, 0)
+  } else {
+    library.set_round(:austen, [])
+  }
+
+  for tick in 201..241 {
+    run_until(edit library, tick)
+    expect copies_of_a(library)[0] == "On the van Borges"
+  }
+
+  run_until(edit library, 241)
+  expect library.collection.stock_at(:central) == [a * 6]
+}
+
+test "a transfer outlasts a goal or a round that's taken away and put back between ticks" {
+  var library = with_a_change_of_vans()
+  run_until(edit library, 250)
+  for goal in [0, 1] { expect library.set_goal(:observatory, :history, goal) }
+  library.set_round(:austen, [])
+  library.set_round(:austen, [:central, :observatory, :highgate, :wharf])
+  run_until(edit library, 379)
+  expect library.collection.stock_at(:observatory) == [a * 6]
+}
