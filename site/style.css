@@ -129,6 +129,7 @@ canvas:focus-visible + .cross {
 .likeness b { font: 1.2rem var(--font-heading); color: var(--cream); }
 .history { display: block; width: 100%; height: 7.5rem; border-radius: 4px; background: #0006; }
 .history .room { stroke: white; stroke-dasharray: 3 3; vector-effect: non-scaling-stroke; }
+.goals li { display: flex; align-items: center; gap: 0.5rem; color: var(--faded); }
 .summary .swatch { vertical-align: -0.15em; }
 .inspector ol { margin: 0; padding: 0; list-style: none; }
 .inspector li { margin: 0; }

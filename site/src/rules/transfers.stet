@@ -14,7 +14,7 @@ fn lacks(collection: Collection, branch: Branch, title: Title) -> Bool {
 }
 
 // The goal, less the subject's titles that the branch doesn't lack.
-pub fn shortfall(collection: Collection, branch: Branch, subject: Subject) -> Int {
+fn shortfall(collection: Collection, branch: Branch, subject: Subject) -> Int {
   claim result == laws.shortfall(collection, branch, subject)
 
   collection.goals.at(branch, subject)
@@ -22,10 +22,21 @@ pub fn shortfall(collection: Collection, branch: Branch, subject: Subject) -> In
 }
 
 // Of a subject's titles that `to` lacks and `from` has duplicates of, the one with most copies.
-pub fn title_to_send(collection: Collection, from: Branch, to: Branch, subject: Subject) -> Title? {
+fn title_to_send(collection: Collection, from: Branch, to: Branch, subject: Subject) -> Title? {
   titles_of(subject)
     .filter(title => collection.copies_at(from, title) > 1 and lacks(collection, to, title))
     .max_by(title => collection.copies_at(from, title))
+}
+
+// Whether a branch has a shortfall, and none of the `sources` has a duplicate that would lessen it.
+pub fn is_out_of_reach(
+  collection: Collection,
+  branch: Branch,
+  subject: Subject,
+  sources: [Branch],
+) -> Bool {
+  shortfall(collection, branch, subject) > 0
+    and sources.all(from => title_to_send(collection, from, branch, subject) is none)
 }
 
 pub data Transfer { book: Book, to: Branch }

@@ -4,6 +4,7 @@ import ../rules/catalog { Book, Subject, Title, book_count, subject_of, title_in
 import ../rules/collection { Collection }
 import ../rules/network { Branch, Tick, Van }
 import ../views/wording
+import ./holdings
 import ./library { Library }
 
 const a = title_in(:history, 20)
@@ -75,15 +76,26 @@ fn copies_of_a(library: Library) -> List<Text> {
   words.filter(text => text != "Out with a reader")
 }
 
+fn history_at(library: Library, branch: Branch) -> Text {
+  wording.progress(holdings.of_branch(library, branch)[Int(Subject.history)])
+}
+
 test "a branch is sent one duplicate of each title that it lacks, and no last copy" {
   var library =
     library_of([(a, :central, 3), (b, :central, 2), (c, :central, 1), (b, :observatory, 1)])
   expect library.set_goal(:observatory, :history, 10)
   library.set_round(:austen, [:central, :observatory])
+  expect history_at(library, :observatory) == "History: 1 of 10 titles"
   for tick in 1..=600 {
     run_until(edit library, tick)
     expect aboard(library, :austen) == if tick < 62 { [a] } else { [] }
     expect library.collection.copies_at(:observatory, a) == Int(tick >= 62)
+    expect history_at(library, :observatory)
+      == if tick < 62 {
+        "History: 1 of 10 titles, 1 on the way, no duplicates within reach"
+      } else {
+        "History: 2 of 10 titles, no duplicates within reach"
+      }
   }
 }
 
@@ -108,7 +120,7 @@ test "a transfer sets out as late as it can, and waits on a cart between vans" {
     while library.now < until {
       run_until(edit library, library.now + 1)
       expect copies_of_a(library) == [words, "On the shelf at Larkfield"]
-      expect library.collection.stock_at(:central) == []
+      expect history_at(library, :central) == "History: 0 titles"
     }
   }
 
@@ -214,7 +226,8 @@ test "a request takes a transfer that's waiting at its branch, and the last copy
   for tick in 251..900 {
     run_until(edit library, tick)
     expect copies_of_a(library) == ["Held for a reader at Central", "On the shelf at Larkfield"]
-    expect on_the_way(library) == []
+    expect history_at(library, :observatory)
+      == "History: 0 of 10 titles, no duplicates within reach"
   }
 }
 
@@ -277,4 +290,37 @@ test "a transfer outlasts a goal or a round that's taken away and put back betwe
   library.set_round(:austen, [:central, :observatory, :highgate, :wharf])
   run_until(edit library, 379)
   expect library.collection.stock_at(:observatory) == [a * 6]
+}
+
+// ## What's within reach
+
+test "duplicates are within reach only while a van that hasn't left yet can bring them" {
+  var library = library_of([(a, :central, 2), (b, :central, 2)])
+  expect library.set_goal(:observatory, :history, 1)
+  expect history_at(library, :observatory) == "History: 0 of 1 title, no duplicates within reach"
+  library.set_round(:austen, [:central, :observatory])
+  expect history_at(library, :observatory) == "History: 0 of 1 title"
+
+  run_until(edit library, 1)
+  expect library.set_goal(:observatory, :history, 2)
+  expect history_at(library, :observatory) == "History: 0 of 2 titles, 1 on the way"
+  library.set_round(:austen, [])
+  expect history_at(library, :observatory)
+    == "History: 0 of 2 titles, 1 on the way, no duplicates within reach"
+
+  // With no shortfall, nothing is out of reach. A transfer is counted until a tick ends it.
+  expect library.set_goal(:observatory, :history, 1)
+  expect history_at(library, :observatory) == "History: 0 of 1 title, 1 on the way"
+  expect library.set_goal(:observatory, :history, 0)
+  expect history_at(library, :observatory) == "History: 0 titles, 1 on the way"
+}
+
+test "a copy that's pulled for a request doesn't count as stock, or make another a duplicate" {
+  var library = library_of([(a, :larkfield, 2)])
+  expect library.set_goal(:central, :history, 1)
+  library.set_round(:borges, [:central, :larkfield])
+  library.request(a, 1, :central)
+  run_until(edit library, 1)
+  expect history_at(library, :larkfield) == "History: 1 title"
+  expect history_at(library, :central) == "History: 0 of 1 title, no duplicates within reach"
 }

@@ -4,6 +4,7 @@ import ../rules/catalog { Subject }
 import ../rules/network { Branch }
 import ../state/world
 import ../town/census { percent }
+import ./goals { Goals }
 import ./swatch { Swatch }
 
 pub view BranchCard(branch: Branch) {
@@ -17,6 +18,7 @@ pub view BranchCard(branch: Branch) {
   <Mix label="Its books" counts={@profile.stock}/>
   <Mix label="Its streets" counts={@profile.tastes}/>
   <p class="likeness"><b>"{@profile.likeness()}%"</b>" alike"</p>
+  <Goals branch={branch}/>
   <h3>"Its books since the first day"</h3>
   <History branch={branch}/>
 }

@@ -2,6 +2,7 @@
 import ../rules/catalog { Book, copies_per_title }
 import ../rules/collection { Collection }
 import ../rules/network { Tick, ticks_per_day }
+import ../service/holdings { Holding }
 import ../service/library { Errand }
 import ../service/outlook { Outlook }
 
@@ -26,6 +27,20 @@ pub fn whereabouts(collection: Collection, book: Book) -> Text {
     :van(van) => "On the van {van.label}{bound}"
     :reader(_) => "Out with a reader"
   }
+}
+
+pub fn progress(holding: Holding) -> Text {
+  Holding { subject, titles, goal, on_the_way, is_out_of_reach } = holding
+  count = if goal == 0 {
+    titles.with_noun("title")
+  } else {
+    "{titles} of {goal.with_noun("title")}"
+  }
+
+  var words = "{subject.label}: {count}"
+  if on_the_way > 0 { words.add(", {on_the_way} on the way") }
+  if is_out_of_reach { words.add(", no duplicates within reach") }
+  words
 }
 
 pub fn prospects(outlook: Outlook, now: Tick) -> Text {
