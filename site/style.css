@@ -129,7 +129,6 @@ canvas:focus-visible + .cross {
 .likeness b { font: 1.2rem var(--font-heading); color: var(--cream); }
 .history { display: block; width: 100%; height: 7.5rem; border-radius: 4px; background: #0006; }
 .history .room { stroke: white; stroke-dasharray: 3 3; vector-effect: non-scaling-stroke; }
-.goals li { display: flex; align-items: center; gap: 0.5rem; color: var(--faded); }
 .summary .swatch { vertical-align: -0.15em; }
 .inspector ol { margin: 0; padding: 0; list-style: none; }
 .inspector li { margin: 0; }
@@ -156,6 +155,16 @@ canvas:focus-visible + .cross {
 .request button, .request select { flex: 1; height: 2rem; min-height: 0; margin: 0; padding-block: 0; }
 .inspector .refusal { color: #ffa070; scroll-margin-bottom: 0.75rem; }
 .inspector .refusal:empty { margin: 0; }
+.goals li { display: grid; grid-template-columns: auto 1fr 3rem; align-items: center; column-gap: 0.5rem; }
+.goals li { line-height: 1.15; color: var(--faded); }
+.goals input { height: 1.8rem; min-height: 0; margin: 0.1rem 0; padding: 0 0.4rem; text-align: right; }
+.goals .refusal { grid-column: 2 / -1; }
+.goals .refusal:not(:empty) { margin: 0.1rem 0 0.3rem; }
+
+/* A phone zooms in on a field whose text is any smaller. */
+@media (pointer: coarse) {
+  .goals input { font-size: 16px; }
+}
 
 /* The About sheet */
 

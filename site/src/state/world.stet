@@ -1,5 +1,6 @@
 // The one town that the page shows, and its clock.
 import ../rules/catalog { Subject, Title }
+import ../rules/goals { Goal }
 import ../rules/network { Branch, Van }
 import ../town/opening
 import ../town/town { Brush }
@@ -30,6 +31,11 @@ pub fn pass_time(seconds: F64) {
 pub fn set_pace(pace: Pace) { @pace = pace }
 
 pub fn set_round(van: Van, stops: [Branch]) { @town.set_round(van, stops) }
+
+// Returns false if the branch's goals would add up to more than its room.
+pub fn set_goal(branch: Branch, subject: Subject, goal: Goal) -> Bool {
+  @town.set_goal(branch, subject, goal)
+}
 
 pub fn paint_taste(brush: Brush, taste: Subject) { @town.paint_taste(brush, taste) }
 

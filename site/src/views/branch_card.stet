@@ -18,7 +18,7 @@ pub view BranchCard(branch: Branch) {
   <Mix label="Its books" counts={@profile.stock}/>
   <Mix label="Its streets" counts={@profile.tastes}/>
   <p class="likeness"><b>"{@profile.likeness()}%"</b>" alike"</p>
-  <Goals branch={branch}/>
+  <Goals key={branch} branch={branch}/>
   <h3>"Its books since the first day"</h3>
   <History branch={branch}/>
 }

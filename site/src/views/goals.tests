@@ -1,4 +1,5 @@
-import test_tabs { BrowserTab, css, open_tab }
+import test_tabs { BrowserTab, css, open_blank_tab, open_tab, role, wait }
+import ../helpers { open_town, skip_ahead }
 import ../rules/catalog { Subject, subject_of, title_of }
 import ../town/opening
 
@@ -19,4 +20,106 @@ test "a branch's card counts the different titles of each subject in its stock" 
   expect tab.texts(css(".progress")) == Subject.all.map(subject => {
     "{subject.label}: {catalog.titles_of(subject).count(title => titles.has(title))} titles"
   })
+}
+
+fn enter(tab: BrowserTab, subject: Subject, entry: Str) {
+  tab.type("{subject.label} goal", entry)
+  tab.press("enter")
+}
+
+// What a screen reader is told.
+fn refusals(tab: BrowserTab) -> List<Text> { tab.texts(role(:status)).filter(text => text != "") }
+
+test "a goal from 0 to 54 is taken, and any other entry leaves the old one and says why" {
+  tab = open_card(:central)
+  expect tab.value("History goal") == "0"
+  enter(tab, :history, "45")
+  expect line_for(tab, :history) == "History: 36 of 45 titles" and refusals(tab) == []
+
+  for entry in ["55", "-1", "2.5", "", "ten", "1e1", "4 5", "99999999999999999999"] {
+    enter(tab, :history, entry)
+    expect refusals(tab) == ["A goal is a whole number from 0 to 54."]
+    expect line_for(tab, :history) == "History: 36 of 45 titles"
+      and tab.value("History goal") == "45"
+  }
+
+  enter(tab, :history, " 54 ")
+  expect line_for(tab, :history) == "History: 36 of 54 titles" and refusals(tab) == []
+  enter(tab, :history, "0")
+  expect line_for(tab, :history) == "History: 36 titles"
+}
+
+test "goals that add up to more than a branch's room are refused, on that branch's card alone" {
+  tab = open_card(:highgate)
+  for subject in Subject.all[..5] { enter(tab, subject, "54") }
+  expect refusals(tab) == []
+  enter(tab, :science, "11")
+  expect refusals(tab) == ["Highgate has room for only 280 books."]
+    and tab.value("Science goal") == "0"
+  enter(tab, :science, "10")
+  expect refusals(tab) == [] and line_for(tab, :science).contains(" of 10 titles")
+
+  enter(tab, :poetry, "1")
+  expect refusals(tab) == ["Highgate has room for only 280 books."]
+  tab.press_in("Central", "enter")
+  expect refusals(tab) == [] and tab.value("Science goal") == "0"
+  tab.press_in("Highgate", "enter")
+  expect Subject.all.map(subject => tab.value("{subject.label} goal"))
+    == ["54", "54", "54", "54", "54", "10", "0", "0"]
+}
+
+test "goals can be set with keys alone, which then neither pick up tools nor move the map" {
+  set_time_limit(300s)
+  tab = open_card(:central)
+  name = tab.bounding_box("Highgate")
+  for _ in 0..60 {
+    if not tab.is_focused("Romance goal") { tab.press("tab") }
+  }
+
+  for key in "2 0 tab - 1 tab 4 3 left right up enter".split(' ') { tab.press(key) }
+  expect Subject.all[..3].map(subject => tab.value("{subject.label} goal")) == ["20", "0", "43"]
+  expect line_for(tab, :history) == "History: 36 of 43 titles"
+  expect tab.bounding_box("Highgate") == name
+}
+
+test "on a phone, a goal is set by touch, and a refusal is in sight" {
+  set_time_limit(300s)
+  tab = open_blank_tab()
+  tab.add_touch_screen()
+  tab.resize(390, 760)
+  tab.visit("/")
+  tab.press_in("Central", "enter")
+
+  // What's typed after a tap replaces the 0, wherever in the field the finger landed.
+  tab.tap("History goal")
+  for key in ["4", "5", "enter"] { tab.press(key) }
+  expect line_for(tab, :history) == "History: 36 of 45 titles"
+
+  tab.tap("Poetry goal")
+  enter(tab, :poetry, "55")
+  (card, refusal) = (tab.bounding_box(css(".inspector")), tab.bounding_box(css("#refusal-poetry")))
+  expect refusal.height > 0.0
+    and card.y < refusal.y
+    and refusal.y + refusal.height < card.y + card.height
+  expect not tab.overflows_horizontally(css(".inspector"))
+
+  // A phone's number pad may have no Enter, so leaving the field has to do.
+  tab.type("Poetry goal", "50")
+  name = tab.bounding_box(css(".nameplate b", text: "Observatory"))
+  tab.finger_down(css("canvas"), name.x + name.width - 5.0, name.y + name.height / 2.0)
+  tab.finger_up()
+  expect tab.texts(css(".inspector h2")) == ["Observatory"] and tab.value("Poetry goal") == "0"
+  tab.press_in("Central", "enter")
+  expect line_for(tab, :poetry) == "Poetry: 41 of 50 titles"
+}
+
+test "a goal that's half typed is left alone while the town runs" {
+  set_time_limit(300s)
+  tab = open_town()
+  tab.press_in("Central", "enter")
+  before = tab.texts(css(".progress"))
+  tab.type("History goal", "4")
+  skip_ahead(tab, 3s)
+  expect tab.texts(css(".progress")) != before and tab.value("History goal") == "4"
+  expect not line_for(tab, :history).contains(" of ")
 }
