@@ -1,6 +1,8 @@
 // What the page tests share.
 import shading { Vec2 }
 import test_tabs { BrowserTab, TestColor, css, open_blank_tab, wait }
+import ./rules/catalog { Subject }
+import ./rules/network { Branch }
 
 // In a window of this size, the map is drawn at half scale.
 pub fn open_town() -> BrowserTab {
@@ -11,6 +13,25 @@ pub fn open_town() -> BrowserTab {
   tab.visit("/")
   skip_ahead(tab, 120ms)
   tab
+}
+
+// The town before its clock has moved. From here, 100 ms is a tick.
+pub fn open_paused() -> BrowserTab {
+  tab = open_blank_tab()
+  tab.add_gpu()
+  tab.resize(840, 598)
+  tab.set_frame_rate(20)
+  tab.visit("/")
+  tab.click("Pause")
+  tab.set_gpu_drawing(false)
+  wait(120ms)
+  tab
+}
+
+pub fn play(tab: BrowserTab, ticks: Int) {
+  tab.click("Play")
+  wait(100ms * ticks)
+  tab.click("Pause")
 }
 
 pub fn in_window(at: Vec2) -> (F64, F64) { (F64(at.x) / 2.0 - 30.0, F64(at.y) / 2.0 + 14.0) }
@@ -47,4 +68,14 @@ pub fn stroke(tab: BrowserTab, places: [Vec2]) {
   }
 
   tab.pointer_up()
+}
+
+// Gives Dumas a round from Central to this branch, and the branch a goal. Its card is left open.
+pub fn supply_from_central(tab: BrowserTab, branch: Branch, subject: Subject, goal: Int) {
+  tab.click("Draw rounds")
+  for stop in [Branch.central, branch] { tab.press_in(stop.label, "enter") }
+  tab.click("Look")
+  tab.press_in(branch.label, "enter")
+  tab.type("{subject.label} goal", "{goal}")
+  tab.press("enter")
 }

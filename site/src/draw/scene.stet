@@ -65,12 +65,13 @@ fn Scene.draw_rounds(self, edit pass: RenderPass, focus: Focus, lens: Lens) {
 }
 
 fn Scene.threads(self, town: Town, focus: Focus) -> List<Thread> {
-  requests = threads.of_requests(town, focus, book => @spines.place_of(book))
+  journeys = threads.of_requests(town, focus, book => @spines.place_of(book))
+    + threads.of_transfers(town, focus, book => @spines.place_of(book))
   match focus {
-    :book(book) => requests + threads.of_travels(town, book)
+    :book(book) => journeys + threads.of_travels(town, book)
     :round(van, some((stop, pointer))) => [threads.of_pen(van, stop, pointer)]
     :commutes(_) => threads.of_commutes(town)
-    else => requests
+    else => journeys
   }
 }
 

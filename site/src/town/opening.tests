@@ -24,3 +24,36 @@ test "left alone, every branch grows more like its streets" {
     expect after > before[k] + (if Branch.all[k] == :central { 5 } else { 15 })
   }
 }
+
+test "a van that's given a round takes the requested books, and every duplicate that's needed" {
+  var opened = town()
+  opened.set_round(:dumas, [:central, :observatory])
+  expect opened.set_goal(:observatory, :poetry, 54)
+  opened.tick()
+  collection = opened.library.collection
+  load = catalog.books().filter(book => collection.places[book] == :van(:dumas))
+  expect load.count(book => collection.request_for(book) is not none) == 4
+  expect load.count(book => collection.transfers.has(book)) == 14 and load.size == 18
+}
+
+// Central's history titles in stock, and those that it hasn't, but another branch has duplicates
+// of.
+fn history_on_day_44(goal: Int) -> (Int, Int) {
+  var grown = town()
+  expect grown.set_goal(:central, :history, goal)
+  grown.run(40 * ticks_per_day)
+  collection = grown.library.collection
+  spare = catalog.titles_of(:history).count(title => {
+    collection.copies_at(:central, title) == 0
+      and Branch.all.any(branch => collection.copies_at(branch, title) > 1)
+  })
+
+  (collection.titles_at(:central, :history), spare)
+}
+
+test "with no goals Central drifts as it always did, and with one it draws in the duplicates" {
+  set_time_limit(120s)
+  expect history_on_day_44(0) == (24, 24)
+  (stocked, elsewhere) = history_on_day_44(54)
+  expect stocked > 36 and elsewhere < 8
+}

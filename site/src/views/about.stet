@@ -15,15 +15,23 @@ pub view About() {
       <dd>"Each spine is one book. The rim shows what the streets around would like."</dd>
       <dt>"Carts"</dt>
       <dd>
-        "From the left: books to shelve, books held for readers, and books pulled for requests."
+        "From the left: books to shelve, books held for readers, and requested books and transfers that are waiting."
       </dd>
       <dt>"Threads"</dt>
       <dd>
-        "Each is a request, pulling on the copy that can arrive soonest. A title's requests are filled in order."
+        "A solid one is a request, pulling on the copy that can arrive soonest. A title's requests are filled in order."
+      </dd>
+      <dt>"Goals"</dt>
+      <dd>
+        "On a branch's card, set how many different titles of each subject it should stock. 0 is no goal."
+      </dd>
+      <dt>"Transfers"</dt>
+      <dd>
+        "A dashed thread is a transfer: a duplicate on its way to a branch that lacks its title and is short of its goal. A request can still take it."
       </dd>
       <dt>"Vans"</dt>
       <dd>
-        "Spare room carries duplicates away from a branch that's overflowing, which glows orange."
+        "Requested books board first, and then transfers. Spare room carries duplicates away from a branch that's overflowing, which glows orange."
       </dd>
       <dt>"Lamps"</dt>
       <dd>"Somebody is at home, reading."</dd>

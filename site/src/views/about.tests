@@ -7,7 +7,8 @@ with test_tabs
 test "the About sheet explains the picture, and closes again" {
   tab = open_tab("/")
   tab.click("About")
-  expect tab.texts(css(".legend dt")) == ["Fans", "Carts", "Threads", "Vans", "Lamps"]
+  expect tab.texts(css(".legend dt"))
+    == ["Fans", "Carts", "Threads", "Goals", "Transfers", "Vans", "Lamps"]
   tab.click("Back to the city")
   expect tab.count(css(".legend")) == 0
 }

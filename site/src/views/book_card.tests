@@ -1,6 +1,6 @@
 import random
 import test_tabs { BrowserTab, css, open_blank_tab, open_tab, role, wait }
-import ../helpers { brightness, color_on_map, open_town, skip_ahead, stroke }
+import ../helpers { brightness, color_on_map, open_paused, open_town, play, skip_ahead, stroke }
 import ../layout/layout { Layout }
 import ../town/opening
 import ../town/town { Town }
@@ -94,29 +94,16 @@ test "requests join the line in order, and are told which copy is coming and whe
 // "Among the Hares", whose copies are all on the shelves at the opening.
 const hares = catalog.title_in(:nature, 38)
 
-// The card for copy 2 of "Among the Hares", before the clock has moved. From here, 100 ms is a
-// tick.
+// The card for copy 2 of "Among the Hares", before the clock has moved.
 fn paused_at_opening() -> BrowserTab {
-  tab = open_blank_tab()
-  tab.add_gpu()
-  tab.resize(840, 598)
-  tab.set_frame_rate(20)
-  tab.visit("/")
-  tab.click("Pause")
+  tab = open_paused()
   stroke(tab, [Layout(opening.town(), 0).books[copies_of(hares)[1]].at])
-  wait(120ms)
   tab
 }
 
 fn request_at(tab: BrowserTab, pickup: Branch) {
   tab.type("Pickup branch", pickup.name)
   tab.click("Request it at")
-}
-
-fn play(tab: BrowserTab, ticks: Int) {
-  tab.click("Play")
-  wait(100ms * ticks)
-  tab.click("Pause")
 }
 
 test "the 370th request at the Wharf is refused in words, which go when the Foundry is chosen" {

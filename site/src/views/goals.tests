@@ -1,5 +1,5 @@
 import test_tabs { BrowserTab, css, open_blank_tab, open_tab, role, wait }
-import ../helpers { open_town, skip_ahead }
+import ../helpers { open_paused, open_town, play, skip_ahead, supply_from_central }
 import ../rules/catalog { Subject, subject_of, title_of }
 import ../town/opening
 
@@ -122,4 +122,18 @@ test "a goal that's half typed is left alone while the town runs" {
   skip_ahead(tab, 3s)
   expect tab.texts(css(".progress")) != before and tab.value("History goal") == "4"
   expect not line_for(tab, :history).contains(" of ")
+}
+
+test "a tick after a goal is set, the card counts the transfers that are on the way" {
+  set_time_limit(300s)
+  (goal, words) = each(
+    (54, "Poetry: 25 of 54 titles, 14 on the way"),
+    (30, "Poetry: 25 of 30 titles, 5 on the way"),
+  )
+  tab = open_paused()
+  supply_from_central(tab, :observatory, :poetry, goal)
+  play(tab, 1)
+  expect line_for(tab, :poetry) == words
+  tab.press_in("Central", "enter")
+  expect line_for(tab, :poetry) == "Poetry: 41 titles"
 }
