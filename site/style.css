@@ -227,7 +227,8 @@ canvas:focus-visible + .cross {
   .masthead hgroup { flex-basis: 100%; }
   .clock { flex: 1; justify-content: space-between; }
   .day { text-align: left; }
-  .zoom, .toolbox [role="tab"] svg { display: none; }
+  .zoom, main:has(.inspector:not(.left)) .zoom { inset: 9.5rem 0.25rem auto auto; }
+  .zoom button:not([aria-label="Show all"]), .toolbox [role="tab"] svg { display: none; }
   .toolbox { padding-inline: 0.5rem; }
   .toolbox [role="tablist"] { gap: 0; justify-content: space-around; font-size: 0.85rem; }
   .inspector, .inspector.left { inset: auto 0.5rem 0.6rem; width: auto; max-height: 48dvh; background: #0d1322; }

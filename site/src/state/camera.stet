@@ -24,11 +24,11 @@ task follow_window {
 live width = F64(max(@window.0, 1))
 live height = F64(max(@window.1, 1))
 
-// The whole city is shown, unless the window is so narrow that its books would be specks.
-fn fit(width: F64, height: F64) -> Placement {
+// Fits the city into the window, but to no less than `least_share` of the height that's clear.
+fn fit(width: F64, height: F64, least_share: F64) -> Placement {
   clear_height = max(height - top_margin - bottom_margin, height * 0.6)
   by_height = clear_height / F64(plan.extent.y)
-  scale = min(max(width / F64(plan.extent.x), by_height * 0.75), by_height)
+  scale = min(max(width / F64(plan.extent.x), by_height * least_share), by_height)
   Placement {
     x: width / 2.0 - F64(plan.middle.x) * scale,
     y: top_margin + clear_height / 2.0 - F64(plan.middle.y) * scale,
@@ -36,22 +36,27 @@ fn fit(width: F64, height: F64) -> Placement {
   }
 }
 
-live overview = fit(@width, @height)
+// The page opens on the whole city, unless the window is so narrow that its books would be specks.
+live opening = fit(@width, @height, 0.75)
+live whole = fit(@width, @height, 0.0)
 
-// This is none until the visitor pans or zooms, so that the overview follows the window's size.
-var chosen: Placement? = none
+// Until the visitor pans or zooms, the map follows the window's size.
+type Framing = opening | whole | chosen(Placement)
 
-pub live placement = @chosen else @overview
+var framing = Framing.opening
+
+pub live placement = match @framing {
+  :opening => @opening
+  :whole => @whole
+  :chosen(chosen) => chosen
+}
+
 pub live can_zoom_in = @placement.scale < closest_scale
-pub live can_zoom_out = @chosen is not none
+pub live can_zoom_out = @framing is :chosen(_) or @placement.scale > @whole.scale
 
 pub fn follow(motion: Motion) {
   var moved = copy @placement
-  moved.follow(
-    motion,
-    min_scale: min(@overview.scale, @width / F64(plan.extent.x)) * 0.8,
-    max_scale: closest_scale,
-  )
+  moved.follow(motion, min_scale: @whole.scale * 0.8, max_scale: closest_scale)
 
   // The middle of the window has to stay over the city, so that it can't be lost.
   (x, y) = moved.point_under(@width / 2.0, @height / 2.0)
@@ -59,13 +64,13 @@ pub fn follow(motion: Motion) {
   excess = middle - middle.max(plan.middle - plan.extent / 2).min(plan.middle + plan.extent / 2)
   moved.x += F64(excess.x) * moved.scale
   moved.y += F64(excess.y) * moved.scale
-  @chosen = moved
+  @framing = :chosen(moved)
 }
 
-// Zooms about the middle of the window. Zooming out as far as the overview goes back to it.
+// Zooms about the middle of the window. Zooming out as far as the whole city centers it.
 pub fn zoom(factor: F64) {
-  if factor < 1.0 and @placement.scale * factor <= @overview.scale {
-    @chosen = none
+  if factor < 1.0 and @placement.scale * factor <= @whole.scale {
+    @framing = :whole
   } else {
     follow(Motion { x: @width / 2.0, y: @height / 2.0, scale: factor })
   }

@@ -152,3 +152,33 @@ test "the wheel zooms about the pointer" {
   scale = scale_of(tab)
   expect scale > 1.05 and has_moved(tab, vec2(0, 0), scale: scale, about: vec2(900, 570))
 }
+
+// The branches whose names are wholly inside a window of this width.
+fn in_sight(tab: BrowserTab, width: Int) -> List<Branch> {
+  Branch.all.filter(branch => {
+    box = tab.bounding_box(css(".nameplate b", text: branch.label))
+    box.x >= 0.0 and box.x + box.width <= F64(width)
+  })
+}
+
+test "a phone opens on three branches, and Show all brings in all seven" {
+  set_time_limit(300s)
+  (width, height) = each((390, 760), (320, 568), (768, 1024))
+  tab = open_blank_tab()
+  tab.add_touch_screen()
+  tab.resize(width, height)
+  tab.visit("/")
+  expect in_sight(tab, width) == [:observatory, :central, :old_market]
+
+  // The button stays clear of everything else, with a card on either side.
+  for name in ["Observatory", "Central"] {
+    tab.press_in(name, "enter")
+    button = tab.bounding_box("Show all")
+    expect button.x >= 0.0 and button.x + button.width <= F64(width)
+    expect not tab.bounding_boxes(css(".clock, .help, .toolbox, .inspector"))
+      .any(box => box.overlaps(button))
+  }
+
+  tab.tap("Show all")
+  expect in_sight(tab, width) == Branch.all and tab.is_disabled("Show all")
+}
