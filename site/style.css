@@ -170,7 +170,7 @@ canvas:focus-visible + .cross {
 
 .about { width: min(36rem, 100vw - 1.5rem); background: #111829; }
 .about .shortcuts { columns: 2 14rem; column-gap: 2rem; display: block; }
-.about h2 { font: italic 1.6rem/1.15 var(--font-heading); color: var(--cream); }
+.about h2 { font: italic 1.6rem/1.15 var(--font-heading); color: var(--cream); outline: none; }
 .legend { display: grid; grid-template-columns: auto 1fr; gap: 0.3rem 1rem; }
 .legend dt { font: inherit; font-weight: 600; color: var(--cream); }
 .legend dd { margin: 0; color: var(--faded); }

@@ -5,7 +5,8 @@ import ../state/commands
 
 pub view About() {
   <Dialog class="about" aria-label="About" on.close={commands.run(:about)}>
-    <h2>"Books That Never Go Home"</h2>
+    // The focus would otherwise go to the button, and scroll a short window to the bottom.
+    <h2 tabindex="-1" autofocus>"Books That Never Go Home"</h2>
     <p>
       "In this city, a library book stays at whichever branch it's returned to. "
       "You draw the vans' rounds, and paint the streets with tastes and commutes."

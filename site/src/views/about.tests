@@ -13,6 +13,14 @@ test "the About sheet explains the picture, and closes again" {
   expect tab.count(css(".legend")) == 0
 }
 
+test "on a phone, the About sheet opens at its top" {
+  set_time_limit(300s)
+  tab = open_tab("/")
+  tab.resize(390, 760)
+  tab.click("About")
+  expect tab.bounding_box(css(".about h2")).y > 0.0
+}
+
 test "the keys pick up a tool, put it down, and pause" {
   tab = open_tab("/")
   tab.press("2")
