@@ -2,16 +2,19 @@
 import ../city/plan { circus }
 import ../rules/catalog { Subject, copies_of, subject_of, title_of }
 import ../rules/collection { Collection, Place }
+import ../rules/goals { Goal }
 import ../rules/network { Branch, Van, ticks_per_day }
 import ../rules/timetable { Hop }
 import ./opening
 import ./town { Brush, Town }
+import ./transfer_model { expect_transfers_to_follow_the_rules }
 
 type Meddling =
   | round(Van, List<Branch>)
   | taste(Branch, Subject)
   | commute(Branch, Branch?)
   | request(u8, Branch)
+  | goal(Branch, Subject, Goal)
 
 fn around(branch: Branch) -> Brush { Brush { center: circus(branch).center, radius: 300 } }
 
@@ -21,6 +24,7 @@ fn meddle(edit town: Town, meddling: Meddling) {
     :taste(branch, subject) => town.paint_taste(around(branch), subject)
     :commute(branch, to) => town.paint_commute(around(branch), to)
     :request(title, pickup) => expect town.request(title % 3, pickup)
+    :goal(branch, subject, goal) => _ = town.set_goal(branch, subject, goal)
   }
 }
 
@@ -107,7 +111,9 @@ fn expect_spares_to_follow_tastes(before: Collection, town: Town) {
     branch = calling_at(town, van) else continue
     gains = gain_in_readers(town, town.library.fleet.duty(van).hop)
     spares = catalog.books().filter(book => {
-      now.places[book] == :van(van) and not town.library.errands.any(errand => errand.book == book)
+      now.places[book] == :van(van)
+        and not now.transfers.has(book)
+        and not town.library.errands.any(errand => errand.book == book)
     })
 
     least_gain = spares.map(book => gains[Int(subject_of(title_of(book)))]).min() else continue
@@ -170,8 +176,16 @@ fn expect_bags_to_hold_the_loans(town: Town) {
   expect places.count(place => place is :reader(_)) == town.households.sum(home => home.bag.size)
 }
 
+// The library's turn is tried by itself, since readers change the stock straight after it.
+fn expect_next_transfers_to_be_right(town: Town) {
+  var next = copy town.library
+  _ = next.tick((_, _) => 0)
+  expect_transfers_to_follow_the_rules(town.library, next)
+}
+
 fn watch(edit town: Town, ticks: Int) {
   for _ in 0..ticks {
+    expect_next_transfers_to_be_right(town)
     before = copy town.library.collection
     town.tick()
     expect_carriers_to_be_present(before, town)
@@ -212,4 +226,48 @@ test "when the rounds are split in two and joined again, every line keeps moving
 
   town.set_round(:dumas, [:wharf, :central])
   watch(edit town, ticks_per_day)
+}
+
+// Each branch's room is shared equally among the subjects.
+fn town_full_of_goals() -> Town {
+  var town = opening.town()
+  for branch in Branch.all {
+    for subject in Subject.all { expect town.set_goal(branch, subject, branch.room / 8) }
+  }
+
+  town
+}
+
+test "no meddling leads a transfer astray, in a town that's full of goals" (
+  meddlings: [Meddling; 6],
+) {
+  set_time_limit(300s)
+  var town = town_full_of_goals()
+  for meddling in meddlings {
+    meddle(edit town, meddling)
+    watch(edit town, 40)
+  }
+}
+
+test "transfers give way to requests on one crowded van, and none is stranded when it's parked" {
+  set_time_limit(300s)
+  var town = town_full_of_goals()
+  watch(edit town, ticks_per_day)
+  for van in Van.all {
+    town.set_round(van, if van == :austen { Branch.all } else { [] })
+  }
+
+  var crowded = 0
+  for _ in 0..12 {
+    watch(edit town, 50)
+    collection = town.library.collection
+    is_left_behind = collection.places.any(place => place is :cart(_, :in_transit))
+    if is_left_behind and collection.load_of(:austen) == 60 { crowded += 1 }
+  }
+
+  expect crowded > 3
+  town.set_round(:austen, [])
+  watch(edit town, ticks_per_day)
+  expect town.library.collection.transfers.is_empty()
+  expect town.library.collection.places.all(place => place is not :van(_) | :cart(_, :in_transit))
 }
