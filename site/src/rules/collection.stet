@@ -187,7 +187,7 @@ pub fn Collection.pull_for(edit self, title: Title, forecast: Forecast) {
     @places[book] = if chosen.has(book) { @places[book].pull() } else { @places[book].put_back() }
   }
 
-  if copies_of(title).any(book => @transfers.has(book) and chosen.has(book)) {
+  if chosen.any(choice => choice is some(book) and @transfers.has(book)) {
     @transfers.retain((book, _) => not chosen.has(book))
   }
 
