@@ -8,6 +8,7 @@ import ./catalog {
 import ./goals { Goal, Goals }
 import ./laws
 import ./network { Branch, Reader, Tick, Van, patience, ticks_per_day, van_room }
+import ./room
 import ./transfers
 
 pub type Place = shelf(Branch) | cart(Branch, Cart) | van(Van) | reader(Reader)
@@ -276,6 +277,9 @@ pub fn Collection.set_goal(edit self, branch: Branch, subject: Subject, goal: Go
 
 // How many copies of a title a branch has in stock.
 pub fn Collection.copies_at(self, branch: Branch, title: Title) -> Int {
+  claim result == laws.copies_stocked(self, branch, title)
+  claim (result > 0) == laws.stocks_title(self, branch, title)
+
   copies_of(title).count(book => @places[book].stocked_at() == branch)
 }
 
@@ -296,6 +300,19 @@ pub fn Collection.send_transfer(
   van: Van,
   destinations: [Branch],
 ) -> Book? {
+  spec choice = transfers.choose(old self, branch, destinations)
+
+  claim (result is not none) == (choice is not none and old @load_of(van) < van_room)
+  claim if result is none { identical(self, old self) }
+  claim if result is some(book) {
+    choice is some(sent)
+      and sent.book == book
+      and @transfers.get(book) == sent.to
+      and @places[book] == :van(van)
+  }
+
+  claim every other in 0..book_count { other == result or @places[other] == (old @places)[other] }
+
   transfer = try transfers.choose(self, branch, destinations)
   if @load_of(van) == van_room { return none }
   @places[transfer.book] = :van(van)
@@ -346,7 +363,7 @@ pub fn Collection.room_at(self, branch: Branch) -> Int {
 }
 
 // Whether a branch has another copy of this book's title in stock.
-fn Collection.has_twin_at(self, book: Book, branch: Branch) -> Bool {
+pub fn Collection.has_twin_at(self, book: Book, branch: Branch) -> Bool {
   claim result == any other in 0..book_count {
     other != book and title_of(other) == title_of(book) and @places[other].stocked_at() == branch
   }
@@ -379,6 +396,7 @@ fn Collection.choose_spare(self, branch: Branch, appeal: [Int]) -> Book? {
   duplicates = stock.filter(book => @has_twin_at(book, branch))
   if not duplicates.is_empty() { return duplicates.min_by(book => appeal[book]) }
 
+  proof room.overflow_is_above_a_goal(self, branch)
   above_goal =
     Subject.all.filter(subject => @titles_at(branch, subject) > @goals.at(branch, subject))
   stock.filter(book => above_goal.has(subject_of(title_of(book)))).min_by(book => appeal[book])

@@ -18,6 +18,10 @@ pub fn Goals.new() -> Goals {
   Goals { by_branch: List.filled(branch_count, List.filled(subject_count, 0)) }
 }
 
+pub proof fn fit_in_room(goals: Goals, branch: Branch) {
+  claim Subject.all.sum(subject => goals.at(branch, subject)) <= branch.room
+}
+
 pub fn Goals.at(self, branch: Branch, subject: Subject) -> Goal {
   @by_branch[Int(branch)][Int(subject)]
 }

@@ -2,7 +2,9 @@
 // proved of every method, including any that's added later. Where Collection excepts a method from
 // a law, that method's own claims say what it may do. None of this code runs.
 import ./allotment { Forecast }
-import ./catalog { Book, Subject, book_count, subject_of, title_count, title_of, titles_of }
+import ./catalog {
+  Book, Subject, Title, book_count, copies_of, subject_of, title_count, title_of, titles_of,
+}
 import ./collection { Collection, Place }
 import ./network { Branch, Reader, Van, ticks_per_day }
 
@@ -226,7 +228,11 @@ spec fn is_stock(place: Place, branch: Branch) -> Bool {
   place == :shelf(branch) or place == :cart(branch, :returns)
 }
 
-spec fn stocks_title(collection: Collection, branch: Branch, title: Int) -> Bool {
+pub spec fn copies_stocked(collection: Collection, branch: Branch, title: Title) -> Int {
+  copies_of(title).count(book => is_stock(collection.places[book], branch))
+}
+
+pub spec fn stocks_title(collection: Collection, branch: Branch, title: Int) -> Bool {
   any book in 0..book_count {
     title_of(book) == title and is_stock(collection.places[book], branch)
   }
