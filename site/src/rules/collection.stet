@@ -238,6 +238,7 @@ pub fn Collection.load(edit self, book: Book, van: Van, forecast: Forecast) -> B
   claim result == (laws.may_board(old self, book, van, forecast) and old @load_of(van) < van_room)
   claim if result { @places[book] == :van(van) } else { identical(self, old self) }
   claim every other in 0..book_count { other == book or @places[other] == (old @places)[other] }
+  claim laws.only_loads(old self, self) and identical(@transfers, old @transfers)
 
   if @places[book] is not :cart(_, :pulled) { return false }
   request = @request_for(book) else panic("a pulled book has no request")
@@ -312,6 +313,7 @@ pub fn Collection.send_transfer(
   }
 
   claim every other in 0..book_count { other == result or @places[other] == (old @places)[other] }
+  claim laws.only_loads(old self, self)
 
   transfer = try transfers.choose(self, branch, destinations)
   if @load_of(van) == van_room { return none }
@@ -325,6 +327,7 @@ pub fn Collection.load_transfer(edit self, book: Book, van: Van) -> Bool {
   claim result == (old @places[book] is :cart(_, :in_transit) and old @load_of(van) < van_room)
   claim if result { @places[book] == :van(van) } else { identical(self, old self) }
   claim every other in 0..book_count { other == book or @places[other] == (old @places)[other] }
+  claim laws.only_loads(old self, self)
 
   if @places[book] is not :cart(_, :in_transit) or @load_of(van) == van_room { return false }
   @places[book] = :van(van)
@@ -410,6 +413,7 @@ pub fn Collection.send_spare(edit self, branch: Branch, van: Van, appeal: [Int])
   claim if result is some(book) { (old @places)[book].stocked_at() == branch }
   claim if result is some(book) { @places[book] == :van(van) } else { identical(self, old self) }
   claim if result is some(book) { laws.appeals_least(old self, book, branch, appeal) }
+  claim laws.only_loads(old self, self)
 
   if @room_at(branch) >= 0 or @load_of(van) == van_room { return none }
   spare = try @choose_spare(branch, appeal)

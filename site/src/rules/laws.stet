@@ -6,7 +6,7 @@ import ./catalog {
   Book, Subject, Title, book_count, copies_of, subject_of, title_count, title_of, titles_of,
 }
 import ./collection { Collection, Place }
-import ./network { Branch, Reader, Van, ticks_per_day }
+import ./network { Branch, Reader, Van, ticks_per_day, van_room }
 
 // A book stays where it is, or is passed on by one step. Only a van or a reader can take it to
 // another branch.
@@ -150,6 +150,30 @@ pub spec fn may_board(collection: Collection, book: Book, van: Van, forecast: Fo
     and forecast.arrival(:van(van), request.pickup) is some(arrival)
     and arrival <= (forecast.arrival(place, request.pickup) else arrival)
     and arrival - request.asked < 5 * ticks_per_day
+}
+
+// Books only get on vans that have room, and those that don't move stay what they were.
+pub spec fn only_loads(was: Collection, now: Collection) -> Bool {
+  is_each_book_kept_or_loaded = every book in 0..book_count {
+    if now.places[book] == was.places[book] {
+      now.transfers.has(book) == was.transfers.has(book)
+    } else {
+      was.places[book] is not :van(_)
+        and now.places[book] is :van(van)
+        and was.load_of(van) < van_room
+    }
+  }
+
+  is_each_book_kept_or_loaded
+    and identical(now.lines, was.lines)
+    and identical(now.allotted, was.allotted)
+    and every van: Van { now.load_of(van) >= was.load_of(van) }
+}
+
+pub spec fn carries_transfers(collection: Collection, van: Van) -> Bool {
+  any book in 0..book_count {
+    collection.places[book] == :van(van) and collection.transfers.has(book)
+  }
 }
 
 pub spec fn spares_leave_only_an_overflowing_branch(was: Collection, now: Collection) -> Bool {

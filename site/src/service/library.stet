@@ -6,8 +6,8 @@ import ../rules/catalog { Book, Subject, Title, book_count, title_count }
 import ../rules/collection { Collection, Place, Request }
 import ../rules/goals { Goal }
 import ../rules/laws
-import ../rules/network { Branch, Reader, Tick, Van, patience }
-import ../rules/timetable { Hop, Timetable }
+import ../rules/network { Branch, Reader, Tick, Van, patience, van_room }
+import ../rules/timetable { Arrivals, Hop, Timetable }
 import ./fleet { Fleet, calling_at, vans_drive_on }
 
 // The longest that a book lies on a returns cart.
@@ -110,7 +110,11 @@ pub fn Library.tick(edit self, appeal: fn(Branch, Book) -> Int) -> List<Notice> 
   // A van that calls is emptied, and then loaded with whatever should go on. Every van is emptied
   // before any is loaded, so that books can change between two that meet.
   calls = @fleet.make_calls(@now)
-  for hop in calls { @empty_van(hop) }
+  for done, hop in calls {
+    invariant every emptied in calls[..done] { is_empty(@collection, emptied.van) }
+
+    @empty_van(hop)
+  }
 
   timetable = @timetable()
   forecast = @fleet.forecast(timetable, @now)
@@ -118,8 +122,7 @@ pub fn Library.tick(edit self, appeal: fn(Branch, Book) -> Int) -> List<Notice> 
   notices = @work_through_lines(forecast)
 
   departures = calls.filter(hop => hop.from != hop.to)
-  for hop in departures { @load_requested(hop, timetable, forecast) }
-  for hop in departures { @load_transfers(hop, destinations(hop, timetable, forecast)) }
+  @load_addressed(departures, timetable, forecast)
 
   for hop in departures {
     invariant books_stay_on_the_spot(old @collection, self)
@@ -137,23 +140,42 @@ fn Library.shelve_returns(edit self) {
 
 fn Library.empty_van(edit self, hop: Hop) {
   proved require calling_at(@fleet, hop.van, @now) == hop.from
+  claim is_empty(@collection, hop.van) and nothing_boards(old @collection, @collection)
 
   for book in 0..book_count {
+    invariant every other in 0..book { @collection.places[other] != :van(hop.van) }
+    invariant nothing_boards(old @collection, @collection)
+
     if @collection.places[book] == :van(hop.van) { @collection.unload(book, hop.from) }
   }
 }
 
+spec fn is_empty(collection: Collection, van: Van) -> Bool {
+  every book in 0..book_count { collection.places[book] != :van(van) }
+}
+
+spec fn nothing_boards(was: Collection, now: Collection) -> Bool {
+  every book in 0..book_count {
+    now.places[book] == was.places[book] or now.places[book] is not :van(_)
+  }
+}
+
 fn Library.end_transfers(edit self, forecast: Forecast) {
+  claim nothing_boards(old @collection, @collection)
+
   for book in @collection.transfers.keys() { @collection.end_transfer(book, forecast) }
 }
 
 // ## Requests
 
 fn Library.work_through_lines(edit self, forecast: Forecast) -> List<Notice> {
+  claim nothing_boards(old @collection, @collection)
+
   var notices = List<Notice>()
   @errands.clear()
   for title in 0..title_count {
     invariant books_stay_on_the_spot(old @collection, self)
+    invariant nothing_boards(old @collection, @collection)
 
     while @collection.give_up(title, @now) is some(request) {
       notices.push(Notice { request, is_filled: false })
@@ -167,6 +189,8 @@ fn Library.work_through_lines(edit self, forecast: Forecast) -> List<Notice> {
 
 // Pulls a copy for each request that can have one, and fills those at the front that have arrived.
 fn Library.serve_line(edit self, title: Title, forecast: Forecast, edit notices: List<Notice>) {
+  claim nothing_boards(old @collection, @collection)
+
   @collection.pull_for(title, forecast)
   while @collection.fill(title) is some(request) {
     invariant books_stay_on_the_spot(old @collection, self)
@@ -187,13 +211,99 @@ fn Library.serve_line(edit self, title: Title, forecast: Forecast, edit notices:
 
 // ## Loading
 
+// Loads the requested books, and then the transfers.
+fn Library.load_addressed(edit self, departures: [Hop], timetable: Timetable, forecast: Forecast) {
+  proved require every hop in departures {
+    calling_at(@fleet, hop.van, @now) == hop.from and is_empty(@collection, hop.van)
+  }
+
+  // No transfer keeps a requested book off a van.
+  claim every hop in departures {
+    if leaves_a_request(self, hop, timetable, forecast) {
+      is_full_without_transfers(@collection, hop.van)
+    }
+  }
+
+  for done, hop in departures {
+    invariant books_stay_on_the_spot(old @collection, self)
+    invariant every other in departures { not laws.carries_transfers(@collection, other.van) }
+    invariant every other in departures[..done] {
+      if leaves_a_request(self, other, timetable, forecast) {
+        @collection.load_of(other.van) == van_room
+      }
+    }
+
+    @load_requested(hop, timetable, forecast)
+  }
+
+  spec with_requests = self
+  for hop in departures {
+    invariant books_stay_on_the_spot(old @collection, self)
+    invariant laws.only_loads(with_requests.collection, @collection)
+      and identical(@errands, with_requests.errands)
+
+    @load_transfers(hop, destinations(hop, timetable, forecast))
+  }
+}
+
+spec fn is_full_without_transfers(collection: Collection, van: Van) -> Bool {
+  collection.load_of(van) == van_room and not laws.carries_transfers(collection, van)
+}
+
+spec fn leaves_a_request(
+  library: Library,
+  hop: Hop,
+  timetable: Timetable,
+  forecast: Forecast,
+) -> Bool {
+  any errand in library.errands {
+    needs_van(
+      library.collection,
+      errand,
+      hop,
+      timetable.arrivals(hop.from, library.now + 1),
+      forecast,
+    )
+  }
+}
+
+// The book is on the cart here, may board this van, and would be later if it waited.
+spec fn needs_van(
+  collection: Collection,
+  errand: Errand,
+  hop: Hop,
+  by_waiting: Arrivals,
+  forecast: Forecast,
+) -> Bool {
+  collection.places[errand.book] == :cart(hop.from, :pulled)
+    and laws.may_board(collection, errand.book, hop.van, forecast)
+    and not by_waiting.is_there_by(errand.request.pickup, errand.arrival)
+}
+
 // A book boards if it will be in time, no other van would get it there sooner, and waiting would
 // make it later. The oldest requests board first, in case the van fills up.
 fn Library.load_requested(edit self, hop: Hop, timetable: Timetable, forecast: Forecast) {
   proved require calling_at(@fleet, hop.van, @now) == hop.from
+  claim laws.only_loads(old @collection, @collection) and identical(@errands, old @errands)
+  claim identical(@collection.transfers, old @collection.transfers)
+  claim every book in 0..book_count {
+    if @collection.transfers.has(book) {
+      @collection.places[book] == (old @collection).places[book]
+    }
+  }
+
+  claim if leaves_a_request(self, hop, timetable, forecast) {
+    @collection.load_of(hop.van) == van_room
+  }
 
   by_waiting = timetable.arrivals(hop.from, @now + 1)
-  for errand in @errands.sorted_by(errand => errand.request.asked) {
+  queue = @errands.sorted_by(errand => errand.request.asked)
+  for done, errand in queue {
+    invariant laws.only_loads(old @collection, @collection)
+    invariant @collection.load_of(hop.van) == van_room or every tried in queue[..done] {
+      not needs_van(@collection, tried, hop, by_waiting, forecast)
+    }
+
     is_here = @collection.places[errand.book] == :cart(hop.from, :pulled)
     if is_here and not by_waiting.is_there_by(errand.request.pickup, errand.arrival) {
       _ = @collection.load(errand.book, hop.van, forecast)
@@ -215,6 +325,7 @@ fn destinations(hop: Hop, timetable: Timetable, forecast: Forecast) -> List<Bran
 // The transfers that are waiting board first, from the oldest, and then as many new ones as can.
 fn Library.load_transfers(edit self, hop: Hop, destinations: [Branch]) {
   proved require calling_at(@fleet, hop.van, @now) == hop.from
+  claim laws.only_loads(old @collection, @collection) and identical(@errands, old @errands)
 
   for book, to in copy @collection.transfers {
     if @collection.places[book] == :cart(hop.from, :in_transit) and destinations.has(to) {
