@@ -5,7 +5,7 @@ import ./catalog {
   Book, Subject, Title, book_count, copies_of, copies_per_title, subject_of, title_count, title_of,
   titles_of,
 }
-import ./goals { Goal, Goals }
+import ./goals { Goal, Goals, would_fit }
 import ./laws
 import ./network { Branch, Reader, Tick, Van, patience, ticks_per_day, van_room }
 import ./room
@@ -271,6 +271,7 @@ pub fn Collection.unload(edit self, book: Book, branch: Branch) {
 
 // Returns false if the branch's goals would add up to more than its room.
 pub fn Collection.set_goal(edit self, branch: Branch, subject: Subject, goal: Goal) -> Bool {
+  claim result == would_fit(old @goals, branch, subject, goal)
   claim if result { @goals.at(branch, subject) == goal } else { identical(self, old self) }
 
   @goals.set(branch, subject, goal)

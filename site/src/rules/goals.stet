@@ -26,12 +26,18 @@ pub fn Goals.at(self, branch: Branch, subject: Subject) -> Goal {
   @by_branch[Int(branch)][Int(subject)]
 }
 
+// Whether a branch's goals would add up to no more than its room, with this in place of one of
+// them.
+pub spec fn would_fit(goals: Goals, branch: Branch, subject: Subject, goal: Goal) -> Bool {
+  Subject.all.sum(other => if other == subject { goal } else { goals.at(branch, other) })
+    <= branch.room
+}
+
 // Returns false if the branch's goals would add up to more than its room.
 pub fn Goals.set(edit self, branch: Branch, subject: Subject, goal: Goal) -> Bool {
   spec was = old self
-  spec total = Subject.all.sum(other => if other == subject { goal } else { was.at(branch, other) })
 
-  claim result == (total <= branch.room)
+  claim result == would_fit(was, branch, subject, goal)
   claim if result { @at(branch, subject) == goal } else { identical(self, was) }
   claim every place: Branch {
     every other: Subject {
