@@ -178,7 +178,7 @@ pub fn Collection.pull_for(edit self, title: Title, forecast: Forecast) {
     @allotted[title].has(book) or @transfers.get(book) == (old @transfers).get(book)
   }
 
-  claim @lines == old @lines
+  claim @lines == old @lines and laws.only_carts(old self, self)
   claim every other in 0..title_count {
     other == title or @allotted[other] == (old @allotted)[other]
   }
@@ -218,6 +218,7 @@ pub fn Collection.fill(edit self, title: Title) -> Request? {
   }
 
   claim if not has_arrived { result is none and identical(self, old self) }
+  claim laws.only_carts(old self, self)
 
   first = try @lines[title].first()
   book = try @allotted[title][0]

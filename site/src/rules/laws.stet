@@ -27,6 +27,15 @@ spec fn is_one_step(from: Place, to: Place) -> Bool {
   }
 }
 
+// Books only go onto carts, at the branch where they already are.
+pub spec fn only_carts(was: Collection, now: Collection) -> Bool {
+  every book in 0..book_count {
+    (from, to) = (was.places[book], now.places[book])
+    from == to
+      or (from is :shelf(here) | :cart(here, _) and to is :cart(there, _) and here == there)
+  }
+}
+
 // Nothing is lent or returned.
 pub spec fn loans_stay(was: Collection, now: Collection) -> Bool {
   every book in 0..book_count { borrower(now.places[book]) == borrower(was.places[book]) }

@@ -193,11 +193,7 @@ fn Library.serve_line(edit self, title: Title, forecast: Forecast, edit notices:
 
   @collection.pull_for(title, forecast)
   while @collection.fill(title) is some(request) {
-    invariant every book in 0..book_count {
-      (from, to) = ((old @collection).places[book], @collection.places[book])
-      from == to
-        or (from is :shelf(here) | :cart(here, _) and to is :cart(there, _) and here == there)
-    }
+    invariant laws.only_carts(old @collection, @collection)
 
     notices.push(Notice { request, is_filled: true })
   }
