@@ -7,7 +7,7 @@ import ./catalog {
 }
 import ./goals { Goal, Goals, would_fit }
 import ./laws
-import ./network { Branch, Reader, Tick, Van, patience, ticks_per_day, van_room }
+import ./network { Branch, Reader, Tick, Van, branch_count, patience, ticks_per_day, van_room }
 import ./room
 import ./transfers
 
@@ -25,13 +25,16 @@ pub fn Request.lasts_until(self, time: Tick) -> Bool { time - @asked < patience 
 // Each book has one entry in `places`, so it can't be in two places or in none. Each title has a
 // line of requests, with the oldest first, and `allotted` has the copy, if any, for each of them.
 // `transfers` has the branch that each transfer is bound for, with the oldest first.
+// `first_to_go` has the subject, if any, that each branch sends away first.
 pub type Collection {
   pub readonly places: List<Place>,
   pub readonly lines: List<List<Request>>,
   pub readonly allotted: List<List<Book?>>,
   pub readonly goals: Goals,
   pub readonly transfers: Map<Book, Branch> = Map(),
+  pub readonly first_to_go: List<Subject?>,
 } where places.size == book_count and lines.size == title_count and allotted.size == title_count
+  claim @first_to_go.size == branch_count
   // A request has at most one copy, which no other request has, and no other is on a pulled cart.
   claim every title in 0..title_count { @allotted[title].size == @lines[title].size }
   claim every title in 0..title_count {
@@ -70,16 +73,19 @@ pub type Collection {
     laws.transfers_go_on(old self, self)
   }
   claim every method except [set_goal] { identical(@goals, old @goals) }
+  claim every method except [set_first_to_go] { identical(@first_to_go, old @first_to_go) }
   claim every van: Van { @places.count(place => place == :van(van)) <= van_room }
 
 pub fn Collection.new(home_of: fn(Book) -> Branch) -> Collection {
   claim every place in result.places { place is :shelf(_) }
+  claim every branch: Branch { result.first_to_go_at(branch) is none }
 
   Collection {
     places: List.filled_by(book_count, book => Place.shelf(home_of(book))),
     lines: List.filled(title_count, []),
     allotted: List.filled(title_count, []),
     goals: Goals(),
+    first_to_go: List.filled(branch_count, none),
   }
 }
 
@@ -385,8 +391,26 @@ pub fn Collection.stock_at(self, branch: Branch) -> List<Book> {
   catalog.books().filter(book => @places[book].stocked_at() == branch)
 }
 
-// The duplicate with the least appeal, or failing that, the last copy with the least of those in
-// subjects that are above their goals.
+pub fn Collection.first_to_go_at(self, branch: Branch) -> Subject? { @first_to_go[Int(branch)] }
+
+pub fn Collection.set_first_to_go(edit self, branch: Branch, subject: Subject?) {
+  claim every other: Branch {
+    @first_to_go_at(other) == if other == branch { subject } else { old @first_to_go_at(other) }
+  }
+
+  claim identical(self, Collection { ..old self, first_to_go: @first_to_go })
+
+  @first_to_go[Int(branch)] = subject
+}
+
+// The subject that a branch sends away first comes before the rest, and then the least appeal does.
+fn Collection.first_of(self, books: [Book], branch: Branch, appeal: [Int]) -> Book? {
+  chosen = @first_to_go_at(branch)
+  books.min_by(book => (subject_of(title_of(book)) != chosen, appeal[book]))
+}
+
+// The first of the duplicates, or failing that, the first of the last copies in subjects that are
+// above their goals.
 fn Collection.choose_spare(self, branch: Branch, appeal: [Int]) -> Book? {
   require appeal.size == book_count
   claim if @room_at(branch) < 0 { result is not none }
@@ -395,16 +419,16 @@ fn Collection.choose_spare(self, branch: Branch, appeal: [Int]) -> Book? {
     not laws.has_duplicates(self, branch) and laws.is_above_goal(self, branch, spare)
   }
 
-  claim if result is some(spare) { laws.appeals_least(self, spare, branch, appeal) }
+  claim if result is some(spare) { laws.is_next_to_go(self, spare, branch, appeal) }
 
   stock = @stock_at(branch)
   duplicates = stock.filter(book => @has_twin_at(book, branch))
-  if not duplicates.is_empty() { return duplicates.min_by(book => appeal[book]) }
+  if not duplicates.is_empty() { return @first_of(duplicates, branch, appeal) }
 
   proof room.overflow_is_above_a_goal(self, branch)
   above_goal =
     Subject.all.filter(subject => @titles_at(branch, subject) > @goals.at(branch, subject))
-  stock.filter(book => above_goal.has(subject_of(title_of(book)))).min_by(book => appeal[book])
+  @first_of(stock.filter(book => above_goal.has(subject_of(title_of(book)))), branch, appeal)
 }
 
 // Puts one book from an overflowing branch on a van that has room. `appeal` says how much the
@@ -414,7 +438,7 @@ pub fn Collection.send_spare(edit self, branch: Branch, van: Van, appeal: [Int])
   claim (result is not none) == (old @room_at(branch) < 0 and old @load_of(van) < van_room)
   claim if result is some(book) { (old @places)[book].stocked_at() == branch }
   claim if result is some(book) { @places[book] == :van(van) } else { identical(self, old self) }
-  claim if result is some(book) { laws.appeals_least(old self, book, branch, appeal) }
+  claim if result is some(book) { laws.is_next_to_go(old self, book, branch, appeal) }
   claim laws.only_loads(old self, self)
 
   if @room_at(branch) >= 0 or @load_of(van) == van_room { return none }

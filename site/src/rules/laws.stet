@@ -283,8 +283,8 @@ spec fn is_duplicate(collection: Collection, book: Book, branch: Branch) -> Bool
   }
 }
 
-// Of the books that a branch may send, it would miss none less than this one.
-pub spec fn appeals_least(
+// Of the books that a branch may send, none should go before this one.
+pub spec fn is_next_to_go(
   collection: Collection,
   spare: Book,
   branch: Branch,
@@ -292,10 +292,21 @@ pub spec fn appeals_least(
 ) -> Bool {
   require appeal.size == book_count
 
+  chosen = collection.first_to_go_at(branch)
   every book in 0..book_count {
-    if is_stock(collection.places[book], branch) and appeal[book] < appeal[spare] {
+    if is_stock(collection.places[book], branch) and goes_before(book, spare, chosen, appeal) {
       not is_duplicate(collection, book, branch)
         and (is_duplicate(collection, spare, branch) or not is_above_goal(collection, branch, book))
     }
   }
+}
+
+// The chosen subject goes before any other. Within it, and among the rest, the book that the branch
+// would miss less goes first.
+spec fn goes_before(book: Book, other: Book, chosen: Subject?, appeal: [Int]) -> Bool {
+  require appeal.size == book_count
+
+  is_chosen = subject_of(title_of(book)) == chosen
+  if is_chosen != (subject_of(title_of(other)) == chosen) { return is_chosen }
+  appeal[book] < appeal[other]
 }

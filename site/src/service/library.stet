@@ -67,6 +67,10 @@ pub fn Library.set_goal(edit self, branch: Branch, subject: Subject, goal: Goal)
   @collection.set_goal(branch, subject, goal)
 }
 
+pub fn Library.set_first_to_go(edit self, branch: Branch, subject: Subject?) {
+  @collection.set_first_to_go(branch, subject)
+}
+
 // It looks as far ahead as any reader will wait.
 pub fn Library.timetable(self) -> Timetable { @fleet.timetable(@now + patience) }
 
@@ -337,8 +341,8 @@ fn Library.load_transfers(edit self, hop: Hop, destinations: [Branch]) {
 }
 
 // Spares have no address. They get off at the next stop, which keeps them if it has room, and
-// otherwise passes some on. The first to go are those that the next stop would like most, and this
-// one least.
+// otherwise passes some on. The first to go, after any subject that this branch sends away first,
+// are those that the next stop would like most, and this one least.
 fn Library.load_spares(edit self, hop: Hop, appeal: [Int]) {
   proved require calling_at(@fleet, hop.van, @now) == hop.from
 

@@ -4,28 +4,13 @@ import ../rules/catalog { Book, Subject, Title, book_count, subject_of, title_in
 import ../rules/collection { Collection }
 import ../rules/network { Branch, Tick, Van }
 import ../views/wording
+import ./helpers { aboard, library_of }
 import ./holdings
 import ./library { Library }
 
 const a = title_in(:history, 20)
 const b = title_in(:history, 10)
 const c = title_in(:history, 30)
-
-// Each entry is a title, a branch and how many copies it has. Every other book is with a reader.
-fn library_of(stock: [(Title, Branch, Int)]) -> Library {
-  var homes = List<Branch?>.filled(book_count, none)
-  for (title, branch, copies) in stock {
-    unplaced = catalog.copies_of(title).filter(book => homes[book] is none)
-    for book in unplaced[..copies] { homes[book] = branch }
-  }
-
-  var collection = Collection.new(book => homes[book] else :central)
-  for book, home in homes {
-    if home is none { expect collection.lend(book, 999, :central) }
-  }
-
-  Library(collection, Streets())
-}
 
 // History is what Central would rather send.
 fn run_until(edit library: Library, tick: Tick) {
@@ -34,10 +19,6 @@ fn run_until(edit library: Library, tick: Tick) {
       (branch, book) => Int(branch == :central and subject_of(title_of(book)) != :history)
     )
   }
-}
-
-fn aboard(library: Library, van: Van) -> List<Title> {
-  catalog.books().filter(book => library.collection.places[book] == :van(van)).map(title_of)
 }
 
 // Central has room for 420 books. It has one copy each of this many titles, and `extra` more of A.

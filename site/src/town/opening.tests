@@ -1,4 +1,4 @@
-import ../rules/network { Branch }
+import ../rules/network { Branch, Van }
 import ./census
 
 fn likenesses(town: Town) -> List<Int> {
@@ -56,4 +56,61 @@ test "with no goals Central drifts as it always did, and with one it draws in th
   expect history_on_day_44(0) == (24, 24)
   (stocked, elsewhere) = history_on_day_44(54)
   expect stocked > 36 and elsewhere < 8
+}
+
+// The subjects of the spares that are on a van.
+fn spares_on(town: Town, van: Van) -> List<Subject> {
+  collection = town.library.collection
+  load = catalog.books().filter(book => collection.places[book] == :van(van))
+  spares = load.filter(book => collection.request_for(book) is none)
+  spares.map(book => catalog.subject_of(catalog.title_of(book)))
+}
+
+test "a van takes the same requested books and as many spares, but of the chosen subject" {
+  var plain = town()
+  plain.set_round(:dumas, [:central, :observatory])
+  var chosen = copy plain
+  chosen.set_first_to_go(:central, :poetry)
+  plain.tick()
+  chosen.tick()
+  expect spares_on(plain, :dumas) == [:science, :science]
+  expect spares_on(chosen, :dumas) == [:poetry, :poetry]
+
+  [before, after] = [plain, chosen].map(one => {
+    requested = one.library.errands.map(errand => errand.book)
+    requested.filter(book => one.library.collection.places[book] == :van(:dumas))
+  }) else panic("there are two towns")
+
+  expect before.size == 4 and after == before
+}
+
+// The subjects of the spares that Central sends in forty days, and of its stock on Day 44.
+fn central_by_day_44(chosen: Subject?) -> (List<Subject>, List<Subject>) {
+  var grown = town(), sent = List<Subject>()
+  grown.set_first_to_go(:central, chosen)
+  for _ in 0..40 * ticks_per_day {
+    grown.tick()
+    for van in Van.all {
+      hop = grown.library.fleet.duty(van).hop
+      if hop.from == :central and hop.leaves == grown.now() { sent.extend(spares_on(grown, van)) }
+    }
+  }
+
+  stock = grown.library.collection.stock_at(:central)
+  (sent, stock.map(book => catalog.subject_of(catalog.title_of(book))))
+}
+
+test "with no subject chosen, poetry piles up at Central as it always did" {
+  set_time_limit(120s)
+  (sent, stock) = central_by_day_44(none)
+  expect [Subject.poetry, :history].map(subject => stock.count(one => one == subject)) == [137, 37]
+  expect [Subject.poetry, :history].map(subject => sent.count(one => one == subject)) == [0, 14]
+  expect sent.size == 163
+}
+
+test "with Poetry chosen, Central sends nothing else, and its pile is smaller" {
+  set_time_limit(120s)
+  (sent, stock) = central_by_day_44(:poetry)
+  expect not sent.is_empty() and sent.all(subject => subject == :poetry)
+  expect stock.count(subject => subject == :poetry) < 137
 }

@@ -102,6 +102,10 @@ pub fn Town.set_goal(edit self, branch: Branch, subject: Subject, goal: Goal) ->
   @library.set_goal(branch, subject, goal)
 }
 
+pub fn Town.set_first_to_go(edit self, branch: Branch, subject: Subject?) {
+  @library.set_first_to_go(branch, subject)
+}
+
 // Has somebody who lives near this branch ask for a title. Returns false if they all have a request
 // already.
 pub fn Town.request(edit self, title: Title, pickup: Branch) -> Bool {
