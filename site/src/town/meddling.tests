@@ -5,6 +5,7 @@ import ../rules/collection { Collection, Place }
 import ../rules/goals { Goal }
 import ../rules/network { Branch, Van, ticks_per_day }
 import ../rules/timetable { Hop }
+import ../service/library { Library }
 import ./opening
 import ./town { Brush, Town }
 import ./transfer_model { expect_transfers_to_follow_the_rules }
@@ -15,6 +16,7 @@ type Meddling =
   | commute(Branch, Branch?)
   | request(u8, Branch)
   | goal(Branch, Subject, Goal)
+  | first_to_go(Branch, Subject?)
 
 fn around(branch: Branch) -> Brush { Brush { center: circus(branch).center, radius: 300 } }
 
@@ -25,6 +27,7 @@ fn meddle(edit town: Town, meddling: Meddling) {
     :commute(branch, to) => town.paint_commute(around(branch), to)
     :request(title, pickup) => expect town.request(title % 3, pickup)
     :goal(branch, subject, goal) => _ = town.set_goal(branch, subject, goal)
+    :first_to_go(branch, subject) => town.set_first_to_go(branch, subject)
   }
 }
 
@@ -104,7 +107,8 @@ fn gain_in_readers(town: Town, hop: Hop) -> List<Int> {
   })
 }
 
-// No duplicate stays behind that would have found more readers than a spare that went.
+// No duplicate stays behind that would have found more readers than a spare that went, except that
+// the subject that the branch sends away first outranks all the others.
 fn expect_spares_to_follow_tastes(before: Collection, town: Town) {
   now = town.library.collection
   for van in Van.all {
@@ -116,13 +120,14 @@ fn expect_spares_to_follow_tastes(before: Collection, town: Town) {
         and not town.library.errands.any(errand => errand.book == book)
     })
 
-    least_gain = spares.map(book => gains[Int(subject_of(title_of(book)))]).min() else continue
+    ranks = Subject.all.map(subject => (subject == now.first_to_go_at(branch), gains[Int(subject)]))
+    lowest = spares.map(book => ranks[Int(subject_of(title_of(book)))]).min() else continue
     for title in 0..catalog.title_count {
       stayed = copies_of(title).count(book => {
         before.places[book].stocked_at() == branch and now.places[book].stocked_at() == branch
       })
 
-      if stayed > 1 { expect gains[Int(subject_of(title))] <= least_gain }
+      if stayed > 1 { expect ranks[Int(subject_of(title))] <= lowest }
     }
   }
 }
@@ -176,16 +181,34 @@ fn expect_bags_to_hold_the_loans(town: Town) {
   expect places.count(place => place is :reader(_)) == town.households.sum(home => home.bag.size)
 }
 
+// Whatever is chosen, a tick leaves each van and branch with as many books as it would have with no
+// choices, and with the same requested books and transfers.
+fn expect_only_spares_to_differ(was: Library, next: Library) {
+  if was.collection.first_to_go.all(chosen => chosen is none) { return }
+  var plain = copy was
+  for branch in Branch.all { plain.set_first_to_go(branch, none) }
+  _ = plain.tick((_, _) => 0)
+
+  (ours, theirs) = (next.collection, plain.collection)
+  expect Van.all.all(van => ours.load_of(van) == theirs.load_of(van))
+  expect Branch.all.all(branch => ours.room_at(branch) == theirs.room_at(branch))
+  expect next.errands == plain.errands and ours.transfers == theirs.transfers
+  for book in next.errands.map(errand => errand.book) + ours.transfers.keys() {
+    expect ours.places[book] == theirs.places[book]
+  }
+}
+
 // The library's turn is tried by itself, since readers change the stock straight after it.
-fn expect_next_transfers_to_be_right(town: Town) {
+fn expect_next_loads_to_be_right(town: Town) {
   var next = copy town.library
   _ = next.tick((_, _) => 0)
   expect_transfers_to_follow_the_rules(town.library, next)
+  expect_only_spares_to_differ(town.library, next)
 }
 
 fn watch(edit town: Town, ticks: Int) {
   for _ in 0..ticks {
-    expect_next_transfers_to_be_right(town)
+    expect_next_loads_to_be_right(town)
     before = copy town.library.collection
     town.tick()
     expect_carriers_to_be_present(before, town)
@@ -270,4 +293,30 @@ test "transfers give way to requests on one crowded van, and none is stranded wh
   watch(edit town, ticks_per_day)
   expect town.library.collection.transfers.is_empty()
   expect town.library.collection.places.all(place => place is not :van(_) | :cart(_, :in_transit))
+}
+
+test "each branch's choice changes only which spares go, while commuters swell Central" {
+  set_time_limit(300s)
+  var town = opening.town()
+  town.set_round(:dumas, [:central, :observatory])
+  for branch in Branch.all {
+    town.set_first_to_go(branch, Subject.all[Int(branch)])
+    expect town.set_goal(branch, :poetry, 30)
+    meddle(edit town, :commute(branch, :central))
+  }
+
+  var busiest = 0
+  for _ in 0..3 * ticks_per_day {
+    watch(edit town, 1)
+    collection = town.library.collection
+    spares = catalog.books().count(book => {
+      collection.places[book] is :van(_)
+        and collection.request_for(book) is none
+        and not collection.transfers.has(book)
+    })
+
+    busiest = max(busiest, spares)
+  }
+
+  expect busiest > 40
 }
