@@ -155,6 +155,9 @@ canvas:focus-visible + .cross {
 .request button, .request select { flex: 1; height: 2rem; min-height: 0; margin: 0; padding-block: 0; }
 .inspector .refusal { color: #ffa070; scroll-margin-bottom: 0.75rem; }
 .inspector .refusal:empty { margin: 0; }
+.first-to-go { display: flex; flex-direction: row; align-items: center; justify-content: space-between; }
+.first-to-go { margin: 0.5rem 0 0; font: 600 0.8rem/1.2 var(--font-sans); }
+.first-to-go select { width: 9.5rem; height: 2rem; min-height: 0; margin: 0; padding-block: 0; font-weight: normal; }
 .goals li { display: grid; grid-template-columns: auto 1fr 3rem; align-items: center; column-gap: 0.5rem; }
 .goals li { line-height: 1.15; color: var(--faded); }
 .goals input { height: 1.8rem; min-height: 0; margin: 0.1rem 0; padding: 0 0.4rem; text-align: right; }
@@ -163,7 +166,7 @@ canvas:focus-visible + .cross {
 
 /* A phone zooms in on a field whose text is any smaller. */
 @media (pointer: coarse) {
-  .goals input { font-size: 16px; }
+  .goals input, .first-to-go select { font-size: 16px; }
 }
 
 /* The About sheet */

@@ -37,6 +37,8 @@ pub fn set_goal(branch: Branch, subject: Subject, goal: Goal) -> Bool {
   @town.set_goal(branch, subject, goal)
 }
 
+pub fn set_first_to_go(branch: Branch, subject: Subject?) { @town.set_first_to_go(branch, subject) }
+
 pub fn paint_taste(brush: Brush, taste: Subject) { @town.paint_taste(brush, taste) }
 
 pub fn paint_commute(brush: Brush, to: Branch?) { @town.paint_commute(brush, to) }

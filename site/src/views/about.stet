@@ -32,7 +32,8 @@ pub view About() {
       </dd>
       <dt>"Vans"</dt>
       <dd>
-        "Requested books board first, and then transfers. Spare room carries duplicates away from a branch that's overflowing, which glows orange."
+        "Requested books board first, and then transfers. Spare room carries duplicates away from a branch that's overflowing, which glows orange. "
+        "Choose a subject under “Send away first” on its card, and that subject's duplicates go before any others."
       </dd>
       <dt>"Lamps"</dt>
       <dd>"Somebody is at home, reading."</dd>

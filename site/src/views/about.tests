@@ -9,6 +9,7 @@ test "the About sheet explains the picture, and closes again" {
   tab.click("About")
   expect tab.texts(css(".legend dt"))
     == ["Fans", "Carts", "Threads", "Goals", "Transfers", "Vans", "Lamps"]
+  expect tab.texts(css(".legend dd"))[5].contains("“Send away first”")
   tab.click("Back to the city")
   expect tab.count(css(".legend")) == 0
 }

@@ -18,6 +18,7 @@ pub view BranchCard(branch: Branch) {
   <Mix label="Its books" counts={@profile.stock}/>
   <Mix label="Its streets" counts={@profile.tastes}/>
   <p class="likeness"><b>"{@profile.likeness()}%"</b>" alike"</p>
+  <FirstToGo key={branch} branch={branch}/>
   <Goals key={branch} branch={branch}/>
   <h3>"Its books since the first day"</h3>
   <History branch={branch}/>
@@ -35,6 +36,18 @@ view Mix(label: Str, counts: List<Int>) {
       <Swatch hex={colors.subject_hex(subject)} style.flex-grow={counts[Int(subject)]}/>
     }
   </div>
+}
+
+view FirstToGo(branch: Branch) {
+  live chosen = world.town.library.collection.first_to_go_at(branch)
+
+  <label class="first-to-go">
+    "Send away first"
+    <select value={@chosen} on.change={world.set_first_to_go(branch, value)}>
+      <option value="">"No subject"</option>
+      for subject in Subject.all { <option value={subject.name}>{subject.label}</option> }
+    </select>
+  </label>
 }
 
 // The subjects are stacked by drawing the tallest layer first, and each lower one over it.
