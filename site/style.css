@@ -149,6 +149,7 @@ canvas:focus-visible + .cross {
 .copies button { display: flex; gap: 0.6rem; width: 100%; padding: 0.1rem 0.4rem; border-radius: 5px; }
 .copies button { justify-content: start; align-items: baseline; color: var(--faded); }
 .copies button[aria-pressed="true"] { color: var(--cream); background: #ffffff1a; }
+.copies .branch-name { white-space: nowrap; }
 .line { color: var(--faded); }
 .line b { font-weight: normal; color: var(--cream); }
 .request { display: flex; flex-direction: row; gap: 0.4rem; margin: 0.6rem 0 0; }

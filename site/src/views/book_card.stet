@@ -35,11 +35,25 @@ view Copies(title: Title, followed: Book) {
       <li>
         <button class="plain" aria-pressed={book == followed} on.click={tools.watch(:book(book))}>
           <b>{wording.copy_number(book)}</b>
-          {wording.whereabouts(world.town.library.collection, book)}
+          <span>
+            <WithWholeNames text={wording.whereabouts(world.town.library.collection, book)}/>
+          </span>
         </button>
       </li>
     }
   </ol>
+}
+
+// Text in which no branch's name breaks across lines.
+view WithWholeNames(text: Str) {
+  if Branch.all.first_where(branch => text.contains(branch.label)) is some(branch)
+      and text.cut_text(branch.label) is (before, some(after)) {
+    <WithWholeNames text={before}/>
+    <span class="branch-name">{branch.label}</span>
+    <WithWholeNames text={after}/>
+  } else {
+    {text}
+  }
 }
 
 view Line(title: Title) {

@@ -204,3 +204,20 @@ test "with the opening rounds, Old Market gets its copy from Highgate" {
   expect tab.texts(css(".line li")) == ["Old Market gets copy 1 in 41 hours"]
   expect tab.texts(css(".copies li"))[0] == "1 Pulled at Highgate, for a reader at Old Market"
 }
+
+test "in the list of copies, a branch's name stays on one line, however narrow the card" {
+  set_time_limit(300s)
+  tab = paused_at_opening()
+  for pickup in [Branch.old_market, :wharf, :wharf] { request_at(tab, pickup) }
+  play(tab, 1)
+  expect tab.texts(css(".copies li"))[5] == "6 Pulled at The Wharf, for a reader at The Wharf"
+  expect tab.texts(css(".copies .branch-name")).join(", ")
+    == "Highgate, Old Market, Larkfield, The Wharf, Larkfield, Central, Observatory, The Wharf, The Wharf"
+
+  for width in [840] + List.filled_by(10, k => 390 - 15 * k) {
+    tab.resize(width, 760)
+    line = tab.bounding_box(css(".copies li:first-child b")).height
+    expect tab.bounding_boxes(css(".copies .branch-name")).all(name => name.height <= line)
+    expect not tab.overflows_horizontally(css(".inspector"))
+  }
+}
