@@ -403,10 +403,11 @@ pub fn Collection.set_first_to_go(edit self, branch: Branch, subject: Subject?) 
   @first_to_go[Int(branch)] = subject
 }
 
-// The subject that a branch sends away first comes before the rest, and then the least appeal does.
+// The subject that a branch sends away first comes before the rest. Then it goes by least appeal,
+// and then by shelf order.
 fn Collection.first_of(self, books: [Book], branch: Branch, appeal: [Int]) -> Book? {
   chosen = @first_to_go_at(branch)
-  books.min_by(book => (subject_of(title_of(book)) != chosen, appeal[book]))
+  books.min_by(book => (subject_of(title_of(book)) != chosen, appeal[book], book))
 }
 
 // The first of the duplicates, or failing that, the first of the last copies in subjects that are
@@ -439,6 +440,14 @@ pub fn Collection.send_spare(edit self, branch: Branch, van: Van, appeal: [Int])
   claim if result is some(book) { (old @places)[book].stocked_at() == branch }
   claim if result is some(book) { @places[book] == :van(van) } else { identical(self, old self) }
   claim if result is some(book) { laws.is_next_to_go(old self, book, branch, appeal) }
+  claim if result is some(book) and @first_to_go_at(branch) is none {
+    laws.appeals_least(old self, book, branch, appeal)
+  }
+
+  claim if result is not none {
+    @room_at(branch) == old @room_at(branch) + 1 and @load_of(van) == old @load_of(van) + 1
+  }
+
   claim laws.only_loads(old self, self)
 
   if @room_at(branch) >= 0 or @load_of(van) == van_room { return none }

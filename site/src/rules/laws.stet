@@ -283,6 +283,23 @@ spec fn is_duplicate(collection: Collection, book: Book, branch: Branch) -> Bool
   }
 }
 
+// Of the books that a branch may send, it would miss none less than this one.
+pub spec fn appeals_least(
+  collection: Collection,
+  spare: Book,
+  branch: Branch,
+  appeal: [Int],
+) -> Bool {
+  require appeal.size == book_count
+
+  every book in 0..book_count {
+    if is_stock(collection.places[book], branch) and appeal[book] < appeal[spare] {
+      not is_duplicate(collection, book, branch)
+        and (is_duplicate(collection, spare, branch) or not is_above_goal(collection, branch, book))
+    }
+  }
+}
+
 // Of the books that a branch may send, none should go before this one.
 pub spec fn is_next_to_go(
   collection: Collection,
@@ -302,11 +319,11 @@ pub spec fn is_next_to_go(
 }
 
 // The chosen subject goes before any other. Within it, and among the rest, the book that the branch
-// would miss less goes first.
+// would miss less goes first, or else the earlier in shelf order.
 spec fn goes_before(book: Book, other: Book, chosen: Subject?, appeal: [Int]) -> Bool {
   require appeal.size == book_count
 
   is_chosen = subject_of(title_of(book)) == chosen
   if is_chosen != (subject_of(title_of(other)) == chosen) { return is_chosen }
-  appeal[book] < appeal[other]
+  appeal[book] < appeal[other] or (appeal[book] == appeal[other] and book < other)
 }

@@ -34,6 +34,8 @@ pub type Library {
   claim every method except [tick] {
     before Collection.give_up(_, _, time) { time == old @now }
   }
+  // A branch keeps its choice of what to send away first.
+  claim every method except [set_first_to_go] { Collection.set_first_to_go never called }
   // A book only travels when its van does.
   claim every method except [lend, take_back] { books_stay_on_the_spot(old @collection, self) }
   claim every method except [tick, set_round] { identical(@fleet, old @fleet) }
@@ -346,5 +348,14 @@ fn Library.load_transfers(edit self, hop: Hop, destinations: [Branch]) {
 fn Library.load_spares(edit self, hop: Hop, appeal: [Int]) {
   proved require calling_at(@fleet, hop.van, @now) == hop.from
 
-  while @collection.send_spare(hop.from, hop.van, appeal) is not none {}
+  // Whatever the branch sends away first, the van takes its overflow, or as much of that as fits.
+  spec overflow = max(-(old @collection).room_at(hop.from), 0)
+  spec load = (old @collection).load_of(hop.van)
+  claim @collection.load_of(hop.van) == min(load + overflow, van_room)
+
+  while @collection.send_spare(hop.from, hop.van, appeal) is not none {
+    invariant max(-@collection.room_at(hop.from), 0) + @collection.load_of(hop.van)
+      == overflow + load
+    invariant books_stay_on_the_spot(old @collection, self)
+  }
 }

@@ -32,6 +32,7 @@ pub type Town {
   }
   // A town keeps the collection that it was founded with.
   claim every method { Collection.new never called }
+  claim every method except [set_first_to_go] { Library.set_first_to_go never called }
   claim every method except [tick, run] { @now() == old @now() }
 
 // Every branch starts with an even mix of subjects, and every van is parked.
