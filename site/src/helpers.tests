@@ -16,10 +16,18 @@ pub fn open_town() -> BrowserTab {
 }
 
 // The town before its clock has moved. From here, 100 ms is a tick.
-pub fn open_paused() -> BrowserTab {
+pub fn open_paused() -> BrowserTab { pause_at_opening(open_blank_tab(), 840, 598) }
+
+// The same on a touch screen.
+pub fn open_phone(width: Int = 390, height: Int = 760) -> BrowserTab {
   tab = open_blank_tab()
+  tab.add_touch_screen()
+  pause_at_opening(tab, width, height)
+}
+
+fn pause_at_opening(tab: BrowserTab, width: Int, height: Int) -> BrowserTab {
   tab.add_gpu()
-  tab.resize(840, 598)
+  tab.resize(width, height)
   tab.set_frame_rate(20)
   tab.visit("/")
   tab.click("Pause")
@@ -68,6 +76,28 @@ pub fn stroke(tab: BrowserTab, places: [Vec2]) {
   }
 
   tab.pointer_up()
+}
+
+pub type Hand = mouse | finger
+
+// Taps or clicks the map at a point of the window.
+pub fn tap_map(tab: BrowserTab, hand: Hand, point: (F64, F64)) {
+  match hand {
+    :mouse => {
+      tab.point_at(css("canvas"), point.0, point.1)
+      tab.pointer_down()
+      tab.pointer_up()
+    }
+    :finger => {
+      tab.finger_down(css("canvas"), point.0, point.1)
+      tab.finger_up()
+    }
+  }
+}
+
+pub fn middle_of_name(tab: BrowserTab, name: Str) -> (F64, F64) {
+  box = tab.bounding_box(css(".nameplate b", text: name))
+  (box.x + box.width / 2.0, box.y + box.height / 2.0)
 }
 
 // Gives Dumas a round from Central to this branch, and the branch a goal. Its card is left open.

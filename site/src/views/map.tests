@@ -1,12 +1,7 @@
-import test_tabs { BrowserTab, css }
-import ../helpers { brightness, in_window, open_town, skip_ahead }
+import test_tabs { css }
+import ../helpers { brightness, in_window, middle_of_name, open_town, skip_ahead }
 
 with test_tabs
-
-fn middle_of_name(tab: BrowserTab, name: Str) -> (F64, F64) {
-  box = tab.bounding_box(css(".nameplate b", text: name))
-  (box.x + box.width / 2.0, box.y + box.height / 2.0)
-}
 
 test "each name is under its fan, and both move when the map is dragged" {
   set_time_limit(300s)
