@@ -1,6 +1,7 @@
 // A tap on the map acts once, on what was seen there.
+import random
 import test_tabs { BrowserTab, css }
-import ../helpers { open_phone, tap_map }
+import ../helpers { Hand, middle_of_name, open_phone, tap_map }
 
 with test_tabs
 
@@ -44,4 +45,51 @@ test "Send away first isn't pressed by the finger that opened its card" {
   tap_map(tab, :finger, (287.0, 665.0))
   expect heading(tab) == ["Old Market"]
   expect not tab.is_focused("Send away first") and tab.count(css("select:open")) == 0
+}
+
+// Drags the map until Old Market's name is at a point of the window.
+fn bring_name(tab: BrowserTab, to: (F64, F64)) {
+  (x, y) = middle_of_name(tab, "Old Market")
+  tab.point_at(css("canvas"), x, 300.0)
+  tab.pointer_down()
+  tab.point_at(css("canvas"), x, 280.0)
+  tab.point_at(css("canvas"), to.0, (300.0 + to.1 - y).round())
+  tab.pointer_up()
+}
+
+// What the page shows after each of some taps on a name or a fan, where a card or the tools may
+// then open, whether the map has the keys, and whether its cross shows.
+fn outcomes(hand: Hand, tool: Str, width: Int, height: Int) -> List<(Text, Bool, Bool)> {
+  tab = open_phone(width, height)
+  var rng = random.new(width + height), seen = List<(Text, Bool, Bool)>()
+  for _ in 0..if tool == "Look" { 16 } else { 4 } {
+    (x, y) = (F64(rng.between(30, width - 30)), F64(rng.between(height / 2, height - 200)))
+    (across, down) = if rng.chance(0.5) { (0, 0) } else { (rng.between(-25, 25), 60) }
+    bring_name(tab, (x + F64(across), y + F64(down)))
+    tab.click(tool)
+    tap_map(tab, hand, (x, y))
+    shows_cross = tab.count(css("canvas:focus-visible")) > 0
+    seen.push((tab.screen(), tab.is_focused(css("canvas")), shows_cross))
+    if tab.is_visible("Close") { tab.click("Close") } else { tab.click("Look") }
+  }
+
+  tab.close()
+  seen
+}
+
+test "wherever it lands, and with any tool, a finger's tap does just what a click does" {
+  set_time_limit(600s)
+  (tool, width, height) = each(
+    ("Look", 390, 760),
+    ("Look", 600, 760),
+    ("Draw rounds", 390, 760),
+    ("Paint tastes", 390, 760),
+  )
+
+  by_mouse = outcomes(:mouse, tool, width, height)
+  for (shown, has_keys, shows_cross) in by_mouse {
+    expect shown.contains("[Close]") == (tool == "Look") and has_keys and not shows_cross
+  }
+
+  for k, outcome in outcomes(:finger, tool, width, height) { expect outcome == by_mouse[k] }
 }
