@@ -13,6 +13,7 @@ import ../state/world
 pub view MapView(on.ready: HTMLCanvasElement) {
   var pointers = gestures.Pointers.new()
   var is_using_tool = false
+  var canvas: HTMLCanvasElement? = none
 
   // The names let the pointer through, so that a drag can begin on one. A tap has to look for them.
   var names = Map<Branch, HTMLElement>()
@@ -41,16 +42,25 @@ pub view MapView(on.ready: HTMLCanvasElement) {
 
   fn lift(event: PointerEvent) {
     is_tap = @pointers.lift(event)
-    if is_tap and @is_using_tool { tap((event.x, event.y)) }
+    if is_tap and @is_using_tool {
+      @canvas?.focus(focus_visible: false)
+      tap((event.x, event.y))
+    }
+
     tools.end_drag()
   }
 
+  // After a touch, a browser would click on whatever is under the finger by then, such as the card
+  // that it has just opened. Preventing that also leaves it to `lift` to take the focus.
   <canvas
     role="application"
     tabindex="0"
     aria-label="A city at dusk, whose libraries are great fans of colored books."
     class.drawing={tools.tool != :look}
-    on.mount={on.ready(element)}
+    on.mount={
+      @canvas = element
+      on.ready(element)
+    }
     on.keydown={
       if event.key == "Enter" { tap(camera.middle_of_window()) } else { camera.press_key(event) }
     }
@@ -61,6 +71,7 @@ pub view MapView(on.ready: HTMLCanvasElement) {
       @pointers.cancel(event)
       tools.end_drag()
     }
+    on.touchend={event.prevent_default()}
     on.pointerleave={tools.point_at(none)}
     on.contextmenu={event.prevent_default()}
     on.wheel.prevent={camera.follow(gestures.wheel(event, always_zooms: true))}
