@@ -1,8 +1,12 @@
 // The page says when too many households share a subject's books.
+import random
 import test_tabs { BrowserTab, css, open_tab }
+import ../city/plan { circus }
 import ../helpers { open_phone }
 import ../rules/catalog { Subject }
 import ../rules/network { Branch }
+import ../town/opening
+import ../town/town { Brush, Town }
 
 with test_tabs
 
@@ -81,4 +85,39 @@ test "on a phone, the whole sentence can be read in the hint, and under Its stre
   top = tab.bounding_box(sentence).y
   expect tab.bounding_box(css("h3", showing: "Its streets")).y < top
     and top < tab.bounding_box(css(".likeness")).y
+}
+
+// This counts the households one by one, and not by the town's own tally.
+fn warning_in(town: Town, subject: Subject) -> Text? {
+  households = town.households.count(household => household.taste == subject)
+  if households > 648 { warning(subject, households.with_commas()) } else { none }
+}
+
+test "however the town is painted, every hint and card speaks of just the subjects that are scarce" {
+  set_time_limit(300s)
+  var rng = random.new(each(1, 2)), town = opening.town(), warnings = 0
+  tab = open_tab("/")
+  for _ in 0..6 {
+    taste = Subject.all[rng.below(Subject.all.size)]
+    branches = Branch.all.filter(_ => rng.chance(0.6))
+    paint(tab, taste, branches)
+    for garden in branches.map(circus) {
+      town.paint_taste(Brush { center: garden.center, radius: garden.radius + 90 }, taste)
+    }
+
+    for subject in Subject.all {
+      expect hint_for(tab, subject) == (warning_in(town, subject) else usual_hint)
+    }
+
+    for branch in Branch.all {
+      said = on_card(tab, branch)
+      streets = tab.texts(css(".inspector small"))[1]
+      named =
+        Subject.all.first_where(one => streets.ends_with(one.name)) else panic("none is named")
+      expect said == (warning_in(town, named) else "")
+      if said != "" { warnings += 1 }
+    }
+  }
+
+  expect warnings > 10
 }
