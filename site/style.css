@@ -37,6 +37,7 @@ canvas:focus-visible + .cross {
   box-shadow: 0 8px 30px #0008;
 }
 
+.panel .scarce { color: #ffa070; }
 .no-gpu { inset: 40% auto auto 50%; translate: -50%; }
 .zoom { position: fixed; right: 0.5rem; bottom: 0.5rem; }
 

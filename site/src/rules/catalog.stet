@@ -15,6 +15,7 @@ pub table Subject | label: Str {
 pub const subject_count = 8
 pub const titles_per_subject = 54
 pub const copies_per_title = 6
+pub const books_per_subject = titles_per_subject * copies_per_title
 pub const title_count = subject_count * titles_per_subject
 pub const book_count = title_count * copies_per_title
 

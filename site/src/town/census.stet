@@ -1,5 +1,5 @@
 // Counts of where the books are, for showing.
-import ../rules/catalog { subject_count }
+import ../rules/catalog { Subject, books_per_subject, subject_count }
 import ../rules/collection { Collection }
 import ../rules/network { Branch }
 import ./chronicle { Survey }
@@ -53,6 +53,15 @@ pub fn Profile.likeness(self) -> Int {
   var shared = 0
   for k in 0..subject_count { shared += min(@stock[k] * households, @tastes[k] * books) }
   percent(shared, books * households)
+}
+
+// A subject that more than two households read for each of its books.
+pub data Scarcity { subject: Subject, households: Int }
+
+// `tastes` counts the households around each branch that like each subject.
+pub fn scarcity_of(subject: Subject, tastes: [List<Int>]) -> Scarcity? {
+  households = tastes.sum(counts => counts[Int(subject)])
+  if households > 2 * books_per_subject { Scarcity { subject, households } } else { none }
 }
 
 // This rounds to the nearest, and is 0 if there's no whole.

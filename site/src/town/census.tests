@@ -11,6 +11,12 @@ test "likeness compares proportions, and not sizes" {
 
 expect percent(2, 3) == 67 and percent(1, 3) == 33
 
+test "a subject is scarce from the 649th household that reads it, wherever they live" {
+  tastes: List<List<Int>> = [[600, 600], [48, 0], [0, 49]]
+  expect scarcity_of(:romance, tastes) is none
+  expect scarcity_of(:cookery, tastes) == Scarcity { subject: :cookery, households: 649 }
+}
+
 test "each kind of place is counted, and so is a book that has strayed" {
   town = Town(1, _ => :poetry)
   expect of_town(town) == Tally { on_shelves: 2592, in_stock: 2592 }

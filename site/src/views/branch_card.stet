@@ -6,6 +6,7 @@ import ../state/world
 import ../town/census { percent }
 import ./goals { Goals }
 import ./swatch { Swatch }
+import ./wording
 
 pub view BranchCard(branch: Branch) {
   live profile = census.of_branch(world.town, branch)
@@ -17,6 +18,9 @@ pub view BranchCard(branch: Branch) {
   </p>
   <Mix label="Its books" counts={@profile.stock}/>
   <Mix label="Its streets" counts={@profile.tastes}/>
+  if census.scarcity_of(commonest(@profile.tastes), world.town.tastes) is some(scarcity) {
+    <p class="scarce">{wording.warning(scarcity)}</p>
+  }
   <p class="likeness"><b>"{@profile.likeness()}%"</b>" alike"</p>
   <FirstToGo key={branch} branch={branch}/>
   <Goals key={branch} branch={branch}/>
@@ -24,8 +28,12 @@ pub view BranchCard(branch: Branch) {
   <History branch={branch}/>
 }
 
+fn commonest(counts: [Int]) -> Subject {
+  Subject.all.max_by(subject => counts[Int(subject)]) else Subject.romance
+}
+
 view Mix(label: Str, counts: List<Int>) {
-  live largest = Subject.all.max_by(subject => counts[Int(subject)]) else Subject.romance
+  live largest = commonest(counts)
 
   <h3>
     {label}

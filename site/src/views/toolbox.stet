@@ -6,7 +6,9 @@ import ../rules/catalog { Subject }
 import ../rules/network { Branch, Van }
 import ../state/tools { Tool }
 import ../state/world
+import ../town/census
 import ./swatch { Swatch }
+import ./wording
 
 fn icon_of(tool: Tool) -> icons.Drawing {
   match tool {
@@ -47,7 +49,11 @@ pub view Toolbox() {
           :commutes => <Workplaces/>
         }
       </div>
-      <p class="hint">{hint(tools.tool)}</p>
+      if tools.tool == :tastes and census.scarcity_of(tools.taste, world.town.tastes) is some(scarcity) {
+        <p class="hint scarce">{wording.warning(scarcity)}</p>
+      } else {
+        <p class="hint">{hint(tools.tool)}</p>
+      }
     </tabs.Panel>
   </section>
 }

@@ -1,10 +1,11 @@
-// How the cards put things.
-import ../rules/catalog { Book, copies_per_title }
+// How the cards and the hints put things.
+import ../rules/catalog { Book, books_per_subject, copies_per_title }
 import ../rules/collection { Collection }
 import ../rules/network { Tick, ticks_per_day }
 import ../service/holdings { Holding }
 import ../service/library { Errand }
 import ../service/outlook { Outlook }
+import ../town/census { Scarcity }
 
 pub fn copy_number(book: Book) -> Int { book % copies_per_title + 1 }
 
@@ -41,6 +42,11 @@ pub fn progress(holding: Holding) -> Text {
   if on_the_way > 0 { words.add(", {on_the_way} on the way") }
   if is_out_of_reach { words.add(", no duplicates within reach") }
   words
+}
+
+pub fn warning(scarcity: Scarcity) -> Text {
+  sharing = "{scarcity.households.with_commas()} households share {books_per_subject} books"
+  "{scarcity.subject.label} is scarce: {sharing}, so its fans may shrink."
 }
 
 pub fn prospects(outlook: Outlook, now: Tick) -> Text {
