@@ -15,4 +15,8 @@ limits site
   only site/src/service/fleet may use site/src/rules/timetable.Timetable.new
   only site/src/service/fleet may use site/src/rules/allotment.Forecast.new
 
+  // A layout says where the books belong, which they take a while to reach. Whatever picked a book by
+  // one would miss the book that's drawn there.
+  only site/src/draw/scene, site/src/state/picture may use site/src/layout/layout.Layout.new
+
 ui site/

@@ -1,6 +1,6 @@
 // A tap picks the book that's drawn there, even while it's gliding to where it belongs.
 import random { Rng }
-import test_tabs { BrowserTab, css, wait }
+import test_tabs { BoundingBox, BrowserTab, css, wait }
 import ../helpers { in_window, open_paused, tap_map }
 import ../layout/layout { Layout }
 import ../rules/catalog
@@ -74,5 +74,69 @@ test "at any pace, a tap on the middle of a shelved spine opens that very copy" 
     book = mirror.choose(edit rng, place => place is :shelf(_))
     tap_map(tab, :finger, in_window(mirror.spines.place_of(book)))
     expect picked(tab) == book
+  }
+}
+
+fn drag_map(tab: BrowserTab, from: (F64, F64), to: (F64, F64)) {
+  tab.point_at(css("canvas"), from.0, from.1)
+  tab.pointer_down()
+  tab.point_at(css("canvas"), 0.0, 0.0)
+  tab.point_at(css("canvas"), to.0, to.1)
+  tab.pointer_up()
+}
+
+type Press = click | slow_click | slow_tap | enter
+
+// A real press takes about a tenth of a second, and the books don't wait for it.
+fn Mirror.press(edit self, tab: BrowserTab, how: Press, point: (F64, F64), pace: Pace) {
+  match how {
+    :click => tap_map(tab, :mouse, point)
+    :slow_click => {
+      tab.point_at(css("canvas"), point.0, point.1)
+      tab.pointer_down()
+      @wait_frames(2, pace)
+      tab.pointer_up()
+    }
+    :slow_tap => {
+      tab.finger_down(css("canvas"), point.0, point.1)
+      @wait_frames(2, pace)
+      tab.finger_up()
+    }
+    :enter => {
+      cross = (420.0, 299.0)
+      drag_map(tab, point, cross)
+      tab.press("enter")
+      drag_map(tab, cross, point)
+    }
+  }
+}
+
+fn somewhere_on(pose: Pose, edit rng: Rng) -> Vec2 {
+  (along, across) = (F32(rng.float() * 1.8 - 0.9), F32(rng.float() * 1.8 - 0.9))
+  pose.at
+    + pose.up * (along * pose.length / 2)
+    + pose.up.perpendicular() * (across * pose.width / 2 * (1 + pose.flare * along))
+}
+
+test "any press on any part of any spine picks a book that's drawn there" with test_tabs {
+  set_time_limit(600s)
+  how = each(Press.click, Press.slow_click, Press.slow_tap, Press.enter)
+  var mirror = Mirror(), rng = random.new(Int(how))
+  tab = open_paused()
+  names = tab.bounding_boxes(css(".nameplate b"))
+  for turn in 0..24 {
+    // The books are still gliding just after a pause.
+    pace = Pace.all[3 - turn % 4]
+    tab.click(pace.label)
+    mirror.wait_frames(rng.between(1, 6), pace)
+    book = mirror.choose(edit rng, place => (place is :shelf(_)) == (turn % 3 > 0))
+    at = somewhere_on(mirror.spines.spines[book].pose, edit rng)
+    (x, y) = in_window(at)
+
+    // A branch's name is written over the books that pass it.
+    if names.any(name => name.overlaps(BoundingBox { x, y, width: 0.1, height: 0.1 })) { continue }
+    seen = mirror.drawn_over(at)
+    mirror.press(tab, how, (x, y), pace)
+    expect picked(tab) is some(found) and seen.has(found)
   }
 }
