@@ -7,6 +7,7 @@ import widgets/tooltips { Tooltips }
 import ./draw/scene { Scene }
 import ./state/camera
 import ./state/commands
+import ./state/picture
 import ./state/tools
 import ./state/world
 import ./views/about { About }
@@ -46,6 +47,7 @@ task play {
     scene.advance(world.town, world.part_tick, seconds)
     graphics.resize_to_display(canvas)
     scene.draw(canvas, world.town, camera.current(), tools.focus())
+    picture.show(scene.spines.poses())
   }
 }
 

@@ -23,7 +23,7 @@ pub type Scene {
   ground: Ground,
   rounds: List<RoundLine>,
   layout: Layout,
-  spines: Spines,
+  pub readonly spines: Spines,
   seconds: F64 = 0.0,
 }
 

@@ -51,6 +51,8 @@ pub fn Spines.glide(edit self, goals: [Pose], places: [Place], seconds: F32) {
 
 pub fn Spines.place_of(self, book: Book) -> Vec2 { @spines[book].pose.at }
 
+pub fn Spines.poses(self) -> List<Pose> { @spines.map(spine => spine.pose) }
+
 pub fn Spines.draw(self, edit pass: RenderPass, focus: Focus, lens: Lens) {
   shown =
     List.filled_by(@spines.size, book => Spine { ..@spines[book], light: focus.light_on(book) })

@@ -9,25 +9,40 @@ import ../town/opening
 import ../town/titles
 import ../town/town { Town }
 
-// A copy of the page's town and its spines, which is kept in step with it, frame by frame.
-type Mirror { town: Town, spines: Spines, part_tick: F64 = 0.0 }
+// A copy of the page's town and its spines, which is kept in step with it, frame by frame. Each
+// step of a test also gives the page some frames that take no time, which hurry a book that has
+// just been picked up. `hurried` has such frames too, to show which books that leaves in doubt.
+type Mirror { town: Town, spines: Spines, hurried: Spines, part_tick: F64 = 0.0 }
 
 fn Mirror.new() -> Mirror {
   town = opening.town()
-  Mirror { spines: Spines(Layout(town, 0).books, town.library.collection.places), town }
+  spines = Spines(Layout(town, 0).books, town.library.collection.places)
+  Mirror { town, spines, hurried: spines }
+}
+
+// The page, just as a frame is due.
+fn open_window() -> BrowserTab {
+  tab = open_paused()
+  wait(30ms)
+  tab
 }
 
 // The page has 20 frames a second, so at Play each is half a tick.
 fn Mirror.wait_frames(edit self, frames: Int, pace: Pace) {
   wait(50ms * frames)
-  for _ in 0..frames {
+  for frame in 1..=frames {
     @part_tick += 0.5 * pace.times
     while @part_tick >= 1.0 {
       @town.tick()
       @part_tick -= 1.0
     }
 
-    @spines.glide(Layout(@town, F32(@part_tick)).books, @town.library.collection.places, 0.05)
+    (goals, places) = (Layout(@town, F32(@part_tick)).books, @town.library.collection.places)
+    @spines.glide(goals, places, 0.05)
+    @hurried.glide(goals, places, 0.05)
+    if frame == frames {
+      for _ in 0..10 { @hurried.glide(goals, places, 0) }
+    }
   }
 }
 
@@ -47,9 +62,9 @@ fn Mirror.choose(self, edit rng: Rng, suits: fn(Place) -> Bool) -> Book {
     book = rng.below(catalog.book_count)
     at = @spines.place_of(book)
     is_in_sight = 100 < at.x < 1600 and 100 < at.y < 800
-    if suits(@town.library.collection.places[book]) and is_in_sight and @drawn_over(at) == [book] {
-      return book
-    }
+    is_sure = (at - @hurried.place_of(book)).length() < 0.01
+    if not (is_in_sight and is_sure and suits(@town.library.collection.places[book])) { continue }
+    if @drawn_over(at) == [book] { return book }
   }
 }
 
@@ -67,7 +82,7 @@ test "at any pace, a tap on the middle of a shelved spine opens that very copy" 
   set_time_limit(600s)
   pace = each(Pace.racing, Pace.brisk, Pace.steady)
   var mirror = Mirror(), rng = random.new(5)
-  tab = open_paused()
+  tab = open_window()
   tab.click(pace.label)
   for _ in 0..20 {
     mirror.wait_frames(20, pace)
@@ -77,10 +92,11 @@ test "at any pace, a tap on the middle of a shelved spine opens that very copy" 
   }
 }
 
+// This starts with a jog, so that a short drag isn't taken for a click.
 fn drag_map(tab: BrowserTab, from: (F64, F64), to: (F64, F64)) {
   tab.point_at(css("canvas"), from.0, from.1)
   tab.pointer_down()
-  tab.point_at(css("canvas"), 0.0, 0.0)
+  tab.point_at(css("canvas"), from.0 + 15.0, from.1)
   tab.point_at(css("canvas"), to.0, to.1)
   tab.pointer_up()
 }
@@ -122,7 +138,7 @@ test "any press on any part of any spine picks a book that's drawn there" with t
   set_time_limit(600s)
   how = each(Press.click, Press.slow_click, Press.slow_tap, Press.enter)
   var mirror = Mirror(), rng = random.new(Int(how))
-  tab = open_paused()
+  tab = open_window()
   names = tab.bounding_boxes(css(".nameplate b"))
   for turn in 0..24 {
     // The books are still gliding just after a pause.

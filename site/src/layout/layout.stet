@@ -38,12 +38,6 @@ pub fn Layout.new(town: Town, part_tick: F32) -> Layout {
   layout
 }
 
-// The book that's nearest to a place, if any is within reach.
-pub fn Layout.book_near(self, at: Vec2, reach: F32) -> Book? {
-  book = try catalog.books().min_by(book => @books[book].distance_to(at))
-  if @books[book].distance_to(at) < reach { book } else { none }
-}
-
 // The books on each branch's shelves, on each cart and on each van.
 data Groups { shelves: List<List<Book>>, carts: List<List<Book>>, vans: List<List<Book>> }
 

@@ -1,5 +1,6 @@
 import ../city/plan { circus }
 import ../town/opening
+import ./pose { book_near }
 
 test "every book is drawn with whatever has it" {
   var town = opening.town()
@@ -57,8 +58,8 @@ test "a shelved book can be picked out from its neighbors" {
   for book in 0..book_count by 13 {
     if town.library.collection.places[book] is not :shelf(_) { continue }
     pose = layout.books[book]
-    expect layout.book_near(pose.at + pose.up * (pose.length / 4), 3) == book
+    expect book_near(layout.books, pose.at + pose.up * (pose.length / 4), 3) == book
   }
 
-  expect layout.book_near(circus(:central).center, 3) is none
+  expect book_near(layout.books, circus(:central).center, 3) is none
 }

@@ -2,7 +2,7 @@
 import shading { Vec2 }
 import ../city/plan { circus }
 import ../draw/focus { Focus }
-import ../layout/layout { Layout }
+import ../layout/pose { Pose, book_near }
 import ../rules/catalog { Subject }
 import ../rules/network { Branch, Van }
 import ../service/sketch { Sketch, toggle_stop }
@@ -59,10 +59,11 @@ pub fn focus() -> Focus {
 
 fn pen_stroke() -> (Branch, Vec2)? { (try @sketch.stops.last(), try @pointer) }
 
-// `name` is the branch whose name is written over this place, if any.
-pub fn tap(at: Vec2, name: Branch?) {
+// `name` is the branch whose name is written over this place, if any, and `spines` are the books as
+// they were seen.
+pub fn tap(at: Vec2, name: Branch?, spines: [Pose]) {
   match @tool {
-    :look => if name is some(branch) { press_name(branch) } else { look_at(at) }
+    :look => if name is some(branch) { press_name(branch) } else { look_at(at, spines) }
     :rounds => if plan.branch_under(at) is some(branch) { toggle_on_round(branch) }
     :tastes | :commutes => touch(at)
   }
@@ -80,10 +81,10 @@ pub fn press_name(branch: Branch) {
   }
 }
 
-fn look_at(at: Vec2) {
+fn look_at(at: Vec2, spines: [Pose]) {
   @is_card_on_left = camera.is_on_right(at)
   reach = F32(5.0 / camera.placement.scale)
-  book = Layout(world.town, F32(world.part_tick)).book_near(at, reach)
+  book = book_near(spines, at, reach)
   @watched = match (book, plan.branch_under(at)) {
     (some(found), _) => :book(found)
     (none, some(branch)) => :branch(branch)

@@ -3,8 +3,10 @@ import browser
 import shading { vec2 }
 import extra/gestures
 import ../city/plan { circus }
+import ../layout/pose { Pose }
 import ../rules/network { Branch }
 import ../state/camera
+import ../state/picture
 import ../state/tools
 import ../state/world
 
@@ -15,18 +17,22 @@ pub view MapView(on.ready: HTMLCanvasElement) {
   var is_using_tool = false
   var canvas: HTMLCanvasElement? = none
 
+  // The books glide on while a pointer is down, so its tap goes by where they were as it landed.
+  var spines_at_press: List<Pose> = []
+
   // The names let the pointer through, so that a drag can begin on one. A tap has to look for them.
   var names = Map<Branch, HTMLElement>()
 
-  fn tap(point: (F64, F64)) {
+  fn tap(point: (F64, F64), spines: [Pose]) {
     (x, y) = point
     name = Branch.all.first_where(branch => @names.get(branch) is some(text) and covers(text, x, y))
-    tools.tap(camera.place_under(x, y), name)
+    tools.tap(camera.place_under(x, y), name, spines)
   }
 
   fn press(event: PointerEvent) {
     @pointers.press(event)
     @is_using_tool = @pointers.count() == 1 and event.button == 0
+    @spines_at_press = picture.spines
   }
 
   fn move(event: PointerEvent) {
@@ -44,7 +50,7 @@ pub view MapView(on.ready: HTMLCanvasElement) {
     is_tap = @pointers.lift(event)
     if is_tap and @is_using_tool {
       @canvas?.focus(focus_visible: false)
-      tap((event.x, event.y))
+      tap((event.x, event.y), @spines_at_press)
     }
 
     tools.end_drag()
@@ -62,7 +68,7 @@ pub view MapView(on.ready: HTMLCanvasElement) {
       on.ready(element)
     }
     on.keydown={
-      if event.key == "Enter" { tap(camera.middle_of_window()) } else { camera.press_key(event) }
+      if event.key == "Enter" { tap(camera.middle_of_window(), picture.spines) } else { camera.press_key(event) }
     }
     on.pointerdown={press(event)}
     on.pointermove={move(event)}
