@@ -1,6 +1,8 @@
 // A pinch never changes the town, and a stroke by one finger counts in full.
+import random { Rng }
 import test_tabs { BrowserTab, css, wait }
-import ../helpers { open_phone }
+import ../city/plan { circus }
+import ../helpers { in_window, open_phone }
 import ../rules/network { Branch }
 
 with test_tabs
@@ -87,4 +89,80 @@ test "a pinch changes no commute" {
   untouched = after_pinch("Look", 50ms)
   expect after_pinch("Paint commutes", 50ms) == untouched
   expect after_pinch("Paint commutes", 1050ms) != untouched
+}
+
+type OtherFinger = next_on_map | next_on_tools | first_on_tools
+
+// One finger slides from one garden to another, and another lands `gap` after or before it.
+data Gesture { from: Branch, to: Branch, other: OtherFinger, gap: Duration }
+
+fn Gesture.new(other: OtherFinger, gap: Duration, edit rng: Rng) -> Gesture {
+  var branches = Branch.all.filter(_ => true)
+  rng.shuffle(edit branches)
+  Gesture { from: branches[0], to: branches[1], other, gap }
+}
+
+// If `is_plain`, this takes as long, but only does what should count.
+fn Gesture.make(self, tab: BrowserTab, is_plain: Bool) {
+  has_stroke = not is_plain or @gap > 250ms
+  if @other == :first_on_tools {
+    if not is_plain { tab.finger_down(css(".hint"), 5.0, 5.0, finger: 2) }
+    wait(@gap)
+  }
+
+  (from, to) = (in_window(circus(@from).center), in_window(circus(@to).center))
+  if has_stroke {
+    tab.finger_down(map, from.0, from.1)
+    tab.finger_move(map, to.0, to.1)
+  }
+
+  if @other != :first_on_tools {
+    wait(@gap)
+    if not is_plain {
+      if @other == :next_on_map {
+        tab.finger_down(map, 420.0, 280.0, finger: 2)
+      } else {
+        tab.finger_down(css(".hint"), 5.0, 5.0, finger: 2)
+      }
+    }
+  }
+
+  wait(300ms)
+  if not is_plain {
+    if @gap <= 250ms { tab.finger_move(map, 500.0, 250.0) }
+    tab.finger_up(finger: 2)
+  }
+
+  if has_stroke { tab.finger_up() }
+  tab.press_in(map, "0")
+}
+
+// The rounds after each gesture, and every card at the end. The clock runs all the while.
+fn outcome(tool: Str, gestures: [Gesture], is_plain: Bool) -> List<Text> {
+  tab = open_phone(840, 598)
+  wait(30ms)
+  tab.click(tool)
+  tab.click("Four times as fast")
+  rounds = gestures.flat_map(gesture => {
+    gesture.make(tab, is_plain)
+    tab.texts(css(".nameplate"))
+  })
+
+  cards = after_two_days(tab)
+  tab.close()
+  rounds + cards
+}
+
+test "with any tool, the town runs as if there had been no pinches, but only the strokes" {
+  set_time_limit(600s)
+  tool = each("Draw rounds", "Paint tastes", "Paint commutes")
+  var rng = random.new(tool.size), gestures = List<Gesture>()
+  for other in OtherFinger.all {
+    for gap in [50ms * rng.between(0, 4), 250ms, 50ms * rng.between(6, 12)] {
+      gestures.push(Gesture(other, gap, edit rng))
+    }
+  }
+
+  rng.shuffle(edit gestures)
+  expect outcome(tool, gestures, false) == outcome(tool, gestures, true)
 }
