@@ -52,7 +52,13 @@ task play {
 }
 
 view Page() {
-  <main class="dark" on.keydown={commands.press_key(event)}>
+  <main
+    class="dark"
+    on.keydown={commands.press_key(event)}
+    on.pointerdown={tools.land(event)}
+    on.pointerup={tools.lift(event)}
+    on.pointercancel={tools.lift(event)}
+  >
     <MapView on.ready={@screen = value}/>
     <Masthead/>
     <Toolbox/>

@@ -8,6 +8,7 @@ import ../rules/network { Branch, Van }
 import ../service/sketch { Sketch, toggle_stop }
 import ../town/town { Brush }
 import ./camera
+import ./holdback { Finger, Holdback, Mark, pinch_ms }
 import ./world
 
 pub table Tool | label: Str {
@@ -29,7 +30,11 @@ pub var is_card_on_left = false
 // Where a mouse is on the map, if it's over it.
 var pointer: Vec2? = none
 
+// Whether the pointer that's down on the map is using the tool, and not moving the map.
+pub var is_in_use = false
+
 var sketch = Sketch()
+var marks = Holdback()
 
 pub fn pick_up(tool: Tool) { @tool = tool }
 pub fn choose_van(van: Van) { @van = van }
@@ -96,6 +101,8 @@ fn toggle_on_round(branch: Branch) {
   world.set_round(@van, toggle_stop(world.town.library.fleet.duty(@van).round, branch))
 }
 
+pub fn begin_press(uses_tool: Bool) { @is_in_use = uses_tool }
+
 pub fn end_drag() { @sketch = Sketch() }
 
 pub fn drag(from: Vec2, to: Vec2) {
@@ -108,9 +115,42 @@ fn touch(at: Vec2) {
     :rounds => {
       // The old round stays until the new one goes somewhere, so a slip doesn't wipe it out.
       @sketch.touch(at)
-      if @sketch.stops.size > 1 { world.set_round(@van, @sketch.stops) }
+      if @sketch.stops.size > 1 { make(@marks.add(:round(@van, @sketch.stops))) }
     }
-    :tastes => world.paint_taste(brush_at(at), @taste)
-    :commutes => world.paint_commute(brush_at(at), @workplace)
+    :tastes => make(@marks.add(:taste(brush_at(at), @taste)))
+    :commutes => make(@marks.add(:commute(brush_at(at), @workplace)))
   }
+}
+
+fn make(ready: [Mark]) {
+  for mark in ready {
+    match mark {
+      :round(van, stops) => world.set_round(van, stops)
+      :taste(brush, subject) => world.paint_taste(brush, subject)
+      :commute(brush, to) => world.paint_commute(brush, to)
+    }
+  }
+}
+
+// ## Telling a pinch from a stroke
+
+// These two hear the pointers all over the page, since one finger of a pinch may miss the map.
+pub fn land(event: PointerEvent) {
+  if not event.touch { return }
+  finger = Finger { id: event.id, landed: event.time_stamp }
+  if @marks.is_pinch(finger) { (@is_in_use, @sketch) = (false, Sketch()) }
+  make(@marks.land(finger))
+  wait_for_second_finger()
+}
+
+pub fn lift(event: PointerEvent) { make(@marks.lift(event.id)) }
+
+action wait_for_second_finger() {
+  restart if running
+
+  // A busy page may not yet have heard a finger that landed in time, but will have by its next
+  // frame.
+  await sleep(Duration.from_ms(pinch_ms + 1))
+  _ = await Window.next_frame()
+  make(@marks.release())
 }

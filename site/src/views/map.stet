@@ -14,7 +14,6 @@ import ../state/world
 // From the keyboard, the arrows move the map under a cross, and Enter taps there.
 pub view MapView(on.ready: HTMLCanvasElement) {
   var pointers = gestures.Pointers.new()
-  var is_using_tool = false
   var canvas: HTMLCanvasElement? = none
 
   // The books glide on while a pointer is down, so its tap goes by where they were as it landed.
@@ -31,14 +30,14 @@ pub view MapView(on.ready: HTMLCanvasElement) {
 
   fn press(event: PointerEvent) {
     @pointers.press(event)
-    @is_using_tool = @pointers.count() == 1 and event.button == 0
+    tools.begin_press(@pointers.count() == 1 and event.button == 0)
     @spines_at_press = picture.spines
   }
 
   fn move(event: PointerEvent) {
     tools.point_at(camera.place_under(event.x, event.y))
     motion = @pointers.move(event) else return
-    if @is_using_tool and tools.tool != :look {
+    if tools.is_in_use and tools.tool != :look {
       from = camera.place_under(motion.x - motion.dx, motion.y - motion.dy)
       tools.drag(from, camera.place_under(motion.x, motion.y))
     } else {
@@ -48,7 +47,7 @@ pub view MapView(on.ready: HTMLCanvasElement) {
 
   fn lift(event: PointerEvent) {
     is_tap = @pointers.lift(event)
-    if is_tap and @is_using_tool {
+    if is_tap and tools.is_in_use {
       @canvas?.focus(focus_visible: false)
       tap((event.x, event.y), @spines_at_press)
     }
@@ -68,7 +67,11 @@ pub view MapView(on.ready: HTMLCanvasElement) {
       on.ready(element)
     }
     on.keydown={
-      if event.key == "Enter" { tap(camera.middle_of_window(), picture.spines) } else { camera.press_key(event) }
+      if event.key == "Enter" {
+        tap(camera.middle_of_window(), picture.spines)
+      } else {
+        camera.press_key(event)
+      }
     }
     on.pointerdown={press(event)}
     on.pointermove={move(event)}

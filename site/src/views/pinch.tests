@@ -67,6 +67,19 @@ test "a quick stroke counts as soon as its finger lifts" {
   expect streets(tab) == ["46% cookery", "42% science"]
 }
 
+test "a stroke shows while its finger is still down, once it's too late for a pinch" {
+  set_time_limit(300s)
+  tab = open_phone(840, 598)
+  tab.click("Draw rounds")
+  (from, to) = (in_window(circus(:foundry).center), in_window(circus(:old_market).center))
+  tab.finger_down(map, from.0, from.1)
+  tab.finger_move(map, to.0, to.1)
+  wait(250ms)
+  expect tab.count(css(".nameplate .stop")) == 0
+  wait(60ms)
+  expect tab.texts(css(".nameplate .stop")) == ["stop 2", "stop 1"]
+}
+
 // No card shows commutes, but two days later the books are elsewhere.
 fn after_two_days(tab: BrowserTab) -> List<Text> {
   tab.click("Sixteen times as fast")

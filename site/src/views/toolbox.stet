@@ -49,7 +49,8 @@ pub view Toolbox() {
           :commutes => <Workplaces/>
         }
       </div>
-      if tools.tool == :tastes and census.scarcity_of(tools.taste, world.town.tastes) is some(scarcity) {
+      if tools.tool == :tastes
+          and census.scarcity_of(tools.taste, world.town.tastes) is some(scarcity) {
         <p class="hint scarce">{wording.warning(scarcity)}</p>
       } else {
         <p class="hint">{hint(tools.tool)}</p>
