@@ -1,5 +1,7 @@
 import test_tabs { BrowserTab, css, open_blank_tab, open_tab, role, wait }
-import ../helpers { open_paused, open_town, play, skip_ahead, supply_from_central }
+import ../helpers {
+  Hand, middle_of_name, open_paused, open_town, play, skip_ahead, supply_from_central, tap_map,
+}
 import ../rules/catalog { Subject, subject_of, title_of }
 import ../town/opening
 
@@ -136,4 +138,50 @@ test "a tick after a goal is set, the card counts the transfers that are on the 
   expect line_for(tab, :poetry) == words
   tab.press_in("Central", "enter")
   expect line_for(tab, :poetry) == "Poetry: 41 titles"
+}
+
+const out_of_range = "A goal is a whole number from 0 to 54."
+
+fn heading(tab: BrowserTab) -> List<Text> { tab.texts(css(".inspector h2")) }
+
+// This presses a branch's name on the map, or else a control.
+fn press(tab: BrowserTab, hand: Hand, target: Str) {
+  if Branch.all.any(branch => branch.label == target) {
+    tap_map(tab, hand, middle_of_name(tab, target))
+  } else if hand == :mouse {
+    tab.click(target)
+  } else {
+    tab.tap(target)
+  }
+}
+
+test "a press that ends a refused entry leaves the card open, and the next works as usual" {
+  set_time_limit(300s)
+  target = each("Close", "Draw rounds", "Observatory")
+  tab = open_paused()
+  tab.press_in("Central", "enter")
+  tab.type("History goal", "60")
+  press(tab, :mouse, target)
+  expect heading(tab) == ["Central"] and tab.value("History goal") == "0"
+  expect refusals(tab) == [out_of_range]
+
+  press(tab, :mouse, target)
+  expect heading(tab) == if target == "Observatory" { ["Observatory"] } else { [] }
+}
+
+test "Close takes a good entry at once, and Escape drops any" {
+  tab = open_card(:central)
+  tab.type("History goal", "45")
+  tab.click("Close")
+  expect heading(tab) == []
+
+  for entry in ["60", "30"] {
+    tab.press_in("Central", "enter")
+    tab.type("History goal", entry)
+    tab.press("escape")
+    expect heading(tab) == []
+  }
+
+  tab.press_in("Central", "enter")
+  expect line_for(tab, :history) == "History: 36 of 45 titles" and refusals(tab) == []
 }
