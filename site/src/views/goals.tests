@@ -1,6 +1,8 @@
+import random
 import test_tabs { BrowserTab, css, open_blank_tab, open_tab, role, wait }
 import ../helpers {
-  Hand, middle_of_name, open_paused, open_town, play, skip_ahead, supply_from_central, tap_map,
+  Hand, middle_of_name, open_paused, open_phone, open_town, play, skip_ahead, supply_from_central,
+  tap_map,
 }
 import ../rules/catalog { Subject, subject_of, title_of }
 import ../town/opening
@@ -184,4 +186,84 @@ test "Close takes a good entry at once, and Escape drops any" {
 
   tab.press_in("Central", "enter")
   expect line_for(tab, :history) == "History: 36 of 45 titles" and refusals(tab) == []
+}
+
+fn is_in_sight(tab: BrowserTab, target: Str) -> Bool {
+  (card, part) = (tab.bounding_box(css(".inspector")), tab.bounding_box(target))
+  card.y <= part.y and part.y + part.height <= card.y + card.height
+}
+
+// Which card is open, and which tool and subject are chosen.
+fn chosen(tab: BrowserTab) -> List<Text> {
+  tab.texts(css(".inspector h2, [aria-selected=true], .choice[aria-pressed=true]"))
+}
+
+// Goes back to the Look tool, and to Highgate's card.
+fn start_over(tab: BrowserTab) {
+  tab.press_in(css("canvas"), "1")
+  tab.press("escape")
+  tab.press_in("Highgate", "enter")
+}
+
+test "no press hides a refusal, and no other press is lost" {
+  set_time_limit(600s)
+
+  // On a phone, the card covers the tools.
+  (hand, width, targets) = each(
+    (Hand.mouse, 840, "Close,Paint tastes,Science,Observatory"),
+    (Hand.finger, 840, "Close,Draw rounds,Paint commutes,Poetry,The Wharf"),
+    (Hand.finger, 390, "Close,Central"),
+  )
+
+  var rng = random.new(width)
+  tab = open_phone(width, 640)
+  start_over(tab)
+  for subject in Subject.all[1..6] { enter(tab, subject, "54") }
+  for target in targets.split(',') {
+    start_over(tab)
+    at_first = chosen(tab)
+    press(tab, hand, target)
+    as_usual = chosen(tab)
+    expect as_usual != at_first
+
+    for ending in ["", "enter", "tab", "good"] {
+      start_over(tab)
+      subject = [Subject.romance, :mystery, :poetry][rng.below(3)]
+      (entry, reason) = [
+        ("55", out_of_range),
+        ("x", out_of_range),
+        ("11", "Highgate has room for only 280 books."),
+      ][rng.below(3)]
+
+      field = "{subject.label} goal"
+      goal = tab.value(field)
+      tab.type(field, if ending == "good" { "{rng.between(1, 3)}" } else { entry })
+      if ending is "enter" | "tab" { tab.press(ending) }
+      if ending == "" {
+        // The field may have been scrolled out of sight since.
+        tab.scroll_by(css(".inspector"), 0.0, if subject == :romance { 999.0 } else { -999.0 })
+        press(tab, hand, target)
+        expect chosen(tab) == at_first and refusals(tab) == [reason] and tab.value(field) == goal
+        expect is_in_sight(tab, field) and is_in_sight(tab, css("#refusal-{subject.name}"))
+      }
+
+      press(tab, hand, target)
+      expect chosen(tab) == as_usual
+    }
+  }
+}
+
+test "a drag that ends a refused entry still moves the map, and the next press works" {
+  set_time_limit(300s)
+  tab = open_phone()
+  tab.press_in("Central", "enter")
+  tab.type("History goal", "60")
+  before = tab.bounding_box("Central").x
+  tab.finger_down(css("canvas"), 100.0, 200.0)
+  tab.finger_move(css("canvas"), 50.0, 200.0)
+  tab.finger_up()
+  expect (before - tab.bounding_box("Central").x).round() == 50.0
+    and refusals(tab) == [out_of_range]
+  tab.tap("Close")
+  expect heading(tab) == []
 }
