@@ -161,7 +161,7 @@ canvas:focus-visible + .cross {
 .first-to-go { margin: 0.5rem 0 0; font: 600 0.8rem/1.2 var(--font-sans); }
 .first-to-go select { width: 9.5rem; height: 2rem; min-height: 0; margin: 0; padding-block: 0; font-weight: normal; }
 .goals li { display: grid; grid-template-columns: auto 1fr 3rem; align-items: center; column-gap: 0.5rem; }
-.goals li { line-height: 1.15; color: var(--faded); }
+.goals li { scroll-margin-block: 0.75rem; line-height: 1.15; color: var(--faded); }
 .goals input { height: 1.8rem; min-height: 0; margin: 0.1rem 0; padding: 0 0.4rem; text-align: right; }
 .goals .refusal { grid-column: 2 / -1; }
 .goals .refusal:not(:empty) { margin: 0.1rem 0 0.3rem; }

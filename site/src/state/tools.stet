@@ -9,6 +9,7 @@ import ../service/sketch { Sketch, toggle_stop }
 import ../town/town { Brush }
 import ./camera
 import ./holdback { Finger, Holdback, Mark, pinch_ms }
+import ./press
 import ./world
 
 pub table Tool | label: Str {
@@ -36,16 +37,26 @@ pub var is_in_use = false
 var sketch = Sketch()
 var marks = Holdback()
 
-pub fn pick_up(tool: Tool) { @tool = tool }
 pub fn choose_van(van: Van) { @van = van }
 pub fn choose_taste(subject: Subject) { @taste = subject }
 pub fn choose_workplace(branch: Branch?) { @workplace = branch }
-pub fn watch(focus: Focus) { @watched = focus }
 pub fn point_at(at: Vec2?) { @pointer = at }
+
+// These two are the only ways to put a card away.
+pub fn pick_up(tool: Tool) {
+  if press.may_act() { @tool = tool }
+}
+
+// A card keeps to the far side of the map from `place`, or else stays where it is.
+pub fn watch(focus: Focus, place: Vec2? = none) {
+  if not press.may_act() { return }
+  @watched = focus
+  if place is some(at) { @is_card_on_left = camera.is_on_right(at) }
+}
 
 // Choosing the subject that's already watched goes back to watching them all.
 pub fn toggle_watching(subject: Subject) {
-  @watched = if @watched == :subject(subject) { :everything } else { :subject(subject) }
+  watch(if @watched == :subject(subject) { :everything } else { :subject(subject) })
 }
 
 // The brush gets finer as the map is zoomed in.
@@ -79,7 +90,7 @@ pub fn press_name(branch: Branch) {
   garden = circus(branch)
   neighborhood = Brush { center: garden.center, radius: garden.radius + 90 }
   match @tool {
-    :look => (@watched, @is_card_on_left) = (:branch(branch), camera.is_on_right(garden.center))
+    :look => watch(:branch(branch), place: garden.center)
     :rounds => toggle_on_round(branch)
     :tastes => world.paint_taste(neighborhood, @taste)
     :commutes => world.paint_commute(neighborhood, @workplace)
@@ -87,14 +98,15 @@ pub fn press_name(branch: Branch) {
 }
 
 fn look_at(at: Vec2, spines: [Pose]) {
-  @is_card_on_left = camera.is_on_right(at)
   reach = F32(5.0 / camera.placement.scale)
   book = book_near(spines, at, reach)
-  @watched = match (book, plan.branch_under(at)) {
-    (some(found), _) => :book(found)
+  found: Focus = match (book, plan.branch_under(at)) {
+    (some(near), _) => :book(near)
     (none, some(branch)) => :branch(branch)
     (none, none) => :everything
   }
+
+  watch(found, place: at)
 }
 
 fn toggle_on_round(branch: Branch) {

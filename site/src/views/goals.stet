@@ -5,6 +5,7 @@ import ../rules/catalog { Subject, titles_per_subject }
 import ../rules/goals { Goal }
 import ../rules/network { Branch }
 import ../service/holdings
+import ../state/press
 import ../state/world
 import ./swatch { Swatch }
 import ./wording
@@ -25,8 +26,12 @@ pub view Goals(branch: Branch) {
     restart if running
 
     @refusal = (subject, try_goal(branch, subject, entry) else return)
-    await next_draw()
-    Window.scroll_into_view("refusal-{subject.name}")
+    press.spend()
+
+    // The card mustn't scroll in the middle of a press, or another control would come under it.
+    await until not press.is_pointer_down
+    _ = await Window.next_frame()
+    Window.scroll_into_view("goal-{subject.name}")
   }
 
   <h3>"Its titles"<small>"Goal"</small></h3>
@@ -35,7 +40,7 @@ pub view Goals(branch: Branch) {
   <ol class="goals" on.input={@refusal = none}>
     for holding in holdings.of_branch(world.town.library, branch) key holding.subject {
       subject = holding.subject
-      <li>
+      <li id="goal-{subject.name}">
         <Swatch hex={colors.subject_hex(subject)}/>
         <span id="progress-{subject.name}" class="progress">{wording.progress(holding)}</span>
         <input

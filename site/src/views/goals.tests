@@ -160,8 +160,7 @@ fn press(tab: BrowserTab, hand: Hand, target: Str) {
 test "a press that ends a refused entry leaves the card open, and the next works as usual" {
   set_time_limit(300s)
   target = each("Close", "Draw rounds", "Observatory")
-  tab = open_paused()
-  tab.press_in("Central", "enter")
+  tab = open_card(:central)
   tab.type("History goal", "60")
   press(tab, :mouse, target)
   expect heading(tab) == ["Central"] and tab.value("History goal") == "0"
