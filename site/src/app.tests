@@ -1,5 +1,5 @@
 import shading { Vec2, vec2 }
-import test_tabs { TestColor, open_tab }
+import test_tabs { TestColor }
 import ./city/plan
 import ./layout/layout { Layout }
 import ./layout/rack { cart_stance }
@@ -7,18 +7,18 @@ import ./rules/catalog { Subject, subject_of, title_of }
 import ./rules/network { Branch }
 import ./city/streets { gate_of }
 import ./layout/traffic { lane_of }
-import ./helpers { brightness, color_on_map, is_blue, is_green, is_red, open_town }
+import ./helpers { brightness, color_on_map, desktop, is_blue, is_green, is_red, laptop, open_page }
 import ./town/opening
 
 with test_tabs
 
 test "a browser with no GPU is told so" {
-  expect open_tab("/").is_visible("This page needs a browser that has WebGPU.")
+  expect open_page(desktop, :without_gpu).is_visible("This page needs a browser that has WebGPU.")
 }
 
 test "the river, a bridge and a tree are drawn where they are" {
   set_time_limit(300s)
-  (tab, town) = (open_town(), opening.town())
+  (tab, town) = (open_page(laptop, :playing), opening.town())
   expect not tab.is_visible("This page needs a browser that has WebGPU.")
   expect is_blue(color_on_map(tab, vec2(500, plan.river_level + plan.river_bend(500))))
 
@@ -33,7 +33,7 @@ test "the river, a bridge and a tree are drawn where they are" {
 
 test "roofs have the colors of their households' tastes" {
   set_time_limit(300s)
-  (tab, town) = (open_town(), opening.town())
+  (tab, town) = (open_page(laptop, :playing), opening.town())
   homes = town.households.filter(home => plan.remoteness(home.house.at) < 0.75)
   for home in homes.filter(home => home.taste == :romance)[..3] {
     expect is_red(color_on_map(tab, home.house.at))
@@ -46,7 +46,7 @@ test "roofs have the colors of their households' tastes" {
 
 test "each fan has its red books on the left, and its green and blue ones further round" {
   set_time_limit(300s)
-  (tab, town) = (open_town(), opening.town())
+  (tab, town) = (open_page(laptop, :playing), opening.town())
   poses = Layout(town, 0).books
   for branch in Branch.all {
     var colors = List<TestColor>(), places = List<Vec2>()
@@ -70,7 +70,7 @@ test "each fan has its red books on the left, and its green and blue ones furthe
 
 test "a cart that has books on it is bright, and an empty one is dark" {
   set_time_limit(300s)
-  (tab, town) = (open_town(), opening.town())
+  (tab, town) = (open_page(laptop, :playing), opening.town())
   counts = Branch.all.map(
     branch => town.library.collection.places.count(place => place == :cart(branch, :pulled))
   )
@@ -84,7 +84,7 @@ test "a cart that has books on it is bright, and an empty one is dark" {
 // The page has run for about one tick when these look at it.
 test "a van and its load are drawn on the road" {
   set_time_limit(300s)
-  tab = open_town()
+  tab = open_page(laptop, :playing)
   convoy =
     Layout(opening.town(), 1).convoys.max_by(convoy => convoy.trailers.size) else panic("no vans")
   expect brightness(color_on_map(tab, convoy.cab.at - convoy.cab.heading * 3)) > 550
@@ -93,7 +93,7 @@ test "a van and its load are drawn on the road" {
 
 test "readers are seen in the streets, and lamps are lit where they read" {
   set_time_limit(300s)
-  (tab, town) = (open_town(), opening.town())
+  (tab, town) = (open_page(laptop, :playing), opening.town())
   walkers = Layout(town, 1).walkers.filter(walker => plan.remoteness(walker.at) < 0.7)[..8]
   expect walkers.count(walker => brightness(color_on_map(tab, walker.at)) > 250) >= 6
 
@@ -108,7 +108,7 @@ test "readers are seen in the streets, and lamps are lit where they read" {
 
 test "a bridge that a round crosses has a line along it, and one that none crosses doesn't" {
   set_time_limit(300s)
-  (tab, town) = (open_town(), opening.town())
+  (tab, town) = (open_page(laptop, :playing), opening.town())
   route = town.map.route(gate_of(:foundry), :central)
   steps = List.filled_by(200, k => route.stance(route.length * F32(k) / 200, lane_of(:borges)).at)
   on_round = steps.min_by(at => plan.distance_to_river(at)) else panic("the route is empty")

@@ -4,38 +4,44 @@ import test_tabs { BrowserTab, TestColor, css, open_blank_tab, wait }
 import ./rules/catalog { Subject }
 import ./rules/network { Branch }
 
-// In a window of this size, the map is drawn at half scale.
-pub fn open_town() -> BrowserTab {
+pub data Screen { width: Int, height: Int, has_touch: Bool = false }
+
+// On these two, the map is drawn at half scale, with (900, 570) in the middle of the window.
+pub const laptop = Screen { width: 840, height: 598 }
+pub const tablet = Screen { ..laptop, has_touch: true }
+
+pub const desktop = Screen { width: 1280, height: 800 }
+pub const phone = Screen { width: 390, height: 760, has_touch: true }
+
+// `without_gpu` is the quickest, and its clock never moves. `paused` is before the clock has moved,
+// just as a frame is due, and draws nothing until it's asked to. `playing` has run for about one
+// tick, and has been drawn.
+pub type Start = without_gpu | paused | playing
+
+pub fn open_page(screen: Screen, start: Start) -> BrowserTab {
   tab = open_blank_tab()
-  tab.add_gpu()
-  tab.resize(840, 598)
-  tab.set_frame_rate(20)
+  tab.resize(screen.width, screen.height)
+  if screen.has_touch { tab.add_touch_screen() }
+  if start != :without_gpu {
+    tab.add_gpu()
+    tab.set_frame_rate(20)
+  }
+
   tab.visit("/")
-  skip_ahead(tab, 120ms)
+  match start {
+    :without_gpu => {}
+    :paused => {
+      tab.click("Pause")
+      tab.set_gpu_drawing(false)
+      wait(150ms)
+    }
+    :playing => skip_ahead(tab, 120ms)
+  }
+
   tab
 }
 
-// The town before its clock has moved. From here, 100 ms is a tick.
-pub fn open_paused() -> BrowserTab { pause_at_opening(open_blank_tab(), 840, 598) }
-
-// The same on a touch screen.
-pub fn open_phone(width: Int = 390, height: Int = 760) -> BrowserTab {
-  tab = open_blank_tab()
-  tab.add_touch_screen()
-  pause_at_opening(tab, width, height)
-}
-
-fn pause_at_opening(tab: BrowserTab, width: Int, height: Int) -> BrowserTab {
-  tab.add_gpu()
-  tab.resize(width, height)
-  tab.set_frame_rate(20)
-  tab.visit("/")
-  tab.click("Pause")
-  tab.set_gpu_drawing(false)
-  wait(120ms)
-  tab
-}
-
+// At Play, 100 ms is a tick.
 pub fn play(tab: BrowserTab, ticks: Int) {
   tab.click("Play")
   wait(100ms * ticks)

@@ -1,7 +1,7 @@
 // A tap picks the book that's drawn there, even while it's gliding to where it belongs.
 import random { Rng }
 import test_tabs { BoundingBox, BrowserTab, css, wait }
-import ../helpers { in_window, open_paused, tap_map }
+import ../helpers { in_window, laptop, open_page, tap_map }
 import ../layout/layout { Layout }
 import ../rules/catalog
 import ../state/world { Pace }
@@ -18,13 +18,6 @@ fn Mirror.new() -> Mirror {
   town = opening.town()
   spines = Spines(Layout(town, 0).books, town.library.collection.places)
   Mirror { town, spines, hurried: spines }
-}
-
-// The page, just as a frame is due.
-fn open_window() -> BrowserTab {
-  tab = open_paused()
-  wait(30ms)
-  tab
 }
 
 // The page has 20 frames a second, so at Play each is half a tick.
@@ -82,7 +75,7 @@ test "at any pace, a tap on the middle of a shelved spine opens that very copy" 
   set_time_limit(600s)
   pace = each(Pace.racing, Pace.brisk, Pace.steady)
   var mirror = Mirror(), rng = random.new(5)
-  tab = open_window()
+  tab = open_page(laptop, :paused)
   tab.click(pace.label)
   for _ in 0..20 {
     mirror.wait_frames(20, pace)
@@ -138,7 +131,7 @@ test "any press on any part of any spine picks a book that's drawn there" with t
   set_time_limit(600s)
   how = each(Press.click, Press.slow_click, Press.slow_tap, Press.enter)
   var mirror = Mirror(), rng = random.new(Int(how))
-  tab = open_window()
+  tab = open_page(laptop, :paused)
   names = tab.bounding_boxes(css(".nameplate b"))
   for turn in 0..24 {
     // The books are still gliding just after a pause.

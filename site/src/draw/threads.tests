@@ -1,7 +1,7 @@
 import test_tabs
 import ../city/plan
 import ../helpers {
-  brightness, color_on_map, open_paused, open_town, play, skip_ahead, stroke, supply_from_central,
+  brightness, color_on_map, laptop, open_page, play, skip_ahead, stroke, supply_from_central,
 }
 import ../layout/layout { Layout }
 import ../town/opening
@@ -25,7 +25,7 @@ test "a request's thread runs from its copy to the branch where it's wanted" {
 
 test "the threads of a subject that's watched light up along their curves" with test_tabs {
   set_time_limit(300s)
-  tab = open_town()
+  tab = open_page(laptop, :playing)
   tab.click("Pause")
   var town = opening.town()
   town.tick()
@@ -86,7 +86,7 @@ test "a transfer's thread runs to its branch and is dashed, where a request's is
 test "a transfer's dashes are drawn across the river, and its card says where it's bound"
     with test_tabs {
   set_time_limit(300s)
-  (tab, town) = (open_paused(), with_one_transfer())
+  (tab, town) = (open_page(laptop, :paused), with_one_transfer())
   supply_from_central(
     tab,
     :old_market,

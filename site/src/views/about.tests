@@ -1,11 +1,11 @@
 import shading { vec2 }
-import test_tabs { css, open_tab }
-import ../helpers { stroke }
+import test_tabs { css }
+import ../helpers { Screen, desktop, open_page, phone, stroke }
 
 with test_tabs
 
 test "the About sheet explains the picture, and closes again" {
-  tab = open_tab("/")
+  tab = open_page(desktop, :without_gpu)
   tab.click("About")
   expect tab.texts(css(".legend dt"))
     == ["Fans", "Carts", "Threads", "Goals", "Transfers", "Vans", "Lamps"]
@@ -16,14 +16,13 @@ test "the About sheet explains the picture, and closes again" {
 
 test "on a phone, the About sheet opens at its top" {
   set_time_limit(300s)
-  tab = open_tab("/")
-  tab.resize(390, 760)
+  tab = open_page(Screen { ..phone, has_touch: false }, :without_gpu)
   tab.click("About")
   expect tab.bounding_box(css(".about h2")).y > 0.0
 }
 
 test "the keys pick up a tool, put it down, and pause" {
-  tab = open_tab("/")
+  tab = open_page(desktop, :without_gpu)
   tab.press("2")
   expect tab.is_visible("Park Dumas")
   tab.press("escape")
@@ -34,13 +33,12 @@ test "the keys pick up a tool, put it down, and pause" {
 
 test "no run of clicks and keys breaks the page" {
   set_time_limit(300s)
-  open_tab("/").run_random_steps(40)
+  open_page(desktop, :without_gpu).run_random_steps(40)
 }
 
 test "on a phone, everything stays inside the window" {
   set_time_limit(300s)
-  tab = open_tab("/")
-  tab.resize(390, 760)
+  tab = open_page(Screen { ..phone, has_touch: false }, :without_gpu)
   tab.press_in("Central", "enter")
   for part in [".masthead h1", ".clock", ".toolbox", ".inspector", "[role=tablist]"] {
     box = tab.bounding_box(css(part))
@@ -52,8 +50,7 @@ test "on a phone, everything stays inside the window" {
 
 test "in a narrow window, the eraser for commutes is in sight, and a card's request is uncovered" {
   set_time_limit(300s)
-  tab = open_tab("/")
-  tab.resize(700, 598)
+  tab = open_page(Screen { width: 700, height: 598 }, :without_gpu)
   stroke(tab, [vec2(240, 250)])
   is_covered = tab.bounding_box("Pickup branch").overlaps(tab.bounding_box(css(".zoom")))
   tab.click("Paint commutes")
@@ -63,7 +60,7 @@ test "in a narrow window, the eraser for commutes is in sight, and a card's requ
 
 test "at any width, every choice is in sight, and nothing lies over the tools or a card" {
   set_time_limit(300s)
-  tab = open_tab("/")
+  tab = open_page(desktop, :without_gpu)
 
   // These are the narrowest widths for each of the style sheet's layouts, and two phones on their
   // sides.

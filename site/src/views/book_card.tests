@@ -1,6 +1,6 @@
 import random
-import test_tabs { BrowserTab, css, open_blank_tab, open_tab, role, wait }
-import ../helpers { brightness, color_on_map, open_paused, open_town, play, skip_ahead, stroke }
+import test_tabs { BrowserTab, css, role, wait }
+import ../helpers { Start, brightness, color_on_map, laptop, open_page, play, skip_ahead, stroke }
 import ../layout/layout { Layout }
 import ../town/opening
 import ../town/town { Town }
@@ -18,18 +18,16 @@ fn stray(town: Town) -> Book {
   found else panic("nothing has strayed to Larkfield")
 }
 
-fn open_card(town: Town, book: Book) -> BrowserTab {
-  tab = open_tab("/")
-  tab.resize(840, 598)
+fn tap_book(tab: BrowserTab, town: Town, book: Book) {
   stroke(tab, [Layout(town, 0).books[book].at])
-  tab
 }
 
 test "tapping a spine tells its story, and lists every copy of its title" {
   set_time_limit(300s)
   town = opening.town()
   book = stray(town)
-  tab = open_card(town, book)
+  tab = open_page(laptop, :without_gpu)
+  tap_book(tab, town, book)
   home = town.homes[book].label
   expect tab.texts(css(".inspector h2")) == [titles.name_of(book / 6)]
   expect tab.has_text(css(".summary"), "bought for {home}.")
@@ -44,7 +42,7 @@ test "tapping a spine tells its story, and lists every copy of its title" {
 
 test "a followed book has a ring around it" {
   set_time_limit(300s)
-  (tab, town) = (open_town(), opening.town())
+  (tab, town) = (open_page(laptop, :playing), opening.town())
   tab.click("Pause")
   skip_ahead(tab, 1s)
   var later = copy town
@@ -61,10 +59,10 @@ test "requests join the line in order, and are told which copy is coming and whe
   set_time_limit(300s)
   var town = opening.town()
   book = stray(town)
-  tab = open_town()
+  tab = open_page(laptop, :playing)
   tab.click("Pause")
   town.tick()
-  stroke(tab, [Layout(town, 0).books[book].at])
+  tap_book(tab, town, book)
   expect tab.is_visible("Nobody is waiting.")
 
   // A request at a branch that has a copy would be filled at once.
@@ -95,9 +93,9 @@ test "requests join the line in order, and are told which copy is coming and whe
 const hares = catalog.title_in(:nature, 38)
 
 // The card for copy 2 of "Among the Hares", before the clock has moved.
-fn paused_at_opening() -> BrowserTab {
-  tab = open_paused()
-  stroke(tab, [Layout(opening.town(), 0).books[copies_of(hares)[1]].at])
+fn card_of_hares(start: Start) -> BrowserTab {
+  tab = open_page(laptop, start)
+  tap_book(tab, opening.town(), copies_of(hares)[1])
   tab
 }
 
@@ -108,7 +106,7 @@ fn request_at(tab: BrowserTab, pickup: Branch) {
 
 test "the 370th request at the Wharf is refused in words, which go when the Foundry is chosen" {
   set_time_limit(1200s)
-  tab = open_card(opening.town(), copies_of(hares)[1])
+  tab = card_of_hares(:without_gpu)
   tab.click("Pause")
   for _ in 0..370 { tab.click("Request it at") }
   expect tab.count(css(".line li")) == 369
@@ -127,7 +125,7 @@ type Step = press | choose_branch(Branch) | choose_copy(Int)
 // Every household near Old Market is given a request, and few near the Foundry have one.
 test "a press adds a request or says why not, until a press succeeds or another choice is made" {
   set_time_limit(1200s)
-  tab = paused_at_opening()
+  tab = card_of_hares(:paused)
   refusal = "Every household near Old Market already has a request."
   request_at(tab, :old_market)
   for home in opening.town().households {
@@ -179,7 +177,7 @@ test "a press adds a request or says why not, until a press succeeds or another 
 
 test "the card shows why a line is stuck, and who a pulled copy is for" {
   set_time_limit(300s)
-  tab = paused_at_opening()
+  tab = card_of_hares(:paused)
   for control in ["Draw rounds", "Christie", "Park Christie", "Look"] { tab.click(control) }
   request_at(tab, :old_market)
   play(tab, 20)
@@ -198,7 +196,7 @@ test "the card shows why a line is stuck, and who a pulled copy is for" {
 
 test "with the opening rounds, Old Market gets its copy from Highgate" {
   set_time_limit(300s)
-  tab = paused_at_opening()
+  tab = card_of_hares(:paused)
   request_at(tab, :old_market)
   play(tab, 1)
   expect tab.texts(css(".line li")) == ["Old Market gets copy 1 in 41 hours"]
@@ -207,7 +205,7 @@ test "with the opening rounds, Old Market gets its copy from Highgate" {
 
 test "in the list of copies, a branch's name stays on one line, however narrow the card" {
   set_time_limit(300s)
-  tab = paused_at_opening()
+  tab = card_of_hares(:paused)
   for pickup in [Branch.old_market, :wharf, :wharf] { request_at(tab, pickup) }
   play(tab, 1)
   expect tab.texts(css(".copies li"))[5] == "6 Pulled at The Wharf, for a reader at The Wharf"

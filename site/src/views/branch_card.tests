@@ -1,11 +1,13 @@
 import shading { vec2 }
-import test_tabs { BrowserTab, css, open_tab }
+import test_tabs { BrowserTab, css }
 import ../city/plan { circus }
-import ../helpers { brightness, color_on_map, open_town, skip_ahead, stroke }
+import ../helpers {
+  Screen, brightness, color_on_map, desktop, laptop, open_page, skip_ahead, stroke,
+}
 import ../town/opening
 
 test "a branch's card describes it, and follows a change of taste" with test_tabs {
-  tab = open_tab("/")
+  tab = open_page(desktop, :without_gpu)
   tab.press_in("The Wharf", "enter")
   town = opening.town()
   stock = town.library.collection.stock_at(:wharf).size
@@ -29,7 +31,7 @@ test "a branch's card describes it, and follows a change of taste" with test_tab
 
 test "tapping a garden picks out its branch, and tapping the river lets it go" with test_tabs {
   set_time_limit(300s)
-  tab = open_town()
+  tab = open_page(laptop, :playing)
   ring = circus(:larkfield).center + vec2(-90, 90)
   expect brightness(color_on_map(tab, ring)) < 350
 
@@ -45,8 +47,7 @@ test "tapping a garden picks out its branch, and tapping the river lets it go" w
 
 test "on a phone that's held sideways, a branch's name opens its card" with test_tabs {
   set_time_limit(300s)
-  tab = open_tab("/")
-  tab.resize(667, 320)
+  tab = open_page(Screen { width: 667, height: 320 }, :without_gpu)
   tab.press_in("Observatory", "enter")
   by_key = tab.texts(css(".inspector h2"))
   tab.press("escape")
@@ -64,9 +65,8 @@ fn tap_name(tab: BrowserTab, branch: Branch, share: F64) {
 
 test "every part of every name opens its branch's card, however small the map" with test_tabs {
   set_time_limit(300s)
-  tab = open_tab("/")
   width = each(390, 1000)
-  tab.resize(width, 760)
+  tab = open_page(Screen { width, height: 760 }, :without_gpu)
   for _ in 0..10 { tab.scroll_by(css("canvas"), 0.0, 200.0) }
 
   // On a phone, this moves the names clear of the notice that there is no GPU.

@@ -1,6 +1,6 @@
 // The choice on a branch's card of the subject to send away first.
-import test_tabs { BrowserTab, css, open_blank_tab, open_tab }
-import ../helpers { open_paused, open_town, play, skip_ahead }
+import test_tabs { BrowserTab, css }
+import ../helpers { desktop, laptop, open_page, phone, play, skip_ahead }
 import ../rules/catalog { Subject }
 import ../rules/network { Branch }
 
@@ -16,14 +16,14 @@ fn shown_at(tab: BrowserTab, branch: Branch) -> List<Text> {
 }
 
 test "the choice offers no subject, and then the subjects as the tools list them" {
-  tab = open_tab("/")
+  tab = open_page(desktop, :without_gpu)
   subjects = tab.texts(css(".choices button"))
   tab.press_in("Central", "enter")
   expect subjects.size == 8 and tab.texts(css(".first-to-go option")) == ["No subject"] + subjects
 }
 
 test "every branch starts with no subject, and keeps its own choice until that's changed" {
-  tab = open_tab("/")
+  tab = open_page(desktop, :without_gpu)
   for branch in Branch.all { expect shown_at(tab, branch) == ["No subject"] }
 
   tab.press_in("Central", "enter")
@@ -47,7 +47,7 @@ fn in_stock(tab: BrowserTab, subject: Subject) -> Int? {
 test "a choice that's made while the clock is paused counts for the van that leaves next" {
   set_time_limit(300s)
   stocks = ["", "poetry"].map(chosen => {
-    tab = open_paused()
+    tab = open_page(laptop, :paused)
     tab.click("Draw rounds")
     for stop in ["Central", "Observatory"] { tab.press_in(stop, "enter") }
     tab.click("Look")
@@ -64,7 +64,7 @@ test "a choice that's made while the clock is paused counts for the van that lea
 
 test "the choice is made with keys alone, which then neither pause the clock nor move the map" {
   set_time_limit(300s)
-  tab = open_tab("/")
+  tab = open_page(desktop, :without_gpu)
   tab.press_in("Central", "enter")
   name = tab.bounding_box("Highgate")
   for _ in 0..60 {
@@ -80,10 +80,7 @@ test "the choice is made with keys alone, which then neither pause the clock nor
 
 test "on a phone, the choice is in sight as the card opens, and a finger reaches it" {
   set_time_limit(300s)
-  tab = open_blank_tab()
-  tab.add_touch_screen()
-  tab.resize(390, 760)
-  tab.visit("/")
+  tab = open_page(phone, :without_gpu)
   tab.press_in("Central", "enter")
   (card, field) = (tab.bounding_box(css(".inspector")), tab.bounding_box(choice))
   expect card.y < field.y and field.y + field.height < card.y + card.height
@@ -97,7 +94,7 @@ test "on a phone, the choice is in sight as the card opens, and a finger reaches
 
 test "a list that's open keeps its place while the town runs" {
   set_time_limit(300s)
-  tab = open_town()
+  tab = open_page(laptop, :playing)
   tab.press_in("Central", "enter")
   before = tab.texts(css(".summary"))
   tab.click(choice)

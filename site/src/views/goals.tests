@@ -1,24 +1,19 @@
 import random
-import test_tabs { BrowserTab, css, open_blank_tab, open_tab, role, wait }
+import test_tabs { BrowserTab, css, role }
 import ../helpers {
-  Hand, middle_of_name, open_paused, open_phone, open_town, play, skip_ahead, supply_from_central,
-  tap_map,
+  Hand, Screen, desktop, laptop, middle_of_name, open_page, phone, play, skip_ahead,
+  supply_from_central, tap_map,
 }
 import ../rules/catalog { Subject, subject_of, title_of }
 import ../town/opening
 
 with test_tabs
 
-fn open_card(branch: Branch) -> BrowserTab {
-  tab = open_tab("/")
-  tab.press_in(branch.label, "enter")
-  tab
-}
-
 fn line_for(tab: BrowserTab, subject: Subject) -> Text { tab.texts(css(".progress"))[Int(subject)] }
 
 test "a branch's card counts the different titles of each subject in its stock" {
-  tab = open_card(:central)
+  tab = open_page(desktop, :without_gpu)
+  tab.press_in("Central", "enter")
   titles = Set.of(opening.town().library.collection.stock_at(:central).map(title_of))
   expect line_for(tab, :history) == "History: 36 titles"
   expect tab.texts(css(".progress")) == Subject.all.map(subject => {
@@ -35,7 +30,8 @@ fn enter(tab: BrowserTab, subject: Subject, entry: Str) {
 fn refusals(tab: BrowserTab) -> List<Text> { tab.texts(role(:status)).filter(text => text != "") }
 
 test "a goal from 0 to 54 is taken, and any other entry leaves the old one and says why" {
-  tab = open_card(:central)
+  tab = open_page(desktop, :without_gpu)
+  tab.press_in("Central", "enter")
   expect tab.value("History goal") == "0"
   enter(tab, :history, "45")
   expect line_for(tab, :history) == "History: 36 of 45 titles" and refusals(tab) == []
@@ -54,7 +50,8 @@ test "a goal from 0 to 54 is taken, and any other entry leaves the old one and s
 }
 
 test "goals that add up to more than a branch's room are refused, on that branch's card alone" {
-  tab = open_card(:highgate)
+  tab = open_page(desktop, :without_gpu)
+  tab.press_in("Highgate", "enter")
   for subject in Subject.all[..5] { enter(tab, subject, "54") }
   expect refusals(tab) == []
   enter(tab, :science, "11")
@@ -74,7 +71,8 @@ test "goals that add up to more than a branch's room are refused, on that branch
 
 test "goals can be set with keys alone, which then neither pick up tools nor move the map" {
   set_time_limit(300s)
-  tab = open_card(:central)
+  tab = open_page(desktop, :without_gpu)
+  tab.press_in("Central", "enter")
   name = tab.bounding_box("Highgate")
   for _ in 0..60 {
     if not tab.is_focused("Romance goal") { tab.press("tab") }
@@ -88,10 +86,7 @@ test "goals can be set with keys alone, which then neither pick up tools nor mov
 
 test "on a phone, a goal is set by touch, and a refusal is in sight" {
   set_time_limit(300s)
-  tab = open_blank_tab()
-  tab.add_touch_screen()
-  tab.resize(390, 760)
-  tab.visit("/")
+  tab = open_page(phone, :without_gpu)
   tab.press_in("Central", "enter")
 
   // What's typed after a tap replaces the 0, wherever in the field the finger landed.
@@ -119,7 +114,7 @@ test "on a phone, a goal is set by touch, and a refusal is in sight" {
 
 test "a goal that's half typed is left alone while the town runs" {
   set_time_limit(300s)
-  tab = open_town()
+  tab = open_page(laptop, :playing)
   tab.press_in("Central", "enter")
   before = tab.texts(css(".progress"))
   tab.type("History goal", "4")
@@ -134,7 +129,7 @@ test "a tick after a goal is set, the card counts the transfers that are on the 
     (54, "Poetry: 25 of 54 titles, 14 on the way"),
     (30, "Poetry: 25 of 30 titles, 5 on the way"),
   )
-  tab = open_paused()
+  tab = open_page(laptop, :paused)
   supply_from_central(tab, :observatory, :poetry, goal)
   play(tab, 1)
   expect line_for(tab, :poetry) == words
@@ -160,7 +155,8 @@ fn press(tab: BrowserTab, hand: Hand, target: Str) {
 test "a press that ends a refused entry leaves the card open, and the next works as usual" {
   set_time_limit(300s)
   target = each("Close", "Draw rounds", "Observatory")
-  tab = open_card(:central)
+  tab = open_page(desktop, :without_gpu)
+  tab.press_in("Central", "enter")
   tab.type("History goal", "60")
   press(tab, :mouse, target)
   expect heading(tab) == ["Central"] and tab.value("History goal") == "0"
@@ -171,7 +167,8 @@ test "a press that ends a refused entry leaves the card open, and the next works
 }
 
 test "Close takes a good entry at once, and Escape drops any" {
-  tab = open_card(:central)
+  tab = open_page(desktop, :without_gpu)
+  tab.press_in("Central", "enter")
   tab.type("History goal", "45")
   tab.click("Close")
   expect heading(tab) == []
@@ -215,7 +212,7 @@ test "no press hides a refusal, and no other press is lost" {
   )
 
   var rng = random.new(width)
-  tab = open_phone(width, 640)
+  tab = open_page(Screen { width, height: 640, has_touch: true }, :paused)
   start_over(tab)
   for subject in Subject.all[1..6] { enter(tab, subject, "54") }
   for target in targets.split(',') {
@@ -254,7 +251,7 @@ test "no press hides a refusal, and no other press is lost" {
 
 test "a drag that ends a refused entry still moves the map, and the next press works" {
   set_time_limit(300s)
-  tab = open_phone()
+  tab = open_page(phone, :paused)
   tab.press_in("Central", "enter")
   tab.type("History goal", "60")
   before = tab.bounding_box("Central").x

@@ -1,17 +1,10 @@
 // The map for somebody who has no mouse. None of this needs a GPU.
 import shading { vec2 }
-import test_tabs { BrowserTab, css, open_tab }
-import ../helpers { stroke }
+import test_tabs { BrowserTab, css }
+import ../helpers { laptop, open_page, stroke }
 import ../rules/network { Branch }
 
 with test_tabs
-
-// The map is at half scale, and (900, 570) is in the middle of the window.
-fn open_window() -> BrowserTab {
-  tab = open_tab("/")
-  tab.resize(840, 598)
-  tab
-}
 
 fn tab_to_map(tab: BrowserTab) {
   for _ in 0..60 {
@@ -24,7 +17,7 @@ fn tab_to_map(tab: BrowserTab) {
 
 test "after a control has been used, the keys can still move the map, and request a book on it" {
   set_time_limit(300s)
-  tab = open_window()
+  tab = open_page(laptop, :without_gpu)
   tab.press_in("Pause", "enter")
   tab_to_map(tab)
   before = tab.bounding_box("Central").x
@@ -64,8 +57,9 @@ test "with any tool, Enter on the map does what a tap in the middle of the windo
     ("Paint tastes", "left left left left shift+up", vec2(228, 562), Branch.wharf),
   )
 
-  (typed, tapped, untouched) = (open_window(), open_window(), open_window())
-  for tab in [typed, tapped, untouched] { tab.click(tool) }
+  tabs = List.filled_by(3, _ => open_page(laptop, :without_gpu))
+  (typed, tapped, untouched) = (tabs[0], tabs[1], tabs[2])
+  for tab in tabs { tab.click(tool) }
 
   tab_to_map(typed)
   for key in keys.split(' ') { typed.press(key) }

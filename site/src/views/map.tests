@@ -1,11 +1,11 @@
 import test_tabs { css }
-import ../helpers { brightness, in_window, middle_of_name, open_town, skip_ahead }
+import ../helpers { brightness, in_window, laptop, middle_of_name, open_page, skip_ahead }
 
 with test_tabs
 
 test "each name is under its fan, and both move when the map is dragged" {
   set_time_limit(300s)
-  tab = open_town()
+  tab = open_page(laptop, :playing)
   for branch in Branch.all {
     ((x, y), (lantern_x, lantern_y)) =
       (middle_of_name(tab, branch.label), in_window(circus(branch).center))
@@ -24,8 +24,7 @@ test "each name is under its fan, and both move when the map is dragged" {
 
 test "zooming in spreads the map out, and Show all brings it back" {
   set_time_limit(300s)
-  tab = test_tabs.open_tab("/")
-  tab.resize(840, 598)
+  tab = open_page(laptop, :without_gpu)
   tab.click("Zoom in")
   expect (middle_of_name(tab, "Central").0 - 595.0).abs() < 1.0
   tab.click("Show all")
@@ -34,8 +33,7 @@ test "zooming in spreads the map out, and Show all brings it back" {
 
 test "the city can't be pushed out of the window" {
   set_time_limit(300s)
-  tab = test_tabs.open_tab("/")
-  tab.resize(840, 598)
+  tab = open_page(laptop, :without_gpu)
   for _ in 0..30 { tab.press("right") }
   expect 250.0 < middle_of_name(tab, "Larkfield").0 < 420.0
 }

@@ -1,11 +1,11 @@
-import test_tabs { css, open_tab }
-import ../helpers { open_town, skip_ahead }
+import test_tabs { css }
+import ../helpers { desktop, laptop, open_page, skip_ahead }
 import ../town/opening
 
 with test_tabs
 
 test "the masthead accounts for every book" {
-  tab = open_tab("/")
+  tab = open_page(desktop, :without_gpu)
   tally = census.of_town(opening.town())
   counts = [tally.on_shelves, tally.on_carts, tally.on_vans, tally.with_readers]
   expect counts.sum() == 2592
@@ -18,7 +18,7 @@ test "the masthead accounts for every book" {
 
 test "the town can be paused and hurried, and outlasts its GPU" {
   set_time_limit(300s)
-  tab = open_town()
+  tab = open_page(laptop, :playing)
   expect tab.is_visible("Day 4")
 
   tab.click("Sixteen times as fast")

@@ -2,7 +2,7 @@
 import random { Rng }
 import test_tabs { BrowserTab, css, wait }
 import ../city/plan { circus }
-import ../helpers { in_window, open_phone }
+import ../helpers { in_window, open_page, phone, tablet }
 import ../rules/network { Branch }
 
 with test_tabs
@@ -10,7 +10,7 @@ with test_tabs
 const map = css("canvas")
 
 fn start_stroke(tool: Str) -> BrowserTab {
-  tab = open_phone()
+  tab = open_page(phone, :paused)
   tab.click(tool)
   tab.finger_down(map, 120.0, 400.0)
   tab.finger_move(map, 108.0, 400.0)
@@ -69,7 +69,7 @@ test "a quick stroke counts as soon as its finger lifts" {
 
 test "a stroke shows while its finger is still down, once it's too late for a pinch" {
   set_time_limit(300s)
-  tab = open_phone(840, 598)
+  tab = open_page(tablet, :paused)
   tab.click("Draw rounds")
   (from, to) = (in_window(circus(:foundry).center), in_window(circus(:old_market).center))
   tab.finger_down(map, from.0, from.1)
@@ -152,8 +152,7 @@ fn Gesture.make(self, tab: BrowserTab, is_plain: Bool) {
 
 // The rounds after each gesture, and every card at the end. The clock runs all the while.
 fn outcome(tool: Str, gestures: [Gesture], is_plain: Bool) -> List<Text> {
-  tab = open_phone(840, 598)
-  wait(30ms)
+  tab = open_page(tablet, :paused)
   tab.click(tool)
   tab.click("Four times as fast")
   rounds = gestures.flat_map(gesture => {

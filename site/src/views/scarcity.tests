@@ -1,8 +1,8 @@
 // The page says when too many households share a subject's books.
 import random
-import test_tabs { BrowserTab, css, open_tab }
+import test_tabs { BrowserTab, css }
 import ../city/plan { circus }
-import ../helpers { open_phone }
+import ../helpers { desktop, open_page, phone }
 import ../rules/catalog { Subject }
 import ../rules/network { Branch }
 import ../town/opening
@@ -37,7 +37,7 @@ fn on_card(tab: BrowserTab, branch: Branch) -> Text {
 
 test "the hint and the cards say when a painted subject is scarce, and stop when it no longer is" {
   set_time_limit(300s)
-  tab = open_tab("/")
+  tab = open_page(desktop, :without_gpu)
   tab.click("Pause")
   paint(tab, :poetry, [:central, :old_market])
   expect tab.texts(css(".hint")) == [usual_hint]
@@ -76,7 +76,7 @@ fn is_wholly_inside(tab: BrowserTab, part: Str, panel: Str) -> Bool {
 
 test "on a phone, the whole sentence can be read in the hint, and under Its streets" {
   set_time_limit(300s)
-  tab = open_phone()
+  tab = open_page(phone, :paused)
   paint(tab, :poetry, [:central, :old_market, :observatory, :foundry])
   expect is_wholly_inside(tab, css(".hint", text: warning(:poetry, "911")), css(".toolbox"))
 
@@ -96,7 +96,7 @@ fn warning_in(town: Town, subject: Subject) -> Text? {
 test "however the town is painted, every hint and card speaks of just the subjects that are scarce" {
   set_time_limit(300s)
   var rng = random.new(each(1, 2)), town = opening.town(), warnings = 0
-  tab = open_tab("/")
+  tab = open_page(desktop, :without_gpu)
   for _ in 0..6 {
     taste = Subject.all[rng.below(Subject.all.size)]
     branches = Branch.all.filter(_ => rng.chance(0.6))

@@ -1,7 +1,7 @@
 // A tap on the map acts once, on what was seen there.
 import random
 import test_tabs { BrowserTab, css }
-import ../helpers { Hand, middle_of_name, open_phone, tap_map }
+import ../helpers { Hand, Screen, middle_of_name, open_page, phone, tap_map }
 
 with test_tabs
 
@@ -17,7 +17,7 @@ fn followed(tab: BrowserTab) -> List<Text> { tab.texts(css(".copies [aria-presse
 
 test "a finger's tap follows its own copy, and the next tap presses the row that opened under it" {
   set_time_limit(300s)
-  tab = open_phone()
+  tab = open_page(phone, :paused)
   drag_map(tab, 0.0, 152.0)
   tap_map(tab, :finger, (210.0, 560.0))
   expect heading(tab) == ["Walking to Zanzibar"]
@@ -32,7 +32,7 @@ test "a finger's tap follows its own copy, and the next tap presses the row that
 
 test "a card stays open though its Close comes under the finger that opened it" {
   set_time_limit(300s)
-  tab = open_phone()
+  tab = open_page(phone, :paused)
   drag_map(tab, 70.0, 170.0)
   tap_map(tab, :finger, (354.0, 413.0))
   expect heading(tab) == ["Central"]
@@ -40,7 +40,7 @@ test "a card stays open though its Close comes under the finger that opened it" 
 
 test "Send away first isn't pressed by the finger that opened its card" {
   set_time_limit(300s)
-  tab = open_phone(height: 844)
+  tab = open_page(Screen { ..phone, height: 844 }, :paused)
   drag_map(tab, 90.0, 120.0)
   tap_map(tab, :finger, (287.0, 665.0))
   expect heading(tab) == ["Old Market"]
@@ -60,7 +60,7 @@ fn bring_name(tab: BrowserTab, to: (F64, F64)) {
 // What the page shows after each of some taps on a name or a fan, where a card or the tools may
 // then open, whether the map has the keys, and whether its cross shows.
 fn outcomes(hand: Hand, tool: Str, width: Int, height: Int) -> List<(Text, Bool, Bool)> {
-  tab = open_phone(width, height)
+  tab = open_page(Screen { width, height, has_touch: true }, :paused)
   var rng = random.new(width + height), seen = List<(Text, Bool, Bool)>()
   for _ in 0..if tool == "Look" { 16 } else { 4 } {
     (x, y) = (F64(rng.between(30, width - 30)), F64(rng.between(height / 2, height - 200)))

@@ -1,8 +1,8 @@
 import shading { Vec2, vec2 }
-import test_tabs { BrowserTab, css, open_tab, wait }
+import test_tabs { BrowserTab, css, wait }
 import ../city/plan { circus }
 import ../helpers {
-  brightness, color_on_map, is_blue, is_green, is_red, open_town, skip_ahead, stroke,
+  brightness, color_on_map, is_blue, is_green, is_red, laptop, open_page, skip_ahead, stroke,
 }
 import ../city/streets { gate_of }
 import ../layout/layout { Layout }
@@ -18,7 +18,7 @@ fn house_near(town: Town, at: Vec2) -> Vec2 {
 
 test "a stroke paints the roofs along it, and the rim of their branch" {
   set_time_limit(300s)
-  (tab, town) = (open_town(), opening.town())
+  (tab, town) = (open_page(laptop, :playing), opening.town())
   (painted, spared) = (house_near(town, vec2(250, 120)), house_near(town, vec2(330, 490)))
   top_of_rim = circus(:highgate).center + shading.direction(-2.0) * 121
   expect is_red(color_on_map(tab, painted)) and is_red(color_on_map(tab, top_of_rim))
@@ -34,7 +34,7 @@ test "a stroke paints the roofs along it, and the rim of their branch" {
 
 test "a quick stroke paints a roof that it crosses, even with the finest brush" {
   set_time_limit(300s)
-  (tab, house) = (open_town(), house_near(opening.town(), vec2(1068, 570)))
+  (tab, house) = (open_page(laptop, :playing), house_near(opening.town(), vec2(1068, 570)))
   tab.set_gpu_drawing(false)
   tab.press("right")
   for _ in 0..4 { tab.click("Zoom in") }
@@ -58,7 +58,7 @@ test "a quick stroke paints a roof that it crosses, even with the finest brush" 
 
 test "painted commutes light up, and fill their branch until it overflows" {
   set_time_limit(300s)
-  (tab, town) = (open_town(), opening.town())
+  (tab, town) = (open_page(laptop, :playing), opening.town())
   home = house_near(town, vec2(1200, 700))
   tab.click("Paint commutes")
   tab.click("To Larkfield")
@@ -81,7 +81,7 @@ test "painted commutes light up, and fill their branch until it overflows" {
 
 test "watching a subject dims the books of the others" {
   set_time_limit(300s)
-  tab = open_town()
+  tab = open_page(laptop, :playing)
   (red, blue) = (circus(:central).center + vec2(-120, 10), circus(:central).center + vec2(80, -90))
   tab.click("Pause")
   (red_before, blue_before) = (color_on_map(tab, red), color_on_map(tab, blue))
@@ -95,8 +95,7 @@ test "watching a subject dims the books of the others" {
 
 test "a drag draws a van's round, and taps and the eraser change it" {
   set_time_limit(300s)
-  tab = open_tab("/")
-  tab.resize(840, 598)
+  tab = open_page(laptop, :without_gpu)
   tab.click("Draw rounds")
   expect tab.texts(css(".choice small")) == ["4 stops", "3 stops", "4 stops", "parked"]
 
@@ -121,7 +120,7 @@ fn stops(tab: BrowserTab) -> List<Text> { tab.texts(css(".nameplate", showing: "
 
 test "a new round is drawn on the streets, and its van sets off" {
   set_time_limit(300s)
-  (tab, town) = (open_town(), opening.town())
+  (tab, town) = (open_page(laptop, :playing), opening.town())
   route = town.map.route(gate_of(:observatory), :wharf)
   on_round = route.stance(route.length * 0.3, lane_of(:dumas)).at
   parked = Layout(town, 1).convoys[Int(Van.dumas)].cab.at - vec2(3, 0)

@@ -1,19 +1,11 @@
 // The map under fingers. The nameplates show where it is, so none of this needs a GPU.
 import shading { Vec2, vec2 }
-import test_tabs { BrowserTab, css, open_blank_tab }
+import test_tabs { BrowserTab, css }
 import ../city/plan { circus }
-import ../helpers { in_window }
+import ../helpers { Screen, in_window, open_page, tablet }
 import ../rules/network { Branch }
 
 with test_tabs
-
-fn open_tablet() -> BrowserTab {
-  tab = open_blank_tab()
-  tab.add_touch_screen()
-  tab.resize(840, 598)
-  tab.visit("/")
-  tab
-}
 
 fn put_down(tab: BrowserTab, at: Vec2, finger: Int = 1) {
   (x, y) = in_window(at)
@@ -57,7 +49,7 @@ const pivot = vec2(800, 250)
 
 test "a finger drags the map, and a tap opens a card" {
   set_time_limit(300s)
-  tab = open_tablet()
+  tab = open_page(tablet, :without_gpu)
   expect is_unmoved(tab)
 
   // This ends on the branch that it began on, and still isn't a tap.
@@ -73,7 +65,7 @@ test "a finger drags the map, and a tap opens a card" {
 
 test "a pinch zooms in and out, and keeps what's under each finger there" {
   set_time_limit(300s)
-  tab = open_tablet()
+  tab = open_page(tablet, :without_gpu)
   put_down(tab, pivot)
   put_down(tab, pivot + vec2(200, 0), finger: 2)
   slide(tab, pivot + vec2(400, 0), finger: 2)
@@ -91,7 +83,7 @@ test "a pinch zooms in and out, and keeps what's under each finger there" {
 
 test "a pinch can't shrink the city to a speck" {
   set_time_limit(300s)
-  tab = open_tablet()
+  tab = open_page(tablet, :without_gpu)
   put_down(tab, pivot)
   put_down(tab, pivot + vec2(600, 0), finger: 2)
   slide(tab, pivot + vec2(60, 0), finger: 2)
@@ -100,7 +92,7 @@ test "a pinch can't shrink the city to a speck" {
 
 test "one finger draws a round and leaves the map still, and a tap adds a stop" {
   set_time_limit(300s)
-  tab = open_tablet()
+  tab = open_page(tablet, :without_gpu)
   tab.tap("Draw rounds")
   put_down(tab, circus(:foundry).center)
   slide(tab, circus(:old_market).center)
@@ -112,7 +104,7 @@ test "one finger draws a round and leaves the map still, and a tap adds a stop" 
 
 test "with a tool in hand, two fingers move the map, and so does the one that's left" {
   set_time_limit(300s)
-  tab = open_tablet()
+  tab = open_page(tablet, :without_gpu)
   tab.tap("Draw rounds")
   (start, step) = (circus(:old_market).center, vec2(-160, 0))
   put_down(tab, start)
@@ -133,7 +125,7 @@ test "with a tool in hand, two fingers move the map, and so does the one that's 
 
 test "a touch that's interrupted is over, and the next stroke starts a new round" {
   set_time_limit(300s)
-  tab = open_tablet()
+  tab = open_page(tablet, :without_gpu)
   tab.tap("Draw rounds")
   put_down(tab, circus(:foundry).center)
   slide(tab, circus(:old_market).center)
@@ -147,7 +139,7 @@ test "a touch that's interrupted is over, and the next stroke starts a new round
 
 test "the wheel zooms about the pointer" {
   set_time_limit(300s)
-  tab = open_tablet()
+  tab = open_page(tablet, :without_gpu)
   tab.scroll_by(css("canvas"), 0.0, -100.0)
   scale = scale_of(tab)
   expect scale > 1.05 and has_moved(tab, vec2(0, 0), scale: scale, about: vec2(900, 570))
@@ -164,10 +156,7 @@ fn in_sight(tab: BrowserTab, width: Int) -> List<Branch> {
 test "a phone opens on three branches, and Show all brings in all seven" {
   set_time_limit(300s)
   (width, height) = each((390, 760), (320, 568), (768, 1024))
-  tab = open_blank_tab()
-  tab.add_touch_screen()
-  tab.resize(width, height)
-  tab.visit("/")
+  tab = open_page(Screen { width, height, has_touch: true }, :without_gpu)
   expect in_sight(tab, width) == [:observatory, :central, :old_market]
 
   // The button stays clear of everything else, with a card on either side.
