@@ -4,6 +4,10 @@ import test_tabs { BrowserTab, TestColor, css, open_blank_tab, wait }
 import ./rules/catalog { Subject }
 import ./rules/network { Branch }
 
+pub const map = css("canvas")
+
+// ## Opening the page, and its clock
+
 pub data Screen { width: Int, height: Int, has_touch: Bool = false }
 
 // On these two, the map is drawn at half scale, with (900, 570) in the middle of the window.
@@ -48,22 +52,6 @@ pub fn play(tab: BrowserTab, ticks: Int) {
   tab.click("Pause")
 }
 
-pub fn in_window(at: Vec2) -> (F64, F64) { (F64(at.x) / 2.0 - 30.0, F64(at.y) / 2.0 + 14.0) }
-
-pub fn color_on_map(tab: BrowserTab, at: Vec2) -> TestColor {
-  (x, y) = in_window(at)
-  tab.color_at(css("canvas"), x, y)
-}
-
-pub fn brightness(color: TestColor) -> Int { Int(color.r) + color.g + color.b }
-
-pub fn is_red(color: TestColor) -> Bool { color.r > Int(color.g) + 15 and color.r > Int(color.b) }
-pub fn is_green(color: TestColor) -> Bool { color.g > Int(color.r) + 8 and color.g > Int(color.b) }
-
-pub fn is_blue(color: TestColor) -> Bool {
-  color.b > Int(color.g) + 15 and color.g > Int(color.r) + 15
-}
-
 // Lets time pass without drawing, which is slow on a GPU that's made of software.
 pub fn skip_ahead(tab: BrowserTab, time: Duration) {
   tab.set_gpu_drawing(false)
@@ -72,38 +60,71 @@ pub fn skip_ahead(tab: BrowserTab, time: Duration) {
   wait(50ms)
 }
 
-// Drags the pointer through these places on the map, or taps if there's just one.
+// ## Pressing
+
+// `Int(hand)` is the number that the browser knows a finger by.
+pub type Hand = mouse | finger | second_finger
+
+// A point of the window, in pixels from its top left.
+pub type Point = (F64, F64)
+
+// Where a place on the map is on a `laptop` or a `tablet`, before the map has been moved.
+pub fn in_window(at: Vec2) -> Point { (F64(at.x) / 2.0 - 30.0, F64(at.y) / 2.0 + 14.0) }
+
+// The point that's this share of the way along a branch's name.
+pub fn on_name(tab: BrowserTab, name: Str, share: F64 = 0.5) -> Point {
+  box = tab.bounding_box(css(".nameplate b", text: name))
+  (box.x + box.width * share, box.y + box.height / 2.0)
+}
+
+pub fn put_down(tab: BrowserTab, hand: Hand, point: Point) {
+  if hand == :mouse {
+    tab.point_at(map, point.0, point.1)
+    tab.pointer_down()
+  } else {
+    tab.finger_down(map, point.0, point.1, finger: Int(hand))
+  }
+}
+
+pub fn slide(tab: BrowserTab, hand: Hand, to: Point) {
+  if hand == :mouse {
+    tab.point_at(map, to.0, to.1)
+  } else {
+    tab.finger_move(map, to.0, to.1, finger: Int(hand))
+  }
+}
+
+pub fn lift(tab: BrowserTab, hand: Hand) {
+  if hand == :mouse { tab.pointer_up() } else { tab.finger_up(finger: Int(hand)) }
+}
+
+pub fn drag(tab: BrowserTab, hand: Hand, points: [Point]) {
+  put_down(tab, hand, points[0])
+  for point in points[1..] { slide(tab, hand, point) }
+  lift(tab, hand)
+}
+
+pub fn tap_map(tab: BrowserTab, hand: Hand, point: Point) { drag(tab, hand, [point]) }
+
+// This starts with a jog, so that a short drag isn't taken for a tap.
+pub fn move_map(tab: BrowserTab, hand: Hand, from: Point, to: Point) {
+  drag(tab, hand, [from, (from.0 + 15.0, from.1), to])
+}
+
+// Drags the mouse through these places on the map, or clicks if there's just one. The page draws
+// nothing until it's next asked to.
 pub fn stroke(tab: BrowserTab, places: [Vec2]) {
   tab.set_gpu_drawing(false)
-  for k, at in places {
-    (x, y) = in_window(at)
-    tab.point_at(css("canvas"), x, y)
-    if k == 0 { tab.pointer_down() }
-  }
-
-  tab.pointer_up()
+  drag(tab, :mouse, places.map(in_window))
 }
 
-pub type Hand = mouse | finger
-
-// Taps or clicks the map at a point of the window.
-pub fn tap_map(tab: BrowserTab, hand: Hand, point: (F64, F64)) {
-  match hand {
-    :mouse => {
-      tab.point_at(css("canvas"), point.0, point.1)
-      tab.pointer_down()
-      tab.pointer_up()
-    }
-    :finger => {
-      tab.finger_down(css("canvas"), point.0, point.1)
-      tab.finger_up()
-    }
+pub fn tab_to(tab: BrowserTab, target: Str) {
+  for _ in 0..60 {
+    tab.press("tab")
+    if tab.is_focused(target) { return }
   }
-}
 
-pub fn middle_of_name(tab: BrowserTab, name: Str) -> (F64, F64) {
-  box = tab.bounding_box(css(".nameplate b", text: name))
-  (box.x + box.width / 2.0, box.y + box.height / 2.0)
+  panic("Tab never reaches it")
 }
 
 // Gives Dumas a round from Central to this branch, and the branch a goal. Its card is left open.
@@ -114,4 +135,38 @@ pub fn supply_from_central(tab: BrowserTab, branch: Branch, subject: Subject, go
   tab.press_in(branch.label, "enter")
   tab.type("{subject.label} goal", "{goal}")
   tab.press("enter")
+}
+
+// ## Reading the page
+
+// The title of the card that's open, if one is.
+pub fn heading(tab: BrowserTab) -> List<Text> { tab.texts(css(".inspector h2")) }
+
+// The row of the copy that a book's card follows.
+pub fn followed(tab: BrowserTab) -> List<Text> { tab.texts(css(".copies [aria-pressed=true]")) }
+
+// The names on the map that are on the chosen van's round, each with its number.
+pub fn stops(tab: BrowserTab) -> List<Text> { tab.texts(css(".nameplate", showing: "stop")) }
+
+// Whether the whole of something in a panel can be seen without scrolling.
+pub fn is_in_sight(tab: BrowserTab, part: Str, panel: Str = css(".inspector")) -> Bool {
+  (inner, outer) = (tab.bounding_box(part), tab.bounding_box(panel))
+  0.0 <= outer.y < inner.y < inner.y + inner.height < outer.y + outer.height
+    and outer.y + outer.height <= tab.bounding_box(map).height
+    and not tab.overflows_horizontally(part)
+    and not tab.overflows_horizontally(panel)
+}
+
+pub fn color_on_map(tab: BrowserTab, at: Vec2) -> TestColor {
+  (x, y) = in_window(at)
+  tab.color_at(map, x, y)
+}
+
+pub fn brightness(color: TestColor) -> Int { Int(color.r) + color.g + color.b }
+
+pub fn is_red(color: TestColor) -> Bool { color.r > Int(color.g) + 15 and color.r > Int(color.b) }
+pub fn is_green(color: TestColor) -> Bool { color.g > Int(color.r) + 8 and color.g > Int(color.b) }
+
+pub fn is_blue(color: TestColor) -> Bool {
+  color.b > Int(color.g) + 15 and color.g > Int(color.r) + 15
 }

@@ -1,7 +1,9 @@
 // A tap picks the book that's drawn there, even while it's gliding to where it belongs.
 import random { Rng }
 import test_tabs { BoundingBox, BrowserTab, css, wait }
-import ../helpers { in_window, laptop, open_page, tap_map }
+import ../helpers {
+  Hand, Point, in_window, is_in_sight, laptop, lift, move_map, open_page, put_down, tap_map,
+}
 import ../layout/layout { Layout }
 import ../rules/catalog
 import ../state/world { Pace }
@@ -85,37 +87,23 @@ test "at any pace, a tap on the middle of a shelved spine opens that very copy" 
   }
 }
 
-// This starts with a jog, so that a short drag isn't taken for a click.
-fn drag_map(tab: BrowserTab, from: (F64, F64), to: (F64, F64)) {
-  tab.point_at(css("canvas"), from.0, from.1)
-  tab.pointer_down()
-  tab.point_at(css("canvas"), from.0 + 15.0, from.1)
-  tab.point_at(css("canvas"), to.0, to.1)
-  tab.pointer_up()
-}
-
 type Press = click | slow_click | slow_tap | enter
 
 // A real press takes about a tenth of a second, and the books don't wait for it.
-fn Mirror.press(edit self, tab: BrowserTab, how: Press, point: (F64, F64), pace: Pace) {
+fn Mirror.press(edit self, tab: BrowserTab, how: Press, point: Point, pace: Pace) {
   match how {
     :click => tap_map(tab, :mouse, point)
-    :slow_click => {
-      tab.point_at(css("canvas"), point.0, point.1)
-      tab.pointer_down()
+    :slow_click | :slow_tap => {
+      hand = if how == :slow_click { Hand.mouse } else { :finger }
+      put_down(tab, hand, point)
       @wait_frames(2, pace)
-      tab.pointer_up()
-    }
-    :slow_tap => {
-      tab.finger_down(css("canvas"), point.0, point.1)
-      @wait_frames(2, pace)
-      tab.finger_up()
+      lift(tab, hand)
     }
     :enter => {
       cross = (420.0, 299.0)
-      drag_map(tab, point, cross)
+      move_map(tab, :mouse, point, cross)
       tab.press("enter")
-      drag_map(tab, cross, point)
+      move_map(tab, :mouse, cross, point)
     }
   }
 }

@@ -1,7 +1,8 @@
 import test_tabs
 import ../city/plan
 import ../helpers {
-  brightness, color_on_map, laptop, open_page, play, skip_ahead, stroke, supply_from_central,
+  brightness, color_on_map, followed, laptop, open_page, play, skip_ahead, stroke,
+  supply_from_central,
 }
 import ../layout/layout { Layout }
 import ../town/opening
@@ -106,6 +107,6 @@ test "a transfer's dashes are drawn across the river, and its card says where it
   expect reds.any(red => red > 110) and reds.any(red => red < 50)
 
   stroke(tab, [thread.from])
-  expect tab.texts(test_tabs.css(".copies [aria-pressed=true]")) is [line]
+  expect followed(tab) is [line]
     and line.ends_with("On the van Dumas, bound for Old Market's shelves")
 }

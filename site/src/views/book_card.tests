@@ -1,6 +1,9 @@
 import random
 import test_tabs { BrowserTab, css, role, wait }
-import ../helpers { Start, brightness, color_on_map, laptop, open_page, play, skip_ahead, stroke }
+import ../helpers {
+  Start, brightness, color_on_map, followed, heading, is_in_sight, laptop, open_page, play,
+  skip_ahead, stroke,
+}
 import ../layout/layout { Layout }
 import ../town/opening
 import ../town/town { Town }
@@ -29,12 +32,12 @@ test "tapping a spine tells its story, and lists every copy of its title" {
   tab = open_page(laptop, :without_gpu)
   tap_book(tab, town, book)
   home = town.homes[book].label
-  expect tab.texts(css(".inspector h2")) == [titles.name_of(book / 6)]
+  expect heading(tab) == [titles.name_of(book / 6)]
   expect tab.has_text(css(".summary"), "bought for {home}.")
   stamps = tab.texts(css(".stamps li")).map(stamp => stamp.lower_ascii())
   expect stamps.first() == home.lower_ascii() and stamps.last() == "larkfield"
   expect tab.count(css(".copies li")) == 6
-  expect tab.texts(css(".copies [aria-pressed=true]")) == ["4 On the shelf at Larkfield"]
+  expect followed(tab) == ["4 On the shelf at Larkfield"]
 
   tab.click(css(".copies li:first-child button"))
   expect tab.has_text(css(".summary"), "bought for {town.homes[book - 3].label}.")
@@ -111,8 +114,7 @@ test "the 370th request at the Wharf is refused in words, which go when the Foun
   for _ in 0..370 { tab.click("Request it at") }
   expect tab.count(css(".line li")) == 369
   expect tab.texts(role(:status)) == ["Every household near The Wharf already has a request."]
-  (words, card) = (tab.bounding_box(role(:status)), tab.bounding_box(css(".inspector")))
-  expect card.y <= words.y and words.y + words.height <= card.y + card.height
+  expect is_in_sight(tab, role(:status))
 
   tab.type("Pickup branch", "foundry")
   expect not tab.has_text(css(".inspector"), "Every household")

@@ -1,8 +1,9 @@
 import shading { vec2 }
-import test_tabs { BrowserTab, css }
+import test_tabs { css }
 import ../city/plan { circus }
 import ../helpers {
-  Screen, brightness, color_on_map, desktop, laptop, open_page, skip_ahead, stroke,
+  Screen, brightness, color_on_map, desktop, heading, laptop, map, on_name, open_page, skip_ahead,
+  stroke, tap_map,
 }
 import ../town/opening
 
@@ -13,7 +14,7 @@ test "a branch's card describes it, and follows a change of taste" with test_tab
   stock = town.library.collection.stock_at(:wharf).size
   waiting =
     town.library.collection.lines.flat_map(line => line).count(request => request.pickup == :wharf)
-  expect tab.texts(css(".inspector h2")) == ["The Wharf"]
+  expect heading(tab) == ["The Wharf"]
   expect tab.texts(css(".summary"))
     == ["{stock} books in stock, room for 280, and {waiting} requests to fill."]
   expect tab.texts(css(".likeness")) == ["{census.of_branch(town, :wharf).likeness()}% alike"]
@@ -37,7 +38,7 @@ test "tapping a garden picks out its branch, and tapping the river lets it go" w
 
   stroke(tab, [circus(:larkfield).center])
   skip_ahead(tab, 60ms)
-  expect tab.texts(css(".inspector h2")) == ["Larkfield"]
+  expect heading(tab) == ["Larkfield"]
   expect tab.bounding_box(css(".inspector")).x < 100.0
   expect brightness(color_on_map(tab, ring)) > 400
 
@@ -49,35 +50,27 @@ test "on a phone that's held sideways, a branch's name opens its card" with test
   set_time_limit(300s)
   tab = open_page(Screen { width: 667, height: 320 }, :without_gpu)
   tab.press_in("Observatory", "enter")
-  by_key = tab.texts(css(".inspector h2"))
+  by_key = heading(tab)
   tab.press("escape")
-  tap_name(tab, :highgate, 0.05)
-  expect by_key + tab.texts(css(".inspector h2")) == ["Observatory", "Highgate"]
-}
-
-// Taps a name at this share of the way along it.
-fn tap_name(tab: BrowserTab, branch: Branch, share: F64) {
-  box = tab.bounding_box(css(".nameplate b", text: branch.label))
-  tab.point_at(css("canvas"), box.x + box.width * share, box.y + box.height / 2.0)
-  tab.pointer_down()
-  tab.pointer_up()
+  tap_map(tab, :mouse, on_name(tab, "Highgate", share: 0.05))
+  expect by_key + heading(tab) == ["Observatory", "Highgate"]
 }
 
 test "every part of every name opens its branch's card, however small the map" with test_tabs {
   set_time_limit(300s)
   width = each(390, 1000)
   tab = open_page(Screen { width, height: 760 }, :without_gpu)
-  for _ in 0..10 { tab.scroll_by(css("canvas"), 0.0, 200.0) }
+  for _ in 0..10 { tab.scroll_by(map, 0.0, 200.0) }
 
   // On a phone, this moves the names clear of the notice that there is no GPU.
   if width == 390 { tab.press("up") }
   for branch in Branch.all {
     tab.press_in(branch.label, "enter")
-    expect tab.texts(css(".inspector h2")) == ["{branch.label}"]
+    expect heading(tab) == ["{branch.label}"]
     for share in [0.05, 0.5, 0.95] {
       tab.press("escape")
-      tap_name(tab, branch, share)
-      expect tab.texts(css(".inspector h2")) == ["{branch.label}"]
+      tap_map(tab, :mouse, on_name(tab, branch.label, share: share))
+      expect heading(tab) == ["{branch.label}"]
     }
   }
 }

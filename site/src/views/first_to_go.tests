@@ -1,6 +1,6 @@
 // The choice on a branch's card of the subject to send away first.
 import test_tabs { BrowserTab, css }
-import ../helpers { desktop, laptop, open_page, phone, play, skip_ahead }
+import ../helpers { desktop, is_in_sight, laptop, open_page, phone, play, skip_ahead, tab_to }
 import ../rules/catalog { Subject }
 import ../rules/network { Branch }
 
@@ -67,10 +67,7 @@ test "the choice is made with keys alone, which then neither pause the clock nor
   tab = open_page(desktop, :without_gpu)
   tab.press_in("Central", "enter")
   name = tab.bounding_box("Highgate")
-  for _ in 0..60 {
-    if not tab.is_focused(choice) { tab.press("tab") }
-  }
-
+  tab_to(tab, choice)
   for key in ["down", "down", "down", "up"] { tab.press(key) }
   expect shown(tab) == ["Cookery"] and tab.bounding_box("Highgate") == name
   tab.press("p")
@@ -82,9 +79,7 @@ test "on a phone, the choice is in sight as the card opens, and a finger reaches
   set_time_limit(300s)
   tab = open_page(phone, :without_gpu)
   tab.press_in("Central", "enter")
-  (card, field) = (tab.bounding_box(css(".inspector")), tab.bounding_box(choice))
-  expect card.y < field.y and field.y + field.height < card.y + card.height
-  expect not tab.overflows_horizontally(css(".inspector"))
+  expect is_in_sight(tab, choice)
 
   tab.tap(choice)
   expect tab.is_focused(choice)

@@ -1,8 +1,8 @@
 import random
 import test_tabs { BrowserTab, css, role }
 import ../helpers {
-  Hand, Screen, desktop, laptop, middle_of_name, open_page, phone, play, skip_ahead,
-  supply_from_central, tap_map,
+  Hand, Screen, desktop, drag, heading, is_in_sight, laptop, map, on_name, open_page, phone, play,
+  skip_ahead, supply_from_central, tab_to, tap_map,
 }
 import ../rules/catalog { Subject, subject_of, title_of }
 import ../town/opening
@@ -74,10 +74,7 @@ test "goals can be set with keys alone, which then neither pick up tools nor mov
   tab = open_page(desktop, :without_gpu)
   tab.press_in("Central", "enter")
   name = tab.bounding_box("Highgate")
-  for _ in 0..60 {
-    if not tab.is_focused("Romance goal") { tab.press("tab") }
-  }
-
+  tab_to(tab, "Romance goal")
   for key in "2 0 tab - 1 tab 4 3 left right up enter".split(' ') { tab.press(key) }
   expect Subject.all[..3].map(subject => tab.value("{subject.label} goal")) == ["20", "0", "43"]
   expect line_for(tab, :history) == "History: 36 of 43 titles"
@@ -96,18 +93,12 @@ test "on a phone, a goal is set by touch, and a refusal is in sight" {
 
   tab.tap("Poetry goal")
   enter(tab, :poetry, "55")
-  (card, refusal) = (tab.bounding_box(css(".inspector")), tab.bounding_box(css("#refusal-poetry")))
-  expect refusal.height > 0.0
-    and card.y < refusal.y
-    and refusal.y + refusal.height < card.y + card.height
-  expect not tab.overflows_horizontally(css(".inspector"))
+  expect is_in_sight(tab, css("#refusal-poetry"))
 
   // A phone's number pad may have no Enter, so leaving the field has to do.
   tab.type("Poetry goal", "50")
-  name = tab.bounding_box(css(".nameplate b", text: "Observatory"))
-  tab.finger_down(css("canvas"), name.x + name.width - 5.0, name.y + name.height / 2.0)
-  tab.finger_up()
-  expect tab.texts(css(".inspector h2")) == ["Observatory"] and tab.value("Poetry goal") == "0"
+  tap_map(tab, :finger, on_name(tab, "Observatory", share: 0.93))
+  expect heading(tab) == ["Observatory"] and tab.value("Poetry goal") == "0"
   tab.press_in("Central", "enter")
   expect line_for(tab, :poetry) == "Poetry: 41 of 50 titles"
 }
@@ -139,12 +130,10 @@ test "a tick after a goal is set, the card counts the transfers that are on the 
 
 const out_of_range = "A goal is a whole number from 0 to 54."
 
-fn heading(tab: BrowserTab) -> List<Text> { tab.texts(css(".inspector h2")) }
-
 // This presses a branch's name on the map, or else a control.
 fn press(tab: BrowserTab, hand: Hand, target: Str) {
   if Branch.all.any(branch => branch.label == target) {
-    tap_map(tab, hand, middle_of_name(tab, target))
+    tap_map(tab, hand, on_name(tab, target))
   } else if hand == :mouse {
     tab.click(target)
   } else {
@@ -184,11 +173,6 @@ test "Close takes a good entry at once, and Escape drops any" {
   expect line_for(tab, :history) == "History: 36 of 45 titles" and refusals(tab) == []
 }
 
-fn is_in_sight(tab: BrowserTab, target: Str) -> Bool {
-  (card, part) = (tab.bounding_box(css(".inspector")), tab.bounding_box(target))
-  card.y <= part.y and part.y + part.height <= card.y + card.height
-}
-
 // Which card is open, and which tool and subject are chosen.
 fn chosen(tab: BrowserTab) -> List<Text> {
   tab.texts(css(".inspector h2, [aria-selected=true], .choice[aria-pressed=true]"))
@@ -196,7 +180,7 @@ fn chosen(tab: BrowserTab) -> List<Text> {
 
 // Goes back to the Look tool, and to Highgate's card.
 fn start_over(tab: BrowserTab) {
-  tab.press_in(css("canvas"), "1")
+  tab.press_in(map, "1")
   tab.press("escape")
   tab.press_in("Highgate", "enter")
 }
@@ -255,9 +239,7 @@ test "a drag that ends a refused entry still moves the map, and the next press w
   tab.press_in("Central", "enter")
   tab.type("History goal", "60")
   before = tab.bounding_box("Central").x
-  tab.finger_down(css("canvas"), 100.0, 200.0)
-  tab.finger_move(css("canvas"), 50.0, 200.0)
-  tab.finger_up()
+  drag(tab, :finger, [(100.0, 200.0), (50.0, 200.0)])
   expect (before - tab.bounding_box("Central").x).round() == 50.0
     and refusals(tab) == [out_of_range]
   tab.tap("Close")

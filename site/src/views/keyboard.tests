@@ -1,25 +1,16 @@
 // The map for somebody who has no mouse. None of this needs a GPU.
 import shading { vec2 }
 import test_tabs { BrowserTab, css }
-import ../helpers { laptop, open_page, stroke }
+import ../helpers { laptop, map, open_page, stroke, tab_to }
 import ../rules/network { Branch }
 
 with test_tabs
-
-fn tab_to_map(tab: BrowserTab) {
-  for _ in 0..60 {
-    tab.press("tab")
-    if tab.is_focused(css("canvas")) { return }
-  }
-
-  panic("Tab never reaches the map")
-}
 
 test "after a control has been used, the keys can still move the map, and request a book on it" {
   set_time_limit(300s)
   tab = open_page(laptop, :without_gpu)
   tab.press_in("Pause", "enter")
-  tab_to_map(tab)
+  tab_to(tab, map)
   before = tab.bounding_box("Central").x
   tab.press("right")
   expect (before - tab.bounding_box("Central").x - 84.0).abs() < 1.0
@@ -61,7 +52,7 @@ test "with any tool, Enter on the map does what a tap in the middle of the windo
   (typed, tapped, untouched) = (tabs[0], tabs[1], tabs[2])
   for tab in tabs { tab.click(tool) }
 
-  tab_to_map(typed)
+  tab_to(typed, map)
   for key in keys.split(' ') { typed.press(key) }
   typed.press("enter")
   stroke(tapped, [at])

@@ -1,5 +1,5 @@
 import test_tabs { css }
-import ../helpers { desktop, laptop, open_page, skip_ahead }
+import ../helpers { desktop, laptop, map, open_page, skip_ahead }
 import ../town/opening
 
 with test_tabs
@@ -30,5 +30,5 @@ test "the town can be paused and hurried, and outlasts its GPU" {
   tab.lose_gpu(1s)
   skip_ahead(tab, 5s)
   expect tab.is_visible("Day 6") and tab.texts(css(".books dd")) == counts
-  expect tab.color_at(css("canvas"), 95.0, 164.0).r > 200  // This is Highgate's lantern.
+  expect tab.color_at(map, 95.0, 164.0).r > 200  // This is Highgate's lantern.
 }

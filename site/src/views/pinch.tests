@@ -2,27 +2,25 @@
 import random { Rng }
 import test_tabs { BrowserTab, css, wait }
 import ../city/plan { circus }
-import ../helpers { in_window, open_page, phone, tablet }
+import ../helpers { in_window, lift, map, open_page, phone, put_down, slide, stops, tablet }
 import ../rules/network { Branch }
 
 with test_tabs
 
-const map = css("canvas")
-
 fn start_stroke(tool: Str) -> BrowserTab {
   tab = open_page(phone, :paused)
   tab.click(tool)
-  tab.finger_down(map, 120.0, 400.0)
-  tab.finger_move(map, 108.0, 400.0)
+  put_down(tab, :finger, (120.0, 400.0))
+  slide(tab, :finger, (108.0, 400.0))
   tab
 }
 
 fn add_second_finger(tab: BrowserTab) {
   before = tab.bounding_box("Central").width
-  tab.finger_down(map, 260.0, 400.0, finger: 2)
-  tab.finger_move(map, 320.0, 400.0, finger: 2)
-  tab.finger_up(finger: 2)
-  tab.finger_up()
+  put_down(tab, :second_finger, (260.0, 400.0))
+  slide(tab, :second_finger, (320.0, 400.0))
+  lift(tab, :second_finger)
+  lift(tab, :finger)
   wait(1s)
   expect tab.bounding_box("Central").width > before * 1.1
 }
@@ -63,7 +61,7 @@ test "a quick stroke counts as soon as its finger lifts" {
   set_time_limit(300s)
   tab = start_stroke("Paint tastes")
   wait(50ms)
-  tab.finger_up()
+  lift(tab, :finger)
   expect streets(tab) == ["46% cookery", "42% science"]
 }
 
@@ -71,13 +69,12 @@ test "a stroke shows while its finger is still down, once it's too late for a pi
   set_time_limit(300s)
   tab = open_page(tablet, :paused)
   tab.click("Draw rounds")
-  (from, to) = (in_window(circus(:foundry).center), in_window(circus(:old_market).center))
-  tab.finger_down(map, from.0, from.1)
-  tab.finger_move(map, to.0, to.1)
+  put_down(tab, :finger, in_window(circus(:foundry).center))
+  slide(tab, :finger, in_window(circus(:old_market).center))
   wait(250ms)
-  expect tab.count(css(".nameplate .stop")) == 0
+  expect stops(tab) == []
   wait(60ms)
-  expect tab.texts(css(".nameplate .stop")) == ["stop 2", "stop 1"]
+  expect stops(tab) == ["Old Market stop 2", "Foundry stop 1"]
 }
 
 // No card shows commutes, but two days later the books are elsewhere.
@@ -123,17 +120,16 @@ fn Gesture.make(self, tab: BrowserTab, is_plain: Bool) {
     wait(@gap)
   }
 
-  (from, to) = (in_window(circus(@from).center), in_window(circus(@to).center))
   if has_stroke {
-    tab.finger_down(map, from.0, from.1)
-    tab.finger_move(map, to.0, to.1)
+    put_down(tab, :finger, in_window(circus(@from).center))
+    slide(tab, :finger, in_window(circus(@to).center))
   }
 
   if @other != :first_on_tools {
     wait(@gap)
     if not is_plain {
       if @other == :next_on_map {
-        tab.finger_down(map, 420.0, 280.0, finger: 2)
+        put_down(tab, :second_finger, (420.0, 280.0))
       } else {
         tab.finger_down(css(".hint"), 5.0, 5.0, finger: 2)
       }
@@ -142,11 +138,11 @@ fn Gesture.make(self, tab: BrowserTab, is_plain: Bool) {
 
   wait(300ms)
   if not is_plain {
-    if @gap <= 250ms { tab.finger_move(map, 500.0, 250.0) }
-    tab.finger_up(finger: 2)
+    if @gap <= 250ms { slide(tab, :finger, (500.0, 250.0)) }
+    lift(tab, :second_finger)
   }
 
-  if has_stroke { tab.finger_up() }
+  if has_stroke { lift(tab, :finger) }
   tab.press_in(map, "0")
 }
 

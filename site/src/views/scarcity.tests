@@ -2,7 +2,7 @@
 import random
 import test_tabs { BrowserTab, css }
 import ../city/plan { circus }
-import ../helpers { desktop, open_page, phone }
+import ../helpers { desktop, heading, is_in_sight, open_page, phone }
 import ../rules/catalog { Subject }
 import ../rules/network { Branch }
 import ../town/opening
@@ -31,7 +31,7 @@ fn hint_for(tab: BrowserTab, subject: Subject) -> Text {
 fn on_card(tab: BrowserTab, branch: Branch) -> Text {
   tab.click("Look")
   tab.press_in(branch.label, "enter")
-  expect tab.texts(css(".inspector h2")) == ["{branch.label}"]
+  expect heading(tab) == ["{branch.label}"]
   tab.texts(css(".inspector p", showing: "scarce")).join("")
 }
 
@@ -66,22 +66,14 @@ test "the hint and the cards say when a painted subject is scarce, and stop when
   expect on_card(tab, :central) == "" and tab.texts(css(".inspector small"))[1].ends_with("poetry")
 }
 
-fn is_wholly_inside(tab: BrowserTab, part: Str, panel: Str) -> Bool {
-  (inner, outer) = (tab.bounding_box(part), tab.bounding_box(panel))
-  0.0 <= outer.y <= inner.y
-    and inner.y + inner.height <= outer.y + outer.height <= 760.0
-    and not tab.overflows_horizontally(part)
-    and not tab.overflows_horizontally(panel)
-}
-
 test "on a phone, the whole sentence can be read in the hint, and under Its streets" {
   set_time_limit(300s)
   tab = open_page(phone, :paused)
   paint(tab, :poetry, [:central, :old_market, :observatory, :foundry])
-  expect is_wholly_inside(tab, css(".hint", text: warning(:poetry, "911")), css(".toolbox"))
+  expect is_in_sight(tab, css(".hint", text: warning(:poetry, "911")), panel: css(".toolbox"))
 
   sentence = css(".inspector p", text: on_card(tab, :central))
-  expect is_wholly_inside(tab, sentence, css(".inspector"))
+  expect is_in_sight(tab, sentence)
   top = tab.bounding_box(sentence).y
   expect tab.bounding_box(css("h3", showing: "Its streets")).y < top
     and top < tab.bounding_box(css(".likeness")).y

@@ -1,24 +1,16 @@
 // A tap on the map acts once, on what was seen there.
 import random
-import test_tabs { BrowserTab, css }
-import ../helpers { Hand, Screen, middle_of_name, open_page, phone, tap_map }
-
-with test_tabs
-
-fn drag_map(tab: BrowserTab, across: F64, down: F64) {
-  tab.finger_down(css("canvas"), 100.0, 200.0)
-  tab.finger_move(css("canvas"), 100.0 + across, 200.0 + down)
-  tab.finger_up()
+import test_tabs { css }
+import ../helpers {
+  Hand, Screen, followed, heading, map, move_map, on_name, open_page, phone, tap_map,
 }
 
-fn heading(tab: BrowserTab) -> List<Text> { tab.texts(css(".inspector h2")) }
-
-fn followed(tab: BrowserTab) -> List<Text> { tab.texts(css(".copies [aria-pressed=true]")) }
+with test_tabs
 
 test "a finger's tap follows its own copy, and the next tap presses the row that opened under it" {
   set_time_limit(300s)
   tab = open_page(phone, :paused)
-  drag_map(tab, 0.0, 152.0)
+  move_map(tab, :finger, (100.0, 200.0), (100.0, 352.0))
   tap_map(tab, :finger, (210.0, 560.0))
   expect heading(tab) == ["Walking to Zanzibar"]
   expect followed(tab) == ["6 On the shelf at Old Market"]
@@ -33,7 +25,7 @@ test "a finger's tap follows its own copy, and the next tap presses the row that
 test "a card stays open though its Close comes under the finger that opened it" {
   set_time_limit(300s)
   tab = open_page(phone, :paused)
-  drag_map(tab, 70.0, 170.0)
+  move_map(tab, :finger, (100.0, 200.0), (170.0, 370.0))
   tap_map(tab, :finger, (354.0, 413.0))
   expect heading(tab) == ["Central"]
 }
@@ -41,20 +33,10 @@ test "a card stays open though its Close comes under the finger that opened it" 
 test "Send away first isn't pressed by the finger that opened its card" {
   set_time_limit(300s)
   tab = open_page(Screen { ..phone, height: 844 }, :paused)
-  drag_map(tab, 90.0, 120.0)
+  move_map(tab, :finger, (100.0, 200.0), (190.0, 320.0))
   tap_map(tab, :finger, (287.0, 665.0))
   expect heading(tab) == ["Old Market"]
   expect not tab.is_focused("Send away first") and tab.count(css("select:open")) == 0
-}
-
-// Drags the map until Old Market's name is at a point of the window.
-fn bring_name(tab: BrowserTab, to: (F64, F64)) {
-  (x, y) = middle_of_name(tab, "Old Market")
-  tab.point_at(css("canvas"), x, 300.0)
-  tab.pointer_down()
-  tab.point_at(css("canvas"), x, 280.0)
-  tab.point_at(css("canvas"), to.0, (300.0 + to.1 - y).round())
-  tab.pointer_up()
 }
 
 // What the page shows after each of some taps on a name or a fan, where a card or the tools may
@@ -65,11 +47,15 @@ fn outcomes(hand: Hand, tool: Str, width: Int, height: Int) -> List<(Text, Bool,
   for _ in 0..if tool == "Look" { 16 } else { 4 } {
     (x, y) = (F64(rng.between(30, width - 30)), F64(rng.between(height / 2, height - 200)))
     (across, down) = if rng.chance(0.5) { (0, 0) } else { (rng.between(-25, 25), 60) }
-    bring_name(tab, (x + F64(across), y + F64(down)))
+
+    // This brings Old Market's name to that point, or its fan.
+    name = on_name(tab, "Old Market")
+    to = (x + F64(across), (300.0 + y + F64(down) - name.1).round())
+    move_map(tab, :mouse, (name.0, 300.0), to)
     tab.click(tool)
     tap_map(tab, hand, (x, y))
     shows_cross = tab.count(css("canvas:focus-visible")) > 0
-    seen.push((tab.screen(), tab.is_focused(css("canvas")), shows_cross))
+    seen.push((tab.screen(), tab.is_focused(map), shows_cross))
     if tab.is_visible("Close") { tab.click("Close") } else { tab.click("Look") }
   }
 

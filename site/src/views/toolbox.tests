@@ -1,8 +1,9 @@
 import shading { Vec2, vec2 }
-import test_tabs { BrowserTab, css, wait }
+import test_tabs { css, wait }
 import ../city/plan { circus }
 import ../helpers {
-  brightness, color_on_map, is_blue, is_green, is_red, laptop, open_page, skip_ahead, stroke,
+  brightness, color_on_map, drag, is_blue, is_green, is_red, laptop, map, open_page, skip_ahead,
+  stops, stroke,
 }
 import ../city/streets { gate_of }
 import ../layout/layout { Layout }
@@ -45,15 +46,12 @@ test "a quick stroke paints a roof that it crosses, even with the finest brush" 
 
   // The map is now at eight times its size, with (1068, 570) in the middle.
   (x, y) = (420.0 + F64(house.x - 1068) * 8.0, 299.0 + F64(house.y - 570) * 8.0)
-  expect not is_green(tab.color_at(css("canvas"), x, y))
+  expect not is_green(tab.color_at(map, x, y))
 
   tab.set_gpu_drawing(false)
-  tab.point_at(css("canvas"), x - 150.0, y)
-  tab.pointer_down()
-  tab.point_at(css("canvas"), x + 150.0, y)
-  tab.pointer_up()
+  drag(tab, :mouse, [(x - 150.0, y), (x + 150.0, y)])
   skip_ahead(tab, 60ms)
-  expect is_green(tab.color_at(css("canvas"), x, y))
+  expect is_green(tab.color_at(map, x, y))
 }
 
 test "painted commutes light up, and fill their branch until it overflows" {
@@ -115,8 +113,6 @@ test "a drag draws a van's round, and taps and the eraser change it" {
   expect tab.texts(css(".choice small")) == ["4 stops", "parked", "4 stops", "3 stops"]
   expect tab.texts(css(".nameplate", showing: "no van")) == ["Larkfield no van calls"]
 }
-
-fn stops(tab: BrowserTab) -> List<Text> { tab.texts(css(".nameplate", showing: "stop")) }
 
 test "a new round is drawn on the streets, and its van sets off" {
   set_time_limit(300s)

@@ -2,26 +2,12 @@
 import shading { Vec2, vec2 }
 import test_tabs { BrowserTab, css }
 import ../city/plan { circus }
-import ../helpers { Screen, in_window, open_page, tablet }
+import ../helpers {
+  Screen, heading, in_window, lift, map, open_page, put_down, slide, stops, tablet, tap_map,
+}
 import ../rules/network { Branch }
 
 with test_tabs
-
-fn put_down(tab: BrowserTab, at: Vec2, finger: Int = 1) {
-  (x, y) = in_window(at)
-  tab.finger_down(css("canvas"), x, y, finger: finger)
-}
-
-// Like `put_down`, this takes the place that was under the finger before the map moved.
-fn slide(tab: BrowserTab, to: Vec2, finger: Int = 1) {
-  (x, y) = in_window(to)
-  tab.finger_move(css("canvas"), x, y, finger: finger)
-}
-
-fn tap(tab: BrowserTab, at: Vec2) {
-  put_down(tab, at)
-  tab.finger_up()
-}
 
 // Whether the map has been scaled about a place, and then moved by `shift`.
 fn has_moved(tab: BrowserTab, shift: Vec2, scale: F32 = 1, about: Vec2 = vec2(0, 0)) -> Bool {
@@ -42,8 +28,6 @@ fn scale_of(tab: BrowserTab) -> F32 {
 
 fn is_unmoved(tab: BrowserTab) -> Bool { has_moved(tab, vec2(0, 0)) }
 
-fn stops(tab: BrowserTab) -> List<Text> { tab.texts(css(".nameplate", showing: "stop")) }
-
 // This is clear of the notice that there is no GPU.
 const pivot = vec2(800, 250)
 
@@ -54,26 +38,26 @@ test "a finger drags the map, and a tap opens a card" {
 
   // This ends on the branch that it began on, and still isn't a tap.
   wharf = circus(:wharf).center
-  put_down(tab, wharf)
-  slide(tab, wharf + vec2(200, -120))
-  tab.finger_up()
+  put_down(tab, :finger, in_window(wharf))
+  slide(tab, :finger, in_window(wharf + vec2(200, -120)))
+  lift(tab, :finger)
   expect has_moved(tab, vec2(200, -120)) and tab.count(css(".inspector")) == 0
 
-  tap(tab, wharf + vec2(200, -120))
-  expect tab.texts(css(".inspector h2")) == ["The Wharf"]
+  tap_map(tab, :finger, in_window(wharf + vec2(200, -120)))
+  expect heading(tab) == ["The Wharf"]
 }
 
 test "a pinch zooms in and out, and keeps what's under each finger there" {
   set_time_limit(300s)
   tab = open_page(tablet, :without_gpu)
-  put_down(tab, pivot)
-  put_down(tab, pivot + vec2(200, 0), finger: 2)
-  slide(tab, pivot + vec2(400, 0), finger: 2)
+  put_down(tab, :finger, in_window(pivot))
+  put_down(tab, :second_finger, in_window(pivot + vec2(200, 0)))
+  slide(tab, :second_finger, in_window(pivot + vec2(400, 0)))
   expect has_moved(tab, vec2(0, 0), scale: 2, about: pivot)
 
-  slide(tab, pivot + vec2(300, 0), finger: 2)
-  tab.finger_up(finger: 2)
-  tab.finger_up()
+  slide(tab, :second_finger, in_window(pivot + vec2(300, 0)))
+  lift(tab, :second_finger)
+  lift(tab, :finger)
   expect has_moved(tab, vec2(0, 0), scale: 1.5, about: pivot)
   expect tab.count(css(".inspector")) == 0
 
@@ -84,9 +68,9 @@ test "a pinch zooms in and out, and keeps what's under each finger there" {
 test "a pinch can't shrink the city to a speck" {
   set_time_limit(300s)
   tab = open_page(tablet, :without_gpu)
-  put_down(tab, pivot)
-  put_down(tab, pivot + vec2(600, 0), finger: 2)
-  slide(tab, pivot + vec2(60, 0), finger: 2)
+  put_down(tab, :finger, in_window(pivot))
+  put_down(tab, :second_finger, in_window(pivot + vec2(600, 0)))
+  slide(tab, :second_finger, in_window(pivot + vec2(60, 0)))
   expect (scale_of(tab) - 0.8).abs() < 0.002
 }
 
@@ -94,10 +78,10 @@ test "one finger draws a round and leaves the map still, and a tap adds a stop" 
   set_time_limit(300s)
   tab = open_page(tablet, :without_gpu)
   tab.tap("Draw rounds")
-  put_down(tab, circus(:foundry).center)
-  slide(tab, circus(:old_market).center)
-  tab.finger_up()
-  tap(tab, circus(:highgate).center)
+  put_down(tab, :finger, in_window(circus(:foundry).center))
+  slide(tab, :finger, in_window(circus(:old_market).center))
+  lift(tab, :finger)
+  tap_map(tab, :finger, in_window(circus(:highgate).center))
   expect stops(tab) == ["Highgate stop 3", "Old Market stop 2", "Foundry stop 1"]
   expect is_unmoved(tab)
 }
@@ -107,19 +91,19 @@ test "with a tool in hand, two fingers move the map, and so does the one that's 
   tab = open_page(tablet, :without_gpu)
   tab.tap("Draw rounds")
   (start, step) = (circus(:old_market).center, vec2(-160, 0))
-  put_down(tab, start)
-  put_down(tab, circus(:foundry).center, finger: 2)
-  slide(tab, start + step)
-  slide(tab, circus(:foundry).center + step, finger: 2)
-  tab.finger_up(finger: 2)
+  put_down(tab, :finger, in_window(start))
+  put_down(tab, :second_finger, in_window(circus(:foundry).center))
+  slide(tab, :finger, in_window(start + step))
+  slide(tab, :second_finger, in_window(circus(:foundry).center + step))
+  lift(tab, :second_finger)
   expect has_moved(tab, step)
 
-  slide(tab, start + step * 3)
-  tab.finger_up()
+  slide(tab, :finger, in_window(start + step * 3))
+  lift(tab, :finger)
   expect has_moved(tab, step * 3) and stops(tab) == []
 
   // The tool works again once both are lifted.
-  tap(tab, start + step * 3)
+  tap_map(tab, :finger, in_window(start + step * 3))
   expect stops(tab) == ["Old Market stop 1"]
 }
 
@@ -127,26 +111,26 @@ test "a touch that's interrupted is over, and the next stroke starts a new round
   set_time_limit(300s)
   tab = open_page(tablet, :without_gpu)
   tab.tap("Draw rounds")
-  put_down(tab, circus(:foundry).center)
-  slide(tab, circus(:old_market).center)
+  put_down(tab, :finger, in_window(circus(:foundry).center))
+  slide(tab, :finger, in_window(circus(:old_market).center))
   tab.cancel_touch()
 
-  put_down(tab, circus(:highgate).center, finger: 2)
-  slide(tab, circus(:observatory).center, finger: 2)
-  tab.finger_up(finger: 2)
+  put_down(tab, :second_finger, in_window(circus(:highgate).center))
+  slide(tab, :second_finger, in_window(circus(:observatory).center))
+  lift(tab, :second_finger)
   expect stops(tab) == ["Highgate stop 1", "Observatory stop 2"] and is_unmoved(tab)
 }
 
 test "the wheel zooms about the pointer" {
   set_time_limit(300s)
   tab = open_page(tablet, :without_gpu)
-  tab.scroll_by(css("canvas"), 0.0, -100.0)
+  tab.scroll_by(map, 0.0, -100.0)
   scale = scale_of(tab)
   expect scale > 1.05 and has_moved(tab, vec2(0, 0), scale: scale, about: vec2(900, 570))
 }
 
 // The branches whose names are wholly inside a window of this width.
-fn in_sight(tab: BrowserTab, width: Int) -> List<Branch> {
+fn names_within(tab: BrowserTab, width: Int) -> List<Branch> {
   Branch.all.filter(branch => {
     box = tab.bounding_box(css(".nameplate b", text: branch.label))
     box.x >= 0.0 and box.x + box.width <= F64(width)
@@ -157,7 +141,7 @@ test "a phone opens on three branches, and Show all brings in all seven" {
   set_time_limit(300s)
   (width, height) = each((390, 760), (320, 568), (768, 1024))
   tab = open_page(Screen { width, height, has_touch: true }, :without_gpu)
-  expect in_sight(tab, width) == [:observatory, :central, :old_market]
+  expect names_within(tab, width) == [:observatory, :central, :old_market]
 
   // The button stays clear of everything else, with a card on either side.
   for name in ["Observatory", "Central"] {
@@ -169,5 +153,5 @@ test "a phone opens on three branches, and Show all brings in all seven" {
   }
 
   tab.tap("Show all")
-  expect in_sight(tab, width) == Branch.all and tab.is_disabled("Show all")
+  expect names_within(tab, width) == Branch.all and tab.is_disabled("Show all")
 }
