@@ -16,6 +16,11 @@ test "a browser with no GPU is told so" {
   expect open_page(desktop, :without_gpu).is_visible("This page needs a browser that has WebGPU.")
 }
 
+test "no run of clicks and keys breaks the page" {
+  set_time_limit(300s)
+  open_page(desktop, :without_gpu).run_random_steps(40)
+}
+
 test "the river, a bridge and a tree are drawn where they are" {
   set_time_limit(300s)
   (tab, town) = (open_page(laptop, :playing), opening.town())

@@ -1,10 +1,20 @@
-// The map for somebody who has no mouse. None of this needs a GPU.
+// The keys, and the map for somebody who has no mouse.
 import shading { vec2 }
 import test_tabs { BrowserTab, css }
-import ../helpers { laptop, map, open_page, stroke, tab_to }
+import ../helpers { desktop, laptop, map, open_page, stroke, tab_to }
 import ../rules/network { Branch }
 
 with test_tabs
+
+test "the keys pick up a tool, put it down, and pause" {
+  tab = open_page(desktop, :without_gpu)
+  tab.press("2")
+  expect tab.is_visible("Park Dumas")
+  tab.press("escape")
+  expect not tab.is_visible("Park Dumas")
+  tab.press("p")
+  expect tab.attribute("Pause", "aria-pressed") == "true"
+}
 
 test "after a control has been used, the keys can still move the map, and request a book on it" {
   set_time_limit(300s)
