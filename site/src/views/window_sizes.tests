@@ -1,6 +1,6 @@
 // The controls and the cards fit the window, and keep clear of each other.
 import shading { vec2 }
-import test_tabs { css }
+import test_tabs { BrowserTab, css }
 import ../helpers { Screen, desktop, open_page, phone, stroke }
 
 with test_tabs
@@ -17,36 +17,44 @@ test "on a phone, everything stays inside the window" {
   expect not tab.overflows_horizontally(css("[role=tablist]"))
 }
 
+// This measures each button, since the box around them has no size of its own.
+fn is_clear_of_zoom(tab: BrowserTab, target: Str) -> Bool {
+  (buttons, box) = (tab.bounding_boxes(css(".zoom button")), tab.bounding_box(target))
+  expect buttons.size == 3 and buttons.all(button => button.width > 0.0 and button.height > 0.0)
+  not buttons.any(button => button.overlaps(box))
+}
+
 test "in a narrow window, the eraser for commutes is in sight, and a card's request is uncovered" {
   set_time_limit(300s)
   tab = open_page(Screen { width: 700, height: 598 }, :without_gpu)
   stroke(tab, [vec2(240, 250)])
-  is_covered = tab.bounding_box("Pickup branch").overlaps(tab.bounding_box(css(".zoom")))
+  expect is_clear_of_zoom(tab, "Pickup branch")
   tab.click("Paint commutes")
   eraser = tab.bounding_box("Rub out")
-  expect (eraser.x + eraser.width <= 700.0, is_covered) == (true, false)
+  expect eraser.x + eraser.width <= 700.0
 }
 
 test "at any width, every choice is in sight, and nothing lies over the tools or a card" {
   set_time_limit(300s)
   tab = open_page(desktop, :without_gpu)
 
-  // These are the narrowest widths for each of the style sheet's layouts, and two phones on their
-  // sides.
+  // These are the narrowest widths for each of the style sheet's layouts, one in between, and two
+  // phones on their sides.
   for (width, height) in [
-    (561, 598), (667, 375), (821, 598), (844, 390), (901, 598), (1081, 598), (1201, 598),
+    (561, 598), (667, 375), (700, 598), (821, 598), (844, 390), (901, 598), (1081, 598),
+    (1201, 598),
   ] {
     tab.resize(width, height)
     for tool in ["Paint commutes", "Paint tastes", "Draw rounds", "Look"] {
       tab.press_in(tool, "enter")
       expect not tab.overflows_horizontally(css(".choices"))
-      expect not tab.bounding_box(css(".zoom")).overlaps(tab.bounding_box(css(".toolbox")))
+      expect is_clear_of_zoom(tab, css(".toolbox"))
     }
 
     for name in ["Highgate", "Larkfield"] {
       tab.press_in(name, "enter")
-      card = tab.bounding_box(css(".inspector"))
-      expect not tab.bounding_boxes(css(".zoom, .toolbox")).any(box => box.overlaps(card))
+      expect [".inspector", ".toolbox"].all(part => is_clear_of_zoom(tab, css(part)))
+      expect not tab.bounding_box(css(".toolbox")).overlaps(tab.bounding_box(css(".inspector")))
     }
   }
 }
