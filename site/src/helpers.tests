@@ -52,6 +52,13 @@ pub fn play(tab: BrowserTab, ticks: Int) {
   tab.click("Pause")
 }
 
+// This is 480 ticks.
+pub fn play_two_days(tab: BrowserTab) {
+  tab.click("Sixteen times as fast")
+  wait(3s)
+  tab.click("Pause")
+}
+
 // Lets time pass without drawing, which is slow on a GPU that's made of software.
 pub fn skip_ahead(tab: BrowserTab, time: Duration) {
   tab.set_gpu_drawing(false)
@@ -147,6 +154,11 @@ pub fn followed(tab: BrowserTab) -> List<Text> { tab.texts(css(".copies [aria-pr
 
 // The names on the map that are on the chosen van's round, each with its number.
 pub fn stops(tab: BrowserTab) -> List<Text> { tab.texts(css(".nameplate", showing: "stop")) }
+
+// The chosen tool, what's chosen under it, and the card that's open.
+pub fn chosen(tab: BrowserTab) -> List<Text> {
+  tab.texts(css(".inspector h2, [aria-selected=true], .choice[aria-pressed=true]"))
+}
 
 // Whether the whole of something in a panel can be seen without scrolling.
 pub fn is_in_sight(tab: BrowserTab, part: Str, panel: Str = css(".inspector")) -> Bool {

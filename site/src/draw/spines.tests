@@ -1,9 +1,7 @@
 // A tap picks the book that's drawn there, even while it's gliding to where it belongs.
 import random { Rng }
 import test_tabs { BoundingBox, BrowserTab, css, wait }
-import ../helpers {
-  Hand, Point, in_window, is_in_sight, laptop, lift, move_map, open_page, put_down, tap_map,
-}
+import ../helpers { Hand, Point, in_window, laptop, lift, move_map, open_page, put_down, tap_map }
 import ../layout/layout { Layout }
 import ../rules/catalog
 import ../state/world { Pace }

@@ -1,8 +1,8 @@
 import random
-import test_tabs { BrowserTab, css, role }
+import test_tabs { BrowserTab, css, role, wait }
 import ../helpers {
-  Hand, Screen, desktop, drag, heading, is_in_sight, laptop, map, on_name, open_page, phone, play,
-  skip_ahead, supply_from_central, tab_to, tap_map,
+  Hand, Screen, chosen, desktop, drag, heading, is_in_sight, laptop, map, on_name, open_page, phone,
+  play, skip_ahead, supply_from_central, tab_to, tap_map,
 }
 import ../rules/catalog { Subject, subject_of, title_of }
 import ../town/opening
@@ -155,6 +155,23 @@ test "a press that ends a refused entry leaves the card open, and the next works
   expect heading(tab) == if target == "Observatory" { ["Observatory"] } else { [] }
 }
 
+test "Play works at once though it ends a refused entry, and so does Close after it" {
+  set_time_limit(300s)
+  tab = open_page(laptop, :paused)
+  tab.press_in("Central", "enter")
+  before = tab.texts(css(".books dd"))
+  tab.type("History goal", "60")
+  tab.click("Play")
+  expect tab.attribute("Play", "aria-pressed") == "true"
+  wait(500ms)
+  expect tab.texts(css(".books dd")) != before
+  expect heading(tab) == ["Central"] and tab.value("History goal") == "0"
+  expect refusals(tab) == [out_of_range]
+
+  tab.click("Close")
+  expect heading(tab) == []
+}
+
 test "Close takes a good entry at once, and Escape drops any" {
   tab = open_page(desktop, :without_gpu)
   tab.press_in("Central", "enter")
@@ -171,11 +188,6 @@ test "Close takes a good entry at once, and Escape drops any" {
 
   tab.press_in("Central", "enter")
   expect line_for(tab, :history) == "History: 36 of 45 titles" and refusals(tab) == []
-}
-
-// Which card is open, and which tool and subject are chosen.
-fn chosen(tab: BrowserTab) -> List<Text> {
-  tab.texts(css(".inspector h2, [aria-selected=true], .choice[aria-pressed=true]"))
 }
 
 // Goes back to the Look tool, and to Highgate's card.

@@ -1,7 +1,7 @@
 // The keys, and the map for somebody who has no mouse.
 import shading { vec2 }
 import test_tabs { BrowserTab, css }
-import ../helpers { desktop, laptop, map, open_page, stroke, tab_to }
+import ../helpers { chosen, desktop, laptop, map, open_page, stroke, tab_to }
 import ../rules/network { Branch }
 
 with test_tabs
@@ -14,6 +14,38 @@ test "the keys pick up a tool, put it down, and pause" {
   expect not tab.is_visible("Park Dumas")
   tab.press("p")
   expect tab.attribute("Pause", "aria-pressed") == "true"
+}
+
+test "a subject takes a card's place, and Escape puts down the tool before the subject" {
+  tab = open_page(desktop, :without_gpu)
+  tab.press_in("Central", "enter")
+  expect chosen(tab) == ["Look", "Central"]
+  tab.click("Science")
+  expect chosen(tab) == ["Look", "Science"]
+  tab.click("Science")
+  expect chosen(tab) == ["Look"]
+
+  tab.click("Poetry")
+  tab.press("4")
+  expect chosen(tab) == ["Paint commutes", "To Central"]
+  tab.press("escape")
+  expect chosen(tab) == ["Look", "Poetry"]
+  tab.press("escape")
+  expect chosen(tab) == ["Look"]
+}
+
+test "P pauses a hurried clock and then plays it, and ? opens About until Escape" {
+  tab = open_page(desktop, :without_gpu)
+  tab.click("Sixteen times as fast")
+  for pace in ["Pause", "Play"] {
+    tab.press("p")
+    expect tab.attribute(pace, "aria-pressed") == "true"
+  }
+
+  tab.press("?")
+  expect tab.is_visible("Back to the city")
+  tab.press("escape")
+  expect not tab.is_visible("Back to the city")
 }
 
 test "after a control has been used, the keys can still move the map, and request a book on it" {

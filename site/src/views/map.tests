@@ -5,7 +5,7 @@ import test_tabs { BrowserTab, css, wait }
 import ../city/plan { circus }
 import ../helpers {
   Hand, Screen, brightness, drag, followed, heading, in_window, laptop, lift, map, move_map,
-  on_name, open_page, phone, put_down, skip_ahead, slide, stops, tablet, tap_map,
+  on_name, open_page, phone, play_two_days, put_down, skip_ahead, slide, stops, tablet, tap_map,
 }
 import ../rules/network { Branch }
 
@@ -222,6 +222,32 @@ test "wherever it lands, and with any tool, a finger's tap does just what a clic
 
 // ## A stroke counts in full, and a pinch never changes the town
 
+// With Dumas in hand, this goes from Foundry's name to Old Market's, and doesn't lift.
+fn start_round(hand: Hand) -> BrowserTab {
+  tab = open_page(if hand == :mouse { laptop } else { tablet }, :paused)
+  for control in ["Draw rounds", "Dumas"] { tab.click(control) }
+  put_down(tab, hand, on_name(tab, "Foundry"))
+  slide(tab, hand, on_name(tab, "Old Market"))
+  tab
+}
+
+fn size_of_round(tab: BrowserTab) -> List<Text> { tab.texts(css("[aria-label=Dumas] small")) }
+
+test "a mouse's stroke counts at once, while its button is still down" {
+  set_time_limit(300s)
+  tab = start_round(:mouse)
+  expect stops(tab) == ["Old Market stop 2", "Foundry stop 1"] and size_of_round(tab) == ["2 stops"]
+}
+
+test "a finger's stroke that's being held back counts as soon as it's interrupted" {
+  set_time_limit(300s)
+  tab = start_round(:finger)
+  wait(50ms)
+  expect stops(tab) == [] and size_of_round(tab) == ["parked"]
+  tab.cancel_touch()
+  expect stops(tab) == ["Old Market stop 2", "Foundry stop 1"] and size_of_round(tab) == ["2 stops"]
+}
+
 test "one finger draws a round and leaves the map still, and a tap adds a stop" {
   set_time_limit(300s)
   tab = open_page(tablet, :without_gpu)
@@ -341,9 +367,7 @@ test "a stroke shows while its finger is still down, once it's too late for a pi
 
 // No card shows commutes, but two days later the books are elsewhere.
 fn after_two_days(tab: BrowserTab) -> List<Text> {
-  tab.click("Sixteen times as fast")
-  wait(3s)
-  tab.click("Pause")
+  play_two_days(tab)
   on_cards(tab, Branch.all, css(".inspector"))
 }
 

@@ -1,9 +1,9 @@
 import shading { Vec2, vec2 }
-import test_tabs { css, wait }
+import test_tabs { BrowserTab, css, wait }
 import ../city/plan { circus }
 import ../helpers {
-  brightness, color_on_map, drag, is_blue, is_green, is_red, laptop, map, open_page, skip_ahead,
-  stops, stroke,
+  brightness, color_on_map, drag, is_blue, is_green, is_red, laptop, map, open_page, play_two_days,
+  skip_ahead, stops, stroke,
 }
 import ../city/streets { gate_of }
 import ../layout/layout { Layout }
@@ -128,4 +128,47 @@ test "a new round is drawn on the streets, and its van sets off" {
   skip_ahead(tab, 5s)
   expect brightness(color_on_map(tab, on_round)) > 450 and is_green(color_on_map(tab, on_round))
   expect brightness(color_on_map(tab, parked)) < 500
+}
+
+fn summary_of(tab: BrowserTab, name: Str) -> Text {
+  tab.click("Look")
+  tab.press_in(name, "enter")
+  tab.texts(css(".summary")).join("")
+}
+
+test "a commute that's painted on a name moves books, unless it's rubbed out first" {
+  set_time_limit(300s)
+  (choices, at_larkfield, at_central) =
+    each(("To Larkfield", 263, 382), ("To Larkfield,Rub out", 251, 404), ("", 251, 404))
+
+  tab = open_page(laptop, :paused)
+  tab.click("Paint commutes")
+  for choice in choices.split(',') {
+    if choice == "" { continue }
+    tab.click(choice)
+    tab.press_in("Central", "enter")
+  }
+
+  play_two_days(tab)
+  expect summary_of(tab, "Larkfield").starts_with("{at_larkfield} books in stock")
+  expect summary_of(tab, "Central").starts_with("{at_central} books in stock")
+}
+
+test "a round, a taste, a goal and a subject to send away all count, two days on" {
+  set_time_limit(300s)
+  tab = open_page(laptop, :paused)
+  tab.click("Draw rounds")
+  for stop in ["Central", "Observatory"] { tab.press_in(stop, "enter") }
+  for control in ["Paint tastes", "Poetry"] { tab.click(control) }
+  tab.press_in("Foundry", "enter")
+  tab.click("Look")
+  tab.press_in("Central", "enter")
+  tab.type("History goal", "45")
+  tab.press("enter")
+  tab.type("Send away first", "poetry")
+
+  play_two_days(tab)
+  expect tab.texts(css(".books dd")) == ["2,008", "161", "72", "351"]
+  expect summary_of(tab, "Central").starts_with("416 books in stock")
+  expect tab.is_visible("History: 39 of 45 titles, 5 on the way")
 }
