@@ -1,6 +1,7 @@
 // What the keys do.
 import widgets/shortcuts { Command, Listener }
 import ./camera
+import ./look
 import ./tools { Tool }
 import ./world
 
@@ -27,7 +28,7 @@ pub fn run(action: Action) {
   match action {
     :pick_up(tool) => tools.pick_up(tool)
     :pause => world.set_pace(if world.pace == :paused { :steady } else { :paused })
-    :let_go => if tools.tool == :look { tools.watch(:everything) } else { tools.pick_up(:look) }
+    :let_go => if tools.tool == :look { look.watch(:everything) } else { tools.pick_up(:look) }
     :about => @shows_about = not @shows_about
   }
 }

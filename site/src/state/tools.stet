@@ -2,14 +2,14 @@
 import shading { Vec2 }
 import ../city/plan { circus }
 import ../draw/focus { Focus }
-import ../layout/pose { Pose, book_near }
+import ../layout/pose { Pose }
 import ../rules/catalog { Subject }
 import ../rules/network { Branch, Van }
 import ../service/sketch { Sketch, toggle_stop }
 import ../town/town { Brush }
 import ./camera
 import ./holdback { Finger, Holdback, Mark, pinch_ms }
-import ./press
+import ./look
 import ./world
 
 pub table Tool | label: Str {
@@ -23,10 +23,6 @@ pub var tool = Tool.look
 pub var van = Van.dumas
 pub var taste = Subject.poetry
 pub var workplace: Branch? = Branch.central
-
-// What the Look tool has picked out.
-pub var watched = Focus.everything
-pub var is_card_on_left = false
 
 // Where a mouse is on the map, if it's over it.
 var pointer: Vec2? = none
@@ -42,22 +38,7 @@ pub fn choose_taste(subject: Subject) { @taste = subject }
 pub fn choose_workplace(branch: Branch?) { @workplace = branch }
 pub fn point_at(at: Vec2?) { @pointer = at }
 
-// These two are the only ways to put a card away.
-pub fn pick_up(tool: Tool) {
-  if press.may_act() { @tool = tool }
-}
-
-// A card keeps to the far side of the map from `place`, or else stays where it is.
-pub fn watch(focus: Focus, place: Vec2? = none) {
-  if not press.may_act() { return }
-  @watched = focus
-  if place is some(at) { @is_card_on_left = camera.is_on_right(at) }
-}
-
-// Choosing the subject that's already watched goes back to watching them all.
-pub fn toggle_watching(subject: Subject) {
-  watch(if @watched == :subject(subject) { :everything } else { :subject(subject) })
-}
+pub fn pick_up(tool: Tool) { look.put_card_away(() => @tool = tool) }
 
 // The brush gets finer as the map is zoomed in.
 fn brush_at(center: Vec2) -> Brush {
@@ -66,7 +47,7 @@ fn brush_at(center: Vec2) -> Brush {
 
 pub fn focus() -> Focus {
   match @tool {
-    :look => @watched
+    :look => look.watched
     :rounds => :round(@van, pen_stroke())
     :tastes => :tastes(@pointer.map(brush_at))
     :commutes => :commutes(@pointer.map(brush_at))
@@ -79,7 +60,7 @@ fn pen_stroke() -> (Branch, Vec2)? { (try @sketch.stops.last(), try @pointer) }
 // they were seen.
 pub fn tap(at: Vec2, name: Branch?, spines: [Pose]) {
   match @tool {
-    :look => if name is some(branch) { press_name(branch) } else { look_at(at, spines) }
+    :look => if name is some(branch) { press_name(branch) } else { look.watch_place(at, spines) }
     :rounds => if plan.branch_under(at) is some(branch) { toggle_on_round(branch) }
     :tastes | :commutes => touch(at)
   }
@@ -90,23 +71,11 @@ pub fn press_name(branch: Branch) {
   garden = circus(branch)
   neighborhood = Brush { center: garden.center, radius: garden.radius + 90 }
   match @tool {
-    :look => watch(:branch(branch), place: garden.center)
+    :look => look.watch_branch(branch)
     :rounds => toggle_on_round(branch)
     :tastes => world.paint_taste(neighborhood, @taste)
     :commutes => world.paint_commute(neighborhood, @workplace)
   }
-}
-
-fn look_at(at: Vec2, spines: [Pose]) {
-  reach = F32(5.0 / camera.placement.scale)
-  book = book_near(spines, at, reach)
-  found: Focus = match (book, plan.branch_under(at)) {
-    (some(near), _) => :book(near)
-    (none, some(branch)) => :branch(branch)
-    (none, none) => :everything
-  }
-
-  watch(found, place: at)
 }
 
 fn toggle_on_round(branch: Branch) {

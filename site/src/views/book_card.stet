@@ -3,7 +3,7 @@ import ../draw/colors
 import ../rules/catalog { Book, Title, copies_of, subject_of, title_of }
 import ../rules/network { Branch }
 import ../service/outlook
-import ../state/tools
+import ../state/look
 import ../state/world
 import ../town/titles
 import ./swatch { Swatch }
@@ -33,7 +33,7 @@ view Copies(title: Title, followed: Book) {
   <ol class="copies">
     for book in copies_of(title) {
       <li>
-        <button class="plain" aria-pressed={book == followed} on.click={tools.watch(:book(book))}>
+        <button class="plain" aria-pressed={book == followed} on.click={look.watch(:book(book))}>
           <b>{wording.copy_number(book)}</b>
           <span>
             <WithWholeNames text={wording.whereabouts(world.town.library.collection, book)}/>

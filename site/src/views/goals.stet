@@ -5,6 +5,7 @@ import ../rules/catalog { Subject, titles_per_subject }
 import ../rules/goals { Goal }
 import ../rules/network { Branch }
 import ../service/holdings
+import ../state/look
 import ../state/press
 import ../state/world
 import ./swatch { Swatch }
@@ -26,7 +27,7 @@ pub view Goals(branch: Branch) {
     restart if running
 
     @refusal = (subject, try_goal(branch, subject, entry) else return)
-    press.spend()
+    look.pin_card()
 
     // The card mustn't scroll in the middle of a press, or another control would come under it.
     await until not press.is_pointer_down

@@ -4,6 +4,7 @@ import widgets/tabs
 import ../draw/colors
 import ../rules/catalog { Subject }
 import ../rules/network { Branch, Van }
+import ../state/look
 import ../state/tools { Tool }
 import ../state/world
 import ../town/census
@@ -41,8 +42,8 @@ pub view Toolbox() {
       <div class="choices">
         match tools.tool {
           :look => <Subjects
-            chosen={if tools.watched is :subject(subject) { subject } else { none }}
-            on.choose={tools.toggle_watching(value)}
+            chosen={if look.watched is :subject(subject) { subject } else { none }}
+            on.choose={look.toggle_subject(value)}
           />
           :rounds => <Vans/>
           :tastes => <Subjects chosen={tools.taste} on.choose={tools.choose_taste(value)}/>
