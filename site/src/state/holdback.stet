@@ -1,14 +1,9 @@
 // A finger that has just landed may be the first of a pinch. So what a tool does is held back until
 // that's known, and not undone afterward, since by then the town may have acted on it.
-import ../rules/catalog { Subject }
-import ../rules/network { Branch, Van }
-import ../town/town { Brush }
+import ./world { Mark }
 
 // It's a pinch if a second finger lands within this many milliseconds of one that's still down.
 pub const pinch_ms = 250
-
-// One change that a tool makes to the town.
-pub type Mark = round(Van, List<Branch>) | taste(Brush, Subject) | commute(Brush, Branch?)
 
 pub data Finger { id: Int, landed: F64 }
 

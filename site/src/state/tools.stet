@@ -8,9 +8,9 @@ import ../rules/network { Branch, Van }
 import ../service/sketch { Sketch, toggle_stop }
 import ../town/town { Brush }
 import ./camera
-import ./holdback { Finger, Holdback, Mark, pinch_ms }
+import ./holdback { Finger, Holdback, pinch_ms }
 import ./look
-import ./world
+import ./world { Mark }
 
 pub table Tool | label: Str {
   look         | "Look"
@@ -60,26 +60,16 @@ fn pen_stroke() -> (Branch, Vec2)? { (try @sketch.stops.last(), try @pointer) }
 // they were seen.
 pub fn tap(at: Vec2, name: Branch?, spines: [Pose]) {
   match @tool {
-    :look => if name is some(branch) { press_name(branch) } else { look.watch_place(at, spines) }
-    :rounds => if plan.branch_under(at) is some(branch) { toggle_on_round(branch) }
-    :tastes | :commutes => touch(at)
+    :look => if name is some(branch) { press_branch(branch) } else { look.watch_place(at, spines) }
+    :rounds => if plan.branch_under(at) is some(branch) { press_branch(branch) }
+    :tastes | :commutes => stroke_through(at)
   }
 }
 
-// Pressing a branch's name lets each tool be used from the keyboard.
-pub fn press_name(branch: Branch) {
-  garden = circus(branch)
-  neighborhood = Brush { center: garden.center, radius: garden.radius + 90 }
-  match @tool {
-    :look => look.watch_branch(branch)
-    :rounds => toggle_on_round(branch)
-    :tastes => world.paint_taste(neighborhood, @taste)
-    :commutes => world.paint_commute(neighborhood, @workplace)
-  }
-}
-
-fn toggle_on_round(branch: Branch) {
-  world.set_round(@van, toggle_stop(world.town.library.fleet.duty(@van).round, branch))
+// A branch is pressed by its name, from the keyboard, or by a tap that has ended. Neither can turn
+// into a pinch, so the mark isn't held back.
+pub fn press_branch(branch: Branch) {
+  if mark_on(branch) is some(mark) { world.make(mark) } else { look.watch_branch(branch) }
 }
 
 pub fn begin_press(uses_tool: Bool) { @is_in_use = uses_tool }
@@ -87,29 +77,40 @@ pub fn begin_press(uses_tool: Bool) { @is_in_use = uses_tool }
 pub fn end_drag() { @sketch = Sketch() }
 
 pub fn drag(from: Vec2, to: Vec2) {
-  for at in brush_at(from).dragged_to(to) { touch(at) }
+  for at in brush_at(from).dragged_to(to) { stroke_through(at) }
 }
 
-fn touch(at: Vec2) {
+fn stroke_through(at: Vec2) {
+  if mark_at(at, edit @sketch) is some(mark) { make(@marks.add(mark)) }
+}
+
+fn make(marks: [Mark]) {
+  for mark in marks { world.make(mark) }
+}
+
+// What the tool does to a whole branch. Look makes no mark.
+fn mark_on(branch: Branch) -> Mark? {
+  garden = circus(branch)
+  neighborhood = Brush { center: garden.center, radius: garden.radius + 90 }
   match @tool {
-    :look => {}
-    :rounds => {
-      // The old round stays until the new one goes somewhere, so a slip doesn't wipe it out.
-      @sketch.touch(at)
-      if @sketch.stops.size > 1 { make(@marks.add(:round(@van, @sketch.stops))) }
-    }
-    :tastes => make(@marks.add(:taste(brush_at(at), @taste)))
-    :commutes => make(@marks.add(:commute(brush_at(at), @workplace)))
+    :look => none
+    :rounds => :round(@van, toggle_stop(world.town.library.fleet.duty(@van).round, branch))
+    :tastes => :taste(neighborhood, @taste)
+    :commutes => :commute(neighborhood, @workplace)
   }
 }
 
-fn make(ready: [Mark]) {
-  for mark in ready {
-    match mark {
-      :round(van, stops) => world.set_round(van, stops)
-      :taste(brush, subject) => world.paint_taste(brush, subject)
-      :commute(brush, to) => world.paint_commute(brush, to)
+// What the tool does as a stroke passes this place. `sketch` is the round that it has drawn so far.
+fn mark_at(at: Vec2, edit sketch: Sketch) -> Mark? {
+  match @tool {
+    :look => none
+    :rounds => {
+      // The old round stays until the new one goes somewhere, so a slip doesn't wipe it out.
+      sketch.touch(at)
+      if sketch.stops.size > 1 { :round(@van, sketch.stops) } else { none }
     }
+    :tastes => :taste(brush_at(at), @taste)
+    :commutes => :commute(brush_at(at), @workplace)
   }
 }
 

@@ -30,7 +30,16 @@ pub fn pass_time(seconds: F64) {
 
 pub fn set_pace(pace: Pace) { @pace = pace }
 
-pub fn set_round(van: Van, stops: [Branch]) { @town.set_round(van, stops) }
+// One change that a tool makes to the town.
+pub type Mark = round(Van, List<Branch>) | taste(Brush, Subject) | commute(Brush, Branch?)
+
+pub fn make(mark: Mark) {
+  match mark {
+    :round(van, stops) => @town.set_round(van, stops)
+    :taste(brush, subject) => @town.paint_taste(brush, subject)
+    :commute(brush, to) => @town.paint_commute(brush, to)
+  }
+}
 
 // Returns false if the branch's goals would add up to more than its room.
 pub fn set_goal(branch: Branch, subject: Subject, goal: Goal) -> Bool {
@@ -38,10 +47,6 @@ pub fn set_goal(branch: Branch, subject: Subject, goal: Goal) -> Bool {
 }
 
 pub fn set_first_to_go(branch: Branch, subject: Subject?) { @town.set_first_to_go(branch, subject) }
-
-pub fn paint_taste(brush: Brush, taste: Subject) { @town.paint_taste(brush, taste) }
-
-pub fn paint_commute(brush: Brush, to: Branch?) { @town.paint_commute(brush, to) }
 
 // Returns false if every household near the branch has a request already.
 pub fn request(title: Title, pickup: Branch) -> Bool { @town.request(title, pickup) }

@@ -106,7 +106,7 @@ view Nameplate(branch: Branch, on.ready: HTMLElement) {
   <button
     class="nameplate plain"
     aria-label={branch.label}
-    on.click={tools.press_name(branch)}
+    on.click={tools.press_branch(branch)}
     style.left="{@at.0}px"
     style.top="{@at.1}px"
     style.font-size="{camera.placement.scale.sqrt() * 16.0}px"

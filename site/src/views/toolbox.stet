@@ -85,7 +85,7 @@ view Vans() {
       </small>
     </button>
   }
-  <button class="choice" on.click={world.set_round(tools.van, [])}>
+  <button class="choice" on.click={world.make(:round(tools.van, []))}>
     <Icon name={icons.eraser}/>
     "Park {tools.van.label}"
   </button>
