@@ -8,6 +8,7 @@ import ./draw/scene { Scene }
 import ./state/camera
 import ./state/commands
 import ./state/picture
+import ./state/press
 import ./state/tools
 import ./state/world
 import ./views/about { About }
@@ -16,7 +17,6 @@ import ./views/map { MapView }
 import ./views/masthead { Masthead }
 import ./views/toolbox { Toolbox }
 
-var screen: HTMLCanvasElement? = none
 var has_gpu: Bool? = none
 
 // A browser may take its GPU away, as after a long sleep, and then have none for a while.
@@ -33,7 +33,7 @@ task find_gpu {
 }
 
 task play {
-  run while @has_gpu == true and @screen is some(canvas)
+  run while @has_gpu == true and picture.canvas is some(canvas)
 
   var scene = Scene(world.town)
   var last_frame = await Window.next_frame()
@@ -46,34 +46,29 @@ task play {
     world.pass_time(seconds)
     scene.advance(world.town, world.part_tick, seconds)
     graphics.resize_to_display(canvas)
-    scene.draw(canvas, world.town, camera.current(), tools.focus())
+    scene.draw(canvas, world.town, camera.current(), tools.focus(press.pointer, press.sketch))
     picture.show(scene.spines.poses())
   }
 }
 
 view Page() {
-  <main
-    class="dark"
-    on.keydown={commands.press_key(event)}
-    on.pointerdown={tools.land(event)}
-    on.pointerup={tools.lift(event)}
-    on.pointercancel={tools.lift(event)}
-  >
-    <MapView on.ready={@screen = value}/>
-    <Masthead/>
-    <Toolbox/>
-    <Card/>
-    <div class="zoom">
-      <Buttons
-        can_zoom_in={camera.can_zoom_in}
-        can_zoom_out={camera.can_zoom_out}
-        on.zoom={camera.zoom(value)}
-      />
-    </div>
-    if @has_gpu == false {
-      <p class="no-gpu panel" role="alert">"This page needs a browser that has WebGPU."</p>
-    }
-    if commands.shows_about { <About/> }
-    <Tooltips/>
+  <main class="dark" on.keydown={commands.press_key(event)}>
+    <MapView>
+      <Masthead/>
+      <Toolbox/>
+      <Card/>
+      <div class="zoom">
+        <Buttons
+          can_zoom_in={camera.can_zoom_in}
+          can_zoom_out={camera.can_zoom_out}
+          on.zoom={camera.zoom(value)}
+        />
+      </div>
+      if @has_gpu == false {
+        <p class="no-gpu panel" role="alert">"This page needs a browser that has WebGPU."</p>
+      }
+      if commands.shows_about { <About/> }
+      <Tooltips/>
+    </MapView>
   </main>
 }
