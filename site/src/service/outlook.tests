@@ -1,24 +1,18 @@
-import ../city/streets { Streets }
-import ../rules/collection { Collection }
 import ../rules/network { Branch, Van, ticks_per_day }
+import ./helpers { Copies, library_of, other_books, run }
 
-// The first copies of title 0 are at these branches, and the rest are out with reader 9.
-fn library_with(copies: [Branch]) -> Library {
-  var library = Library(Collection.new(book => copies.get(book) else :central), Streets())
-  for book in copies.size..6 { expect library.lend(book, 9, :central) }
-  library
+// Title 0 has a copy at each of these branches. All the other titles are at Central, so there are
+// always spares for the vans.
+fn one_copy_at(branches: [Branch]) -> List<Copies> {
+  branches.map(branch => (0, branch, 1)) + other_books(catalog.book_count - 6, :central)
 }
 
 fn ask_at(edit library: Library, pickups: [Branch]) {
   for reader, pickup in pickups { library.request(0, reader, pickup) }
 }
 
-fn run(edit library: Library, ticks: Int) {
-  for _ in 0..ticks { _ = library.tick((_, _) => 0) }
-}
-
 test "a copy that a later request has is still free, and one that an earlier request has isn't" {
-  var library = library_with([:highgate])
+  var library = library_of(one_copy_at([:highgate]))
   library.set_round(:austen, [:highgate, :observatory])
   ask_at(edit library, [:foundry, :observatory, :foundry])
   run(edit library, ticks_per_day)
@@ -30,7 +24,7 @@ test "a copy that a later request has is still free, and one that an earlier req
 }
 
 test "a branch that no van serves isn't cut off from copies that are lent or held" {
-  var library = library_with(each([], [Branch.wharf]))
+  var library = library_of(one_copy_at(each([], [Branch.wharf])))
   if library.collection.places[0] == :shelf(:wharf) { library.request(0, 8, :wharf) }
   ask_at(edit library, [:foundry])
   run(edit library, 1)
@@ -38,7 +32,7 @@ test "a branch that no van serves isn't cut off from copies that are lent or hel
 }
 
 test "before the clock moves, a request is cut off only if the rounds as they are can't reach it" {
-  var library = library_with([:highgate])
+  var library = library_of(one_copy_at([:highgate]))
   ask_at(edit library, [:wharf])
   expect of_line(library, 0) == [:cut_off]
 
@@ -47,7 +41,7 @@ test "before the clock moves, a request is cut off only if the rounds as they ar
 }
 
 test "a copy that's more than five days' ride away can't reach a request, until it's nearer" {
-  var library = library_with([:observatory])
+  var library = library_of(one_copy_at([:observatory]))
   zigzag = [Branch.highgate, :foundry, :wharf, :larkfield, :old_market, :observatory, :central]
   library.set_round(:austen, zigzag)
   ask_at(edit library, [:old_market])
@@ -59,7 +53,7 @@ test "a copy that's more than five days' ride away can't reach a request, until 
 }
 
 test "a request is held up by any ahead whose copy is due later, but not by one that's due with it" {
-  var library = library_with([:highgate, :highgate, :highgate, :highgate, :highgate])
+  var library = library_of(one_copy_at([:highgate, :highgate, :highgate, :highgate, :highgate]))
   library.set_round(:austen, [:highgate, :observatory, :foundry, :wharf])
   ask_at(edit library, [:foundry, :observatory, :observatory, :foundry, :wharf])
   run(edit library, 1)
@@ -73,7 +67,7 @@ test "a request is filled when its copy is due if it waits for nothing else, and
   rounds: [[Branch; 3]; 2],
 ) {
   set_time_limit(120s)
-  var library = library_with(copies)
+  var library = library_of(one_copy_at(copies))
   for k, round in rounds { library.set_round(Van.all[k], round) }
   ask_at(edit library, pickups)
   run(edit library, 1)
@@ -81,8 +75,8 @@ test "a request is filled when its copy is due if it waits for nothing else, and
 
   var filled = Map<Size, Int>()
   while not library.collection.lines[0].is_empty() {
-    for notice in library.tick((_, _) => 0) {
-      if notice.is_filled { filled[notice.request.reader] = library.now }
+    for (reader, at, is_filled) in run(edit library, 1) {
+      if is_filled { filled[reader] = at }
     }
   }
 

@@ -1,7 +1,7 @@
 // The subject that a branch sends away first, in libraries where nobody borrows or returns.
-import ../rules/catalog { Subject, Title, subject_of, title_in, title_of, titles_of }
-import ../rules/network { Branch, Tick }
-import ./helpers { aboard, library_of }
+import ../rules/catalog { Book, Subject, Title, subject_of, title_in, title_of, titles_of }
+import ../rules/network { Branch }
+import ./helpers { aboard, library_of, run_until }
 import ./library { Library }
 
 const s = title_in(:science, 20)
@@ -20,21 +20,19 @@ fn central_with(books: Int, copies: [(Title, Int)]) -> Library {
 
 // Left to itself, Central would send science first, and then mysteries. It would keep its poetry
 // longest, and part with the later titles sooner.
-fn run_until(edit library: Library, tick: Tick) {
-  while library.now < tick {
-    _ = library.tick((branch, book) => match (branch, subject_of(title_of(book))) {
-      (:central, :science) => -2
-      (:central, :mystery) => -1
-      (:central, :poetry) => 500 - title_of(book)
-      else => 0
-    })
+fn tastes(branch: Branch, book: Book) -> Int {
+  match (branch, subject_of(title_of(book))) {
+    (:central, :science) => -2
+    (:central, :mystery) => -1
+    (:central, :poetry) => 500 - title_of(book)
+    else => 0
   }
 }
 
 // What Austen takes from Central on tick 1, in shelf order.
 fn first_load(take library: Library, chosen: Subject?) -> List<Title> {
   library.set_first_to_go(:central, chosen)
-  run_until(edit library, 1)
+  run_until(edit library, 1, appeal: tastes)
   aboard(library, :austen)
 }
 
@@ -51,11 +49,11 @@ test "the chosen subject's duplicates go first, and join the returns at the next
   var library = two_too_many()
   library.set_first_to_go(:central, :poetry)
   for tick in 1..62 {
-    run_until(edit library, tick)
+    run_until(edit library, tick, appeal: tastes)
     expect aboard(library, :austen) == [p, p]
   }
 
-  run_until(edit library, 62)
+  run_until(edit library, 62, appeal: tastes)
   expect returns_at(library, :observatory) == [p, p]
 }
 
@@ -73,7 +71,7 @@ test "a transfer is loaded first, whatever is chosen" {
   var library = two_too_many()
   library.set_first_to_go(:central, :poetry)
   expect library.set_goal(:observatory, :science, 1)
-  run_until(edit library, 1)
+  run_until(edit library, 1, appeal: tastes)
   expect aboard(library, :austen) == [s, p]
   expect library.collection.transfers.keys().map(title_of) == [s]
 }
@@ -83,7 +81,7 @@ test "a branch that has none of its chosen subject sends what it would have" {
   var library = library_of(titles.map(title => (title, :central, 1)))
   library.set_round(:austen, [:central, :observatory])
   library.set_first_to_go(:central, each(none, some(Subject.poetry)))
-  run_until(edit library, 1)
+  run_until(edit library, 1, appeal: tastes)
   expect catalog.books().filter(book => library.collection.places[book] == :van(:austen))
     == titles_of(:science)[..2].map(title => title * 6)
 }
@@ -96,21 +94,21 @@ test "with no duplicates, a last copy of the chosen subject goes first" {
 test "neither the next stop's choice, nor one that's made after a van leaves, changes its load" {
   var library = two_too_many()
   library.set_first_to_go(:observatory, :poetry)
-  run_until(edit library, 1)
+  run_until(edit library, 1, appeal: tastes)
   library.set_first_to_go(:central, :poetry)
   for tick in 1..62 {
-    run_until(edit library, tick)
+    run_until(edit library, tick, appeal: tastes)
     expect aboard(library, :austen) == [s, s]
   }
 
-  run_until(edit library, 62)
+  run_until(edit library, 62, appeal: tastes)
   expect returns_at(library, :observatory) == [s, s]
 }
 
 test "a branch still receives the subject that it sends away first, and keeps it if there's room" {
   var library = two_too_many()
   for branch in Branch.all { library.set_first_to_go(branch, :poetry) }
-  run_until(edit library, 600)
+  run_until(edit library, 600, appeal: tastes)
   expect library.collection.stock_at(:observatory).map(title_of) == [p, p]
 }
 

@@ -1,10 +1,8 @@
 // Goals and transfers, in libraries where nobody borrows or returns.
-import ../city/streets { Streets }
-import ../rules/catalog { Book, Subject, Title, book_count, subject_of, title_in, title_of }
-import ../rules/collection { Collection }
-import ../rules/network { Branch, Tick, Van }
+import ../rules/catalog { Book, Subject, Title, subject_of, title_in, title_of }
+import ../rules/network { Branch }
 import ../views/wording
-import ./helpers { aboard, library_of }
+import ./helpers { aboard, borrower, library_of, run, run_until }
 import ./holdings
 import ./library { Library }
 
@@ -13,37 +11,34 @@ const b = title_in(:history, 10)
 const c = title_in(:history, 30)
 
 // History is what Central would rather send.
-fn run_until(edit library: Library, tick: Tick) {
-  while library.now < tick {
-    _ = library.tick(
-      (branch, book) => Int(branch == :central and subject_of(title_of(book)) != :history)
-    )
-  }
+fn tastes(branch: Branch, book: Book) -> Int {
+  Int(branch == :central and subject_of(title_of(book)) != :history)
 }
 
 // Central has room for 420 books. It has one copy each of this many titles, and `extra` more of A.
-fn first_spares(titles: Int, extra: Int, goals: [(Subject, Int)]) -> List<Title> {
+fn sent_under_goals(titles: Int, extra: Int, goals: [(Subject, Int)]) -> List<Title> {
   var library =
     library_of(List.filled_by(titles, title => (title, :central, 1)) + [(a, :central, extra)])
   for (subject, goal) in goals { expect library.set_goal(:central, subject, goal) }
   library.set_round(:austen, [:central, :observatory])
-  run_until(edit library, 1)
+  run_until(edit library, 1, appeal: tastes)
   aboard(library, :austen)
 }
 
 test "a branch sends a last copy only of a subject that's above its goal, but any duplicate" {
-  expect first_spares(421, 0, [(:history, 54)]) is [other] and subject_of(other) != :history
-  expect first_spares(421, 0, [(:history, 53)]).map(subject_of) == [:history]
-  expect first_spares(420, 1, [(:history, 54)]) == [a]
+  expect sent_under_goals(421, 0, [(:history, 54)]) is [other] and subject_of(other) != :history
+  expect sent_under_goals(421, 0, [(:history, 53)]).map(subject_of) == [:history]
+  expect sent_under_goals(420, 1, [(:history, 54)]) == [a]
 }
 
 test "last copies stop going when their subject is down to its goal" {
-  expect first_spares(424, 0, [(:history, 52)]).count(title => subject_of(title) == :history) == 2
+  expect sent_under_goals(424, 0, [(:history, 52)]).count(title => subject_of(title) == :history)
+    == 2
 }
 
 test "a branch whose goals fill its room still sends what it has no room for" {
   goals = Subject.all.map(subject => (subject, if subject == :poetry { 42 } else { 54 }))
-  expect first_spares(423, 0, goals).map(subject_of) == [:poetry, :poetry, :poetry]
+  expect sent_under_goals(423, 0, goals).map(subject_of) == [:poetry, :poetry, :poetry]
 }
 
 // The title of each transfer and where it's bound, with the oldest first.
@@ -99,7 +94,7 @@ test "a transfer sets out as late as it can, and waits on a cart between vans" {
     (379, "Waiting to be shelved at Observatory"),
   ] {
     while library.now < until {
-      run_until(edit library, library.now + 1)
+      run(edit library, 1)
       expect copies_of_a(library) == [words, "On the shelf at Larkfield"]
       expect history_at(library, :central) == "History: 0 titles"
     }
@@ -191,10 +186,10 @@ test "transfers board before spares, and join the returns at a branch that's ove
   expect library.set_goal(:observatory, :romance, 54)
     and library.set_goal(:observatory, :history, 1)
   library.set_round(:austen, [:central, :observatory])
-  run_until(edit library, 1)
+  run_until(edit library, 1, appeal: tastes)
   expect library.collection.transfers.size == 55 and library.collection.load_of(:austen) == 60
 
-  run_until(edit library, 62)
+  run_until(edit library, 62, appeal: tastes)
   expect library.collection.titles_at(:observatory, :romance) == 54 and on_the_way(library) == []
 }
 
@@ -227,7 +222,7 @@ test "a transfer goes on if a request has a sooner copy, or if it's no longer ne
   var library = with_a_change_of_vans()
   run_until(edit library, 250)
   library.request(a, 1, :larkfield)
-  for book in [a * 6 + 5, b * 6] { library.take_back(book, 999, :observatory) }
+  for book in [a * 6 + 5, b * 6] { library.take_back(book, borrower, :observatory) }
   expect library.set_goal(:observatory, :history, 1)
   run_until(edit library, 379)
   expect copies_of_a(library) == [
