@@ -1,13 +1,14 @@
 // A visitor meddles at random while the whole town runs, and these watch from the outside.
-import ../city/plan { circus }
-import ../rules/catalog { Subject, copies_of, subject_of, title_of }
+import ../city/plan
+import ../rules/catalog { Subject, copies_of, subject_of }
 import ../rules/collection { Collection, Place }
 import ../rules/goals { Goal }
 import ../rules/network { Branch, Van, ticks_per_day }
 import ../rules/timetable { Hop }
 import ../service/library { Library }
+import ./helpers { around, spares_on }
 import ./opening
-import ./town { Brush, Town }
+import ./town { Town }
 import ./transfer_model { expect_transfers_to_follow_the_rules }
 
 type Meddling =
@@ -17,8 +18,6 @@ type Meddling =
   | request(u8, Branch)
   | goal(Branch, Subject, Goal)
   | first_to_go(Branch, Subject?)
-
-fn around(branch: Branch) -> Brush { Brush { center: circus(branch).center, radius: 300 } }
 
 fn meddle(edit town: Town, meddling: Meddling) {
   match meddling {
@@ -114,14 +113,8 @@ fn expect_spares_to_follow_tastes(before: Collection, town: Town) {
   for van in Van.all {
     branch = calling_at(town, van) else continue
     gains = gain_in_readers(town, town.library.fleet.duty(van).hop)
-    spares = catalog.books().filter(book => {
-      now.places[book] == :van(van)
-        and not now.transfers.has(book)
-        and not town.library.errands.any(errand => errand.book == book)
-    })
-
     ranks = Subject.all.map(subject => (subject == now.first_to_go_at(branch), gains[Int(subject)]))
-    lowest = spares.map(book => ranks[Int(subject_of(title_of(book)))]).min() else continue
+    lowest = spares_on(town, van).map(subject => ranks[Int(subject)]).min() else continue
     for title in 0..catalog.title_count {
       stayed = copies_of(title).count(book => {
         before.places[book].stocked_at() == branch and now.places[book].stocked_at() == branch
@@ -308,14 +301,7 @@ test "each branch's choice changes only which spares go, while commuters swell C
   var busiest = 0
   for _ in 0..3 * ticks_per_day {
     watch(edit town, 1)
-    collection = town.library.collection
-    spares = catalog.books().count(book => {
-      collection.places[book] is :van(_)
-        and collection.request_for(book) is none
-        and not collection.transfers.has(book)
-    })
-
-    busiest = max(busiest, spares)
+    busiest = max(busiest, Van.all.sum(van => spares_on(town, van).size))
   }
 
   expect busiest > 40

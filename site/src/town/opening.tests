@@ -1,5 +1,6 @@
 import ../rules/network { Branch, Van }
 import ./census
+import ./helpers { spares_on }
 
 fn likenesses(town: Town) -> List<Int> {
   Branch.all.map(branch => census.of_branch(town, branch).likeness())
@@ -56,14 +57,6 @@ test "with no goals Central drifts as it always did, and with one it draws in th
   expect history_on_day_44(0) == (24, 24)
   (stocked, elsewhere) = history_on_day_44(54)
   expect stocked > 36 and elsewhere < 8
-}
-
-// The subjects of the spares that are on a van.
-fn spares_on(town: Town, van: Van) -> List<Subject> {
-  collection = town.library.collection
-  load = catalog.books().filter(book => collection.places[book] == :van(van))
-  spares = load.filter(book => collection.request_for(book) is none)
-  spares.map(book => catalog.subject_of(catalog.title_of(book)))
 }
 
 test "a van takes the same requested books and as many spares, but of the chosen subject" {

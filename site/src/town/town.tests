@@ -1,6 +1,7 @@
-import ../city/plan { circus }
+import ../city/plan
 import ../rules/network { ticks_per_day }
 import ./census
+import ./helpers { around, spares_on }
 
 // The subjects run in thin stripes, so that every branch has some of each taste. Nobody likes
 // poetry until a test paints it, since branches that compete for a subject have to share it.
@@ -66,8 +67,6 @@ test "with no vans and no commutes, every book goes home" {
   }
 }
 
-fn around(branch: Branch) -> Brush { Brush { center: circus(branch).center, radius: 330 } }
-
 test "a branch's shelves take on the taste that's painted around it" {
   var town = town_with_one_round()
   town.paint_taste(around(:wharf), :poetry)
@@ -87,7 +86,7 @@ test "a commute drains one branch into another" {
 
 // Everybody reads history, apart from those around Larkfield and the Foundry. Commuters fill
 // Larkfield with history, and then a van takes one load of spares from there to the Foundry.
-fn first_spares(at_larkfield: Subject, at_foundry: Subject) -> List<Subject> {
+fn spares_from_larkfield(at_larkfield: Subject, at_foundry: Subject) -> List<Subject> {
   var town = Town(1, _ => :history)
   town.paint_taste(around(:larkfield), at_larkfield)
   town.paint_taste(around(:foundry), at_foundry)
@@ -95,16 +94,12 @@ fn first_spares(at_larkfield: Subject, at_foundry: Subject) -> List<Subject> {
   town.run(10 * ticks_per_day)
   town.set_round(:austen, [:larkfield, :foundry])
   while town.library.fleet.duty(:austen).hop.from != :larkfield { town.tick() }
-
-  library = town.library
-  load = catalog.books().filter(book => library.collection.places[book] == :van(:austen))
-  spares = load.filter(book => not library.errands.any(errand => errand.book == book))
-  spares.map(book => subject_of(title_of(book)))
+  spares_on(town, :austen)
 }
 
 test "a branch keeps what its streets like, and sends what the next stop's streets like" {
   for (kept, sent) in [(Subject.poetry, Subject.travel), (:travel, :poetry)] {
-    spares = first_spares(kept, sent)
+    spares = spares_from_larkfield(kept, sent)
     expect spares.size > 30 and not spares.has(kept) and spares.has(sent)
   }
 }

@@ -25,8 +25,8 @@ fn words_for_line(town: Town) -> List<Text> {
   outlook.of_line(town.library, hares).map(outlook => wording.prospects(outlook, town.now()))
 }
 
-fn run_until(edit town: Town, ticks_since_opening: Int) {
-  town.run(3 * network.ticks_per_day + ticks_since_opening - town.now())
+fn run_from_opening(edit town: Town, until: Int) {
+  town.run(3 * network.ticks_per_day + until - town.now())
 }
 
 // Old Market is left with no van. It asks at the opening, and the Foundry asks this much later.
@@ -47,10 +47,10 @@ test "a copy goes to the second reader, and is held on the tick that the first g
   expect words_for_line(town)
     == ["is cut off from the free copies", "will have copy 2 in 10 hours, and then wait its turn"]
 
-  run_until(edit town, 116)
+  run_from_opening(edit town, 116)
   expect place_of(town, 2) == :van(:borges)
   for ticks in 117..1200 {
-    run_until(edit town, ticks)
+    run_from_opening(edit town, ticks)
     expect place_of(town, 2) == :cart(:foundry, :pulled) and line(town)[1] == second
     expect words_for_line(town)[..2]
       == ["is cut off from the free copies", "has copy 2, and waits its turn"]
@@ -64,12 +64,12 @@ test "a copy goes to the second reader, and is held on the tick that the first g
 test "once a van can reach the first reader, they leave the second's copy if another is as soon" {
   var town = stuck_town(20)
   asked = line(town)
-  run_until(edit town, 240)
+  run_from_opening(edit town, 240)
   town.set_round(:dumas, [:foundry, :old_market])
   town.tick()
   expect copies_given(town) == [4, 2]
 
-  run_until(edit town, 388)
+  run_from_opening(edit town, 388)
   expect line(town) == asked
   town.tick()
   expect line(town) == []
@@ -80,7 +80,7 @@ test "once a van can reach the first reader, they leave the second's copy if ano
 test "readers who asked together give up together, though the second's copy is there" {
   var town = stuck_town(0)
   asked = line(town)
-  run_until(edit town, 1199)
+  run_from_opening(edit town, 1199)
   expect line(town)[..2] == asked and place_of(town, 2) == :cart(:foundry, :pulled)
 
   town.tick()
