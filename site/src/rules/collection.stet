@@ -7,8 +7,10 @@ import ./catalog {
 }
 import ./goals { Goal, Goals, would_fit }
 import ./laws
+import ./moves
 import ./network { Branch, Reader, Tick, Van, branch_count, patience, ticks_per_day, van_room }
 import ./room
+import ./terms
 import ./transfers
 
 pub type Place = shelf(Branch) | cart(Branch, Cart) | van(Van) | reader(Reader)
@@ -42,7 +44,7 @@ pub type Collection {
       if choice is some(book) { title_of(book) == title }
     }
   }
-  claim every title in 0..title_count { laws.no_copy_is_shared(@allotted[title]) }
+  claim every title in 0..title_count { terms.no_copy_is_shared(@allotted[title]) }
   claim every book in 0..book_count {
     if @places[book] is :cart(_, :pulled) { @allotted[title_of(book)].has(book) }
   }
@@ -54,24 +56,29 @@ pub type Collection {
       @places[book] is not :cart(_, :in_transit)
     }
   }
+  // Every copy is on one shelf, cart or van, or with one reader.
   claim every method { laws.books_move_by_hand(old self, self) }
   claim every method except [lend, take_back] { laws.loans_stay(old self, self) }
+  // Requests for a title are filled in order.
   claim every method { laws.lines_keep_their_order(old self, self) }
   claim every method except [give_up] { laws.requests_leave_only_when_filled(old self, self) }
   claim every method { laws.holds_go_to_the_front_of_the_line(old self, self) }
   claim every method { laws.nobody_jumps_the_line(old self, self) }
+  // Rebalancing never takes a last copy while the branch has duplicates.
+  claim every method { laws.last_copies_go_last(old self, self) }
+  claim every method { laws.goals_keep_last_copies(old self, self) }
+  claim every method { laws.spares_leave_only_an_overflowing_branch(old self, self) }
   claim every method { laws.books_are_pulled_only_for_requests(old self, self) }
   claim every method except [pull_for] { laws.no_copy_is_picked(old self, self) }
   claim every method except [load] { laws.no_pulled_book_boards(old self, self) }
-  claim every method { laws.spares_leave_only_an_overflowing_branch(old self, self) }
-  claim every method { laws.last_copies_go_last(old self, self) }
-  claim every method { laws.goals_keep_last_copies(old self, self) }
+  // Transfers only go where they're needed.
   claim every method {
     laws.transfers_are_duplicates_that_are_needed(old self, self)
   }
   claim every method except [pull_for, unload, end_transfer] {
     laws.transfers_go_on(old self, self)
   }
+  // The librarian's choices stay as they're set, and no van is overloaded.
   claim every method except [set_goal] { identical(@goals, old @goals) }
   claim every method except [set_first_to_go] { identical(@first_to_go, old @first_to_go) }
   claim every van: Van { @places.count(place => place == :van(van)) <= van_room }
@@ -109,7 +116,7 @@ pub fn Collection.lend(edit self, book: Book, reader: Reader, branch: Branch) ->
   }
 
   claim if result { @places[book] == :reader(reader) } else { identical(self, old self) }
-  claim laws.other_loans_stay(old self, self, reader)
+  claim moves.other_loans_stay(old self, self, reader)
 
   is_theirs = @places[book] == :cart(branch, :held(reader))
   is_free = @places[book] == :shelf(branch) and @lines[title_of(book)].is_empty()
@@ -123,7 +130,7 @@ pub fn Collection.take_back(edit self, book: Book, reader: Reader, branch: Branc
   spec is_theirs = old @places[book] == :reader(reader)
 
   claim if is_theirs { @places[book] == :cart(branch, :returns) } else { identical(self, old self) }
-  claim laws.other_loans_stay(old self, self, reader)
+  claim moves.other_loans_stay(old self, self, reader)
 
   if @places[book] == :reader(reader) { @places[book] = :cart(branch, :returns) }
 }
@@ -184,7 +191,7 @@ pub fn Collection.pull_for(edit self, title: Title, forecast: Forecast) {
     @allotted[title].has(book) or @transfers.get(book) == (old @transfers).get(book)
   }
 
-  claim @lines == old @lines and laws.only_carts(old self, self)
+  claim @lines == old @lines and moves.only_carts(old self, self)
   claim every other in 0..title_count {
     other == title or @allotted[other] == (old @allotted)[other]
   }
@@ -224,7 +231,7 @@ pub fn Collection.fill(edit self, title: Title) -> Request? {
   }
 
   claim if not has_arrived { result is none and identical(self, old self) }
-  claim laws.only_carts(old self, self)
+  claim moves.only_carts(old self, self)
 
   first = try @lines[title].first()
   book = try @allotted[title][0]
@@ -242,10 +249,10 @@ pub fn Collection.load_of(self, van: Van) -> Size { @places.count(place => place
 // Otherwise it could be sent astray, and another pulled in its place, until none was left. One that
 // would come after its reader has given up stays behind, and leaves the room to others.
 pub fn Collection.load(edit self, book: Book, van: Van, forecast: Forecast) -> Bool {
-  claim result == (laws.may_board(old self, book, van, forecast) and old @load_of(van) < van_room)
+  claim result == (moves.may_board(old self, book, van, forecast) and old @load_of(van) < van_room)
   claim if result { @places[book] == :van(van) } else { identical(self, old self) }
   claim every other in 0..book_count { other == book or @places[other] == (old @places)[other] }
-  claim laws.only_loads(old self, self) and identical(@transfers, old @transfers)
+  claim moves.only_loads(old self, self) and identical(@transfers, old @transfers)
 
   if @places[book] is not :cart(_, :pulled) { return false }
   request = @request_for(book) else panic("a pulled book has no request")
@@ -286,15 +293,15 @@ pub fn Collection.set_goal(edit self, branch: Branch, subject: Subject, goal: Go
 
 // How many copies of a title a branch has in stock.
 pub fn Collection.copies_at(self, branch: Branch, title: Title) -> Int {
-  claim result == laws.copies_stocked(self, branch, title)
-  claim (result > 0) == laws.stocks_title(self, branch, title)
+  claim result == terms.copies_stocked(self, branch, title)
+  claim (result > 0) == terms.stocks_title(self, branch, title)
 
   copies_of(title).count(book => @places[book].stocked_at() == branch)
 }
 
 // How many different titles of a subject a branch has in stock.
 pub fn Collection.titles_at(self, branch: Branch, subject: Subject) -> Int {
-  claim result == laws.titles_stocked(self, branch, subject)
+  claim result == terms.titles_stocked(self, branch, subject)
 
   titles_of(subject).count(title => @copies_at(branch, title) > 0)
 }
@@ -321,7 +328,7 @@ pub fn Collection.send_transfer(
   }
 
   claim every other in 0..book_count { other == result or @places[other] == (old @places)[other] }
-  claim laws.only_loads(old self, self)
+  claim moves.only_loads(old self, self)
 
   transfer = try transfers.choose(self, branch, destinations)
   if @load_of(van) == van_room { return none }
@@ -335,7 +342,7 @@ pub fn Collection.load_transfer(edit self, book: Book, van: Van) -> Bool {
   claim result == (old @places[book] is :cart(_, :in_transit) and old @load_of(van) < van_room)
   claim if result { @places[book] == :van(van) } else { identical(self, old self) }
   claim every other in 0..book_count { other == book or @places[other] == (old @places)[other] }
-  claim laws.only_loads(old self, self)
+  claim moves.only_loads(old self, self)
 
   if @places[book] is not :cart(_, :in_transit) or @load_of(van) == van_room { return false }
   @places[book] = :van(van)
@@ -417,10 +424,10 @@ fn Collection.choose_spare(self, branch: Branch, appeal: [Int]) -> Book? {
   claim if @room_at(branch) < 0 { result is not none }
   claim if result is some(spare) { @places[spare].stocked_at() == branch }
   claim if result is some(spare) and not @has_twin_at(spare, branch) {
-    not laws.has_duplicates(self, branch) and laws.is_above_goal(self, branch, spare)
+    not terms.has_duplicates(self, branch) and terms.is_above_goal(self, branch, spare)
   }
 
-  claim if result is some(spare) { laws.is_next_to_go(self, spare, branch, appeal) }
+  claim if result is some(spare) { moves.is_next_to_go(self, spare, branch, appeal) }
 
   stock = @stock_at(branch)
   duplicates = stock.filter(book => @has_twin_at(book, branch))
@@ -439,16 +446,13 @@ pub fn Collection.send_spare(edit self, branch: Branch, van: Van, appeal: [Int])
   claim (result is not none) == (old @room_at(branch) < 0 and old @load_of(van) < van_room)
   claim if result is some(book) { (old @places)[book].stocked_at() == branch }
   claim if result is some(book) { @places[book] == :van(van) } else { identical(self, old self) }
-  claim if result is some(book) { laws.is_next_to_go(old self, book, branch, appeal) }
-  claim if result is some(book) and @first_to_go_at(branch) is none {
-    laws.appeals_least(old self, book, branch, appeal)
-  }
+  claim if result is some(book) { moves.is_next_to_go(old self, book, branch, appeal) }
 
   claim if result is not none {
     @room_at(branch) == old @room_at(branch) + 1 and @load_of(van) == old @load_of(van) + 1
   }
 
-  claim laws.only_loads(old self, self)
+  claim moves.only_loads(old self, self)
 
   if @room_at(branch) >= 0 or @load_of(van) == van_room { return none }
   spare = try @choose_spare(branch, appeal)

@@ -4,16 +4,16 @@ import ./catalog {
 }
 import ./collection { Collection }
 import ./goals
-import ./laws
 import ./network { Branch }
+import ./terms
 
 // With no duplicates it has as many titles as books, which is more than its goals can add up to.
 pub proof fn overflow_is_above_a_goal(collection: Collection, branch: Branch) {
-  require not laws.has_duplicates(collection, branch)
+  require not terms.has_duplicates(collection, branch)
   claim if collection.room_at(branch) < 0 {
     any book in 0..book_count {
       collection.places[book].stocked_at() == branch
-        and laws.is_above_goal(collection, branch, book)
+        and terms.is_above_goal(collection, branch, book)
     }
   }
 
@@ -23,11 +23,11 @@ pub proof fn overflow_is_above_a_goal(collection: Collection, branch: Branch) {
     == branch.room - collection.room_at(branch)
   if collection.room_at(branch) < 0 {
     prove any subject: Subject {
-      laws.titles_stocked(collection, branch, subject) > collection.goals.at(branch, subject)
+      terms.titles_stocked(collection, branch, subject) > collection.goals.at(branch, subject)
     }
 
     prove every subject: Subject {
-      if laws.titles_stocked(collection, branch, subject) > 0 {
+      if terms.titles_stocked(collection, branch, subject) > 0 {
         any book in 0..book_count {
           collection.places[book].stocked_at() == branch
             and catalog.subject_of(catalog.title_of(book)) == subject
@@ -43,9 +43,9 @@ spec fn stock_before(collection: Collection, branch: Branch, titles: Int) -> Int
 }
 
 proof fn subjects_hold_the_stock(collection: Collection, branch: Branch, subjects: Int) {
-  require 0 <= subjects <= subject_count and not laws.has_duplicates(collection, branch)
+  require 0 <= subjects <= subject_count and not terms.has_duplicates(collection, branch)
   claim stock_before(collection, branch, subjects * titles_per_subject)
-    <= Subject.all[..subjects].sum(subject => laws.titles_stocked(collection, branch, subject))
+    <= Subject.all[..subjects].sum(subject => terms.titles_stocked(collection, branch, subject))
 
   if subjects > 0 {
     subjects_hold_the_stock(collection, branch, subjects - 1)
@@ -59,11 +59,11 @@ proof fn titles_hold_the_stock(
   subject: Subject,
   titles: Int,
 ) {
-  require 0 <= titles <= titles_per_subject and not laws.has_duplicates(collection, branch)
+  require 0 <= titles <= titles_per_subject and not terms.has_duplicates(collection, branch)
 
   spec first = Int(subject) * titles_per_subject
   claim stock_before(collection, branch, first + titles) - stock_before(collection, branch, first)
-    <= titles_of(subject)[..titles].count(title => laws.stocks_title(collection, branch, title))
+    <= titles_of(subject)[..titles].count(title => terms.stocks_title(collection, branch, title))
 
   if titles > 0 {
     titles_hold_the_stock(collection, branch, subject, titles - 1)
@@ -72,7 +72,7 @@ proof fn titles_hold_the_stock(
 }
 
 proof fn one_copy_at_most(collection: Collection, branch: Branch, title: Int) {
-  require 0 <= title < catalog.title_count and not laws.has_duplicates(collection, branch)
+  require 0 <= title < catalog.title_count and not terms.has_duplicates(collection, branch)
   claim stock_before(collection, branch, title + 1) - stock_before(collection, branch, title)
-    <= Int(laws.stocks_title(collection, branch, title))
+    <= Int(terms.stocks_title(collection, branch, title))
 }

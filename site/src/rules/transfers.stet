@@ -3,12 +3,12 @@ import ./catalog {
   Book, Subject, Title, book_count, copies_of, subject_of, title_count, title_of, titles_of,
 }
 import ./collection { Collection }
-import ./laws
 import ./network { Branch }
+import ./terms
 
 // Whether no copy is in the branch's stock, or on its way there as a transfer.
 fn lacks(collection: Collection, branch: Branch, title: Title) -> Bool {
-  claim result == laws.lacks(collection, branch, title)
+  claim result == terms.lacks(collection, branch, title)
 
   not copies_of(title).any(book => match collection.places[book] {
     :shelf(here) | :cart(here, :returns) => here == branch
@@ -19,7 +19,7 @@ fn lacks(collection: Collection, branch: Branch, title: Title) -> Bool {
 
 // The goal, less the subject's titles that the branch doesn't lack.
 fn shortfall(collection: Collection, branch: Branch, subject: Subject) -> Int {
-  claim result == laws.shortfall(collection, branch, subject)
+  claim result == terms.shortfall(collection, branch, subject)
 
   collection.goals.at(branch, subject)
     - titles_of(subject).count(title => not lacks(collection, branch, title))
@@ -29,7 +29,7 @@ fn shortfall(collection: Collection, branch: Branch, subject: Subject) -> Int {
 fn duplicated(collection: Collection, branch: Branch, subject: Subject) -> List<Title> {
   claim every title in 0..title_count {
     result.has(title)
-      == (subject_of(title) == subject and laws.copies_stocked(collection, branch, title) > 1)
+      == (subject_of(title) == subject and terms.copies_stocked(collection, branch, title) > 1)
   }
 
   titles_of(subject).filter(title => collection.copies_at(branch, title) > 1)
@@ -38,9 +38,9 @@ fn duplicated(collection: Collection, branch: Branch, subject: Subject) -> List<
 // One branch has a duplicate of the title, and the other lacks it and has a shortfall in its
 // subject.
 spec fn would_help(collection: Collection, from: Branch, to: Branch, title: Title) -> Bool {
-  laws.copies_stocked(collection, from, title) > 1
-    and laws.lacks(collection, to, title)
-    and laws.shortfall(collection, to, subject_of(title)) > 0
+  terms.copies_stocked(collection, from, title) > 1
+    and terms.lacks(collection, to, title)
+    and terms.shortfall(collection, to, subject_of(title)) > 0
 }
 
 // Of two transfers that would help, the one that ranks lower goes first.
@@ -52,10 +52,10 @@ spec fn rank(
 ) -> (Int, Int, Int, Int) {
   subject = subject_of(title)
   (
-    -laws.shortfall(collection, to, subject),
+    -terms.shortfall(collection, to, subject),
     Int(to),
     Int(subject),
-    -laws.copies_stocked(collection, from, title),
+    -terms.copies_stocked(collection, from, title),
   )
 }
 
@@ -72,7 +72,7 @@ pub fn is_out_of_reach(
     }
   }
 
-  claim result == (laws.shortfall(collection, branch, subject) > 0 and not can_be_helped)
+  claim result == (terms.shortfall(collection, branch, subject) > 0 and not can_be_helped)
 
   shortfall(collection, branch, subject) > 0 and not sources.any(from => {
     duplicated(collection, from, subject).any(title => lacks(collection, branch, title))
@@ -116,7 +116,7 @@ pub fn choose(collection: Collection, from: Branch, destinations: [Branch]) -> T
 
   prove every need in needs {
     need.subject == subject_of(need.title)
-      and need.shortfall == laws.shortfall(collection, need.branch, need.subject)
+      and need.shortfall == terms.shortfall(collection, need.branch, need.subject)
   }
 
   need = try needs.min_by(need => (-need.shortfall, Int(need.branch), Int(need.subject)))
@@ -127,8 +127,8 @@ pub fn choose(collection: Collection, from: Branch, destinations: [Branch]) -> T
 
   prove every title in 0..title_count {
     if subject_of(title) == need.subject and would_help(collection, from, need.branch, title) {
-      laws.copies_stocked(collection, from, title)
-        <= laws.copies_stocked(collection, from, need.title)
+      terms.copies_stocked(collection, from, title)
+        <= terms.copies_stocked(collection, from, need.title)
     }
   }
 
@@ -147,15 +147,15 @@ fn needs_in(
     destinations.has(need.branch)
       and need.subject == subject
       and subject_of(need.title) == subject
-      and need.shortfall == laws.shortfall(collection, need.branch, subject)
+      and need.shortfall == terms.shortfall(collection, need.branch, subject)
       and would_help(collection, from, need.branch, need.title)
   }
 
   claim every need in result {
     every title in 0..title_count {
       if subject_of(title) == subject and would_help(collection, from, need.branch, title) {
-        laws.copies_stocked(collection, from, title)
-          <= laws.copies_stocked(collection, from, need.title)
+        terms.copies_stocked(collection, from, title)
+          <= terms.copies_stocked(collection, from, need.title)
       }
     }
   }

@@ -6,7 +6,9 @@ import ../rules/catalog { Book, Subject, Title, book_count, title_count }
 import ../rules/collection { Collection, Place, Request }
 import ../rules/goals { Goal }
 import ../rules/laws
+import ../rules/moves
 import ../rules/network { Branch, Reader, Tick, Van, patience, van_room }
+import ../rules/terms
 import ../rules/timetable { Arrivals, Hop, Timetable }
 import ./fleet { Fleet, calling_at, vans_drive_on }
 
@@ -199,7 +201,7 @@ fn Library.serve_line(edit self, title: Title, forecast: Forecast, edit notices:
 
   @collection.pull_for(title, forecast)
   while @collection.fill(title) is some(request) {
-    invariant laws.only_carts(old @collection, @collection)
+    invariant moves.only_carts(old @collection, @collection)
 
     notices.push(Notice { request, is_filled: true })
   }
@@ -232,7 +234,7 @@ fn Library.load_addressed(edit self, departures: [Hop], timetable: Timetable, fo
 
   for done, hop in departures {
     invariant books_stay_on_the_spot(old @collection, self)
-    invariant every other in departures { not laws.carries_transfers(@collection, other.van) }
+    invariant every other in departures { not terms.carries_transfers(@collection, other.van) }
     invariant every other in departures[..done] {
       if leaves_a_request(self, other, timetable, forecast) {
         @collection.load_of(other.van) == van_room
@@ -245,7 +247,7 @@ fn Library.load_addressed(edit self, departures: [Hop], timetable: Timetable, fo
   spec with_requests = self
   for hop in departures {
     invariant books_stay_on_the_spot(old @collection, self)
-    invariant laws.only_loads(with_requests.collection, @collection)
+    invariant moves.only_loads(with_requests.collection, @collection)
       and identical(@errands, with_requests.errands)
 
     @load_transfers(hop, destinations(hop, timetable, forecast))
@@ -253,7 +255,7 @@ fn Library.load_addressed(edit self, departures: [Hop], timetable: Timetable, fo
 }
 
 spec fn is_full_without_transfers(collection: Collection, van: Van) -> Bool {
-  collection.load_of(van) == van_room and not laws.carries_transfers(collection, van)
+  collection.load_of(van) == van_room and not terms.carries_transfers(collection, van)
 }
 
 spec fn leaves_a_request(
@@ -282,7 +284,7 @@ spec fn needs_van(
   forecast: Forecast,
 ) -> Bool {
   collection.places[errand.book] == :cart(hop.from, :pulled)
-    and laws.may_board(collection, errand.book, hop.van, forecast)
+    and moves.may_board(collection, errand.book, hop.van, forecast)
     and not by_waiting.is_there_by(errand.request.pickup, errand.arrival)
 }
 
@@ -290,7 +292,7 @@ spec fn needs_van(
 // make it later. The oldest requests board first, in case the van fills up.
 fn Library.load_requested(edit self, hop: Hop, timetable: Timetable, forecast: Forecast) {
   proved require calling_at(@fleet, hop.van, @now) == hop.from
-  claim laws.only_loads(old @collection, @collection) and identical(@errands, old @errands)
+  claim moves.only_loads(old @collection, @collection) and identical(@errands, old @errands)
   claim identical(@collection.transfers, old @collection.transfers)
   claim every book in 0..book_count {
     if @collection.transfers.has(book) {
@@ -305,7 +307,7 @@ fn Library.load_requested(edit self, hop: Hop, timetable: Timetable, forecast: F
   by_waiting = timetable.arrivals(hop.from, @now + 1)
   queue = @errands.sorted_by(errand => errand.request.asked)
   for done, errand in queue {
-    invariant laws.only_loads(old @collection, @collection)
+    invariant moves.only_loads(old @collection, @collection)
     invariant @collection.load_of(hop.van) == van_room or every tried in queue[..done] {
       not needs_van(@collection, tried, hop, by_waiting, forecast)
     }
@@ -331,7 +333,7 @@ fn destinations(hop: Hop, timetable: Timetable, forecast: Forecast) -> List<Bran
 // The transfers that are waiting board first, from the oldest, and then as many new ones as can.
 fn Library.load_transfers(edit self, hop: Hop, destinations: [Branch]) {
   proved require calling_at(@fleet, hop.van, @now) == hop.from
-  claim laws.only_loads(old @collection, @collection) and identical(@errands, old @errands)
+  claim moves.only_loads(old @collection, @collection) and identical(@errands, old @errands)
 
   for book, to in copy @collection.transfers {
     if @collection.places[book] == :cart(hop.from, :in_transit) and destinations.has(to) {

@@ -8,7 +8,7 @@ import ../rules/catalog {
   Book, Subject, Title, book_count, copies_of, title_in, titles_per_subject,
 }
 import ../rules/collection { Collection }
-import ../rules/laws
+import ../rules/moves
 import ../rules/network { Branch, Reader, Tick }
 import ../service/library { Library, Notice }
 
@@ -44,7 +44,7 @@ pub spec fn has_its_loans(household: Household, collection: Collection) -> Bool 
 
 // A household deals only in its own loans, and can't touch the vans or turn back the clock.
 spec fn minds_its_own_business(reader: Reader, was: Library, now: Library) -> Bool {
-  laws.other_loans_stay(was.collection, now.collection, reader)
+  moves.other_loans_stay(was.collection, now.collection, reader)
     and now.now == was.now
     and identical(now.fleet, was.fleet)
 }
