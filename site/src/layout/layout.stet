@@ -32,7 +32,7 @@ pub fn Layout.new(town: Town, part_tick: F32) -> Layout {
   for household in town.households {
     walker = traffic.walker(town, household, part_tick)
     if walker is some(stance) { layout.walkers.push(stance) }
-    layout.empty_bag(household, walker)
+    layout.place_loans(household, walker)
   }
 
   layout
@@ -76,7 +76,7 @@ fn Layout.fill_rack(edit self, rack: Stance, books: [Book]) {
 }
 
 // A reader carries books behind them in the street, and lays them on the roof at home.
-fn Layout.empty_bag(edit self, household: Household, walker: Stance?) {
+fn Layout.place_loans(edit self, household: Household, walker: Stance?) {
   for k, book in household.bag {
     @books[book] = if walker is some(stance) {
       at = stance.at - stance.heading * (3.4 + F32(k) * 2.8)

@@ -1,4 +1,5 @@
-// Where every book is, and who is waiting for each title. Other modules can only change a
+// Where every book is, who is waiting for each title, and which books are transfers. It also has
+// each branch's goals, and the subject that it sends away first. Other modules can only change a
 // Collection through these methods, so the laws in laws.stet hold whatever they do.
 import ./allotment { Forecast, allot }
 import ./catalog {
@@ -70,7 +71,7 @@ pub type Collection {
   claim every method { laws.spares_leave_only_an_overflowing_branch(old self, self) }
   claim every method { laws.books_are_pulled_only_for_requests(old self, self) }
   claim every method except [pull_for] { laws.no_copy_is_picked(old self, self) }
-  claim every method except [load] { laws.no_pulled_book_boards(old self, self) }
+  claim every method except [load_requested] { laws.no_pulled_book_boards(old self, self) }
   // Transfers only go where they're needed.
   claim every method {
     laws.transfers_are_duplicates_that_are_needed(old self, self)
@@ -248,7 +249,7 @@ pub fn Collection.load_of(self, van: Van) -> Size { @places.count(place => place
 // Puts a pulled book on a van that has room, unless that would make it later for its request.
 // Otherwise it could be sent astray, and another pulled in its place, until none was left. One that
 // would come after its reader has given up stays behind, and leaves the room to others.
-pub fn Collection.load(edit self, book: Book, van: Van, forecast: Forecast) -> Bool {
+pub fn Collection.load_requested(edit self, book: Book, van: Van, forecast: Forecast) -> Bool {
   claim result == (moves.may_board(old self, book, van, forecast) and old @load_of(van) < van_room)
   claim if result { @places[book] == :van(van) } else { identical(self, old self) }
   claim every other in 0..book_count { other == book or @places[other] == (old @places)[other] }

@@ -49,7 +49,7 @@ fn with_two_waiting() -> Collection {
 }
 
 fn Collection.bring_first_copy(edit self) {
-  expect @load(6, :austen, forecast())
+  expect @load_requested(6, :austen, forecast())
   @unload(6, :highgate)
   @pull_for(1, forecast())
 }
@@ -99,7 +99,7 @@ test "one reader's request can't be used to carry off every copy" {
   collection.request(0, Request { reader: 1, pickup: :highgate, asked: 0 })
   for book in copies_of(0) {
     collection.pull_for(0, forecast())
-    for van in Van.all.reversed() { _ = collection.load(book, van, forecast()) }
+    for van in Van.all.reversed() { _ = collection.load_requested(book, van, forecast()) }
   }
 
   expect collection.places[0] == :van(:austen)
@@ -154,8 +154,8 @@ test "a full van takes neither a spare nor a pulled book" {
   // None of those spares is a copy of title 100, so book 601 is pulled for this.
   collection.request(100, Request { reader: 1, pickup: :foundry, asked: 0 })
   collection.pull_for(100, forecast())
-  expect not collection.load(601, :dumas, forecast())
-  expect collection.load(601, :christie, forecast())
+  expect not collection.load_requested(601, :dumas, forecast())
+  expect collection.load_requested(601, :christie, forecast())
   collection.unload(601, :wharf)
   expect collection.places[601] == :cart(:wharf, :returns)
 }

@@ -156,7 +156,7 @@ pub spec fn no_copy_is_picked(was: Collection, now: Collection) -> Bool {
   }
 }
 
-// No pulled book gets on a van, except by `load`.
+// No pulled book gets on a van, except by `load_requested`.
 pub spec fn no_pulled_book_boards(was: Collection, now: Collection) -> Bool {
   every book in 0..book_count {
     was.places[book] is not :cart(_, :pulled) or now.places[book] is not :van(_)

@@ -241,7 +241,7 @@ fn Library.load_addressed(edit self, departures: [Hop], timetable: Timetable, fo
       }
     }
 
-    @load_requested(hop, timetable, forecast)
+    @load_requests(hop, timetable, forecast)
   }
 
   spec with_requests = self
@@ -290,7 +290,7 @@ spec fn needs_van(
 
 // A book boards if it will be in time, no other van would get it there sooner, and waiting would
 // make it later. The oldest requests board first, in case the van fills up.
-fn Library.load_requested(edit self, hop: Hop, timetable: Timetable, forecast: Forecast) {
+fn Library.load_requests(edit self, hop: Hop, timetable: Timetable, forecast: Forecast) {
   proved require calling_at(@fleet, hop.van, @now) == hop.from
   claim moves.only_loads(old @collection, @collection) and identical(@errands, old @errands)
   claim identical(@collection.transfers, old @collection.transfers)
@@ -314,7 +314,7 @@ fn Library.load_requested(edit self, hop: Hop, timetable: Timetable, forecast: F
 
     is_here = @collection.places[errand.book] == :cart(hop.from, :pulled)
     if is_here and not by_waiting.is_there_by(errand.request.pickup, errand.arrival) {
-      _ = @collection.load(errand.book, hop.van, forecast)
+      _ = @collection.load_requested(errand.book, hop.van, forecast)
     }
   }
 }

@@ -52,7 +52,7 @@ fn history_on_day_44(goal: Int) -> (Int, Int) {
   (collection.titles_at(:central, :history), spare)
 }
 
-test "with no goals Central drifts as it always did, and with one it draws in the duplicates" {
+test "Central is down to 24 history titles by Day 44, unless a goal draws in the duplicates" {
   set_time_limit(120s)
   expect history_on_day_44(0) == (24, 24)
   (stocked, elsewhere) = history_on_day_44(54)
@@ -93,7 +93,7 @@ fn central_by_day_44(chosen: Subject?) -> (List<Subject>, List<Subject>) {
   (sent, stock.map(book => catalog.subject_of(catalog.title_of(book))))
 }
 
-test "with no subject chosen, poetry piles up at Central as it always did" {
+test "with no subject chosen, Central sends no poetry, and it piles up" {
   set_time_limit(120s)
   (sent, stock) = central_by_day_44(none)
   expect [Subject.poetry, :history].map(subject => stock.count(one => one == subject)) == [137, 37]
