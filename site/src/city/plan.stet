@@ -28,10 +28,6 @@ pub fn Circus.desk(self) -> Vec2 { @center + vec2(0, @radius * 0.76) }
 // How far a place is outside the circus. It's negative inside.
 pub fn Circus.distance_to(self, at: Vec2) -> F32 { (at - @center).length() - @radius }
 
-pub fn nearest_branch(at: Vec2) -> Branch {
-  Branch.all.min_by(branch => circus(branch).distance_to(at)) else panic("there are no branches")
-}
-
 pub fn branch_under(at: Vec2) -> Branch? {
   Branch.all.first_where(branch => circus(branch).distance_to(at) < 0)
 }

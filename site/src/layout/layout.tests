@@ -2,6 +2,10 @@ import ../city/plan { circus }
 import ../town/opening
 import ./pose { book_near }
 
+fn nearest_branch(at: Vec2) -> Branch {
+  Branch.all.min_by(branch => circus(branch).distance_to(at)) else panic("there are no branches")
+}
+
 test "every book is drawn with whatever has it" {
   var town = opening.town()
   for _ in 0..8 {
@@ -11,7 +15,7 @@ test "every book is drawn with whatever has it" {
       at = layout.books[book].at
       expect layout.books[book].length > 5 and layout.books[book].width > 0
       expect match place {
-        :shelf(branch) => plan.nearest_branch(at) == branch
+        :shelf(branch) => nearest_branch(at) == branch
         :cart(branch, cart) => (at - cart_stance(branch, cart_number(cart)).at).length() < 14
         :van(van) =>
           layout.convoys[Int(van)].trailers.any(trailer => (at - trailer.at).length() < 14)

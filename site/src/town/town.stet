@@ -3,7 +3,7 @@ import random { Rng }
 import shading { Vec2 }
 import ../city/lots { Lots, Tree }
 import ../city/streets { Streets }
-import ../rules/catalog { Book, Subject, Title, subject_of, title_of }
+import ../rules/catalog { Book, Subject, Title, books_per_subject, subject_of, title_of }
 import ../rules/collection { Collection }
 import ../rules/goals { Goal }
 import ../rules/network { Branch, Tick, Van }
@@ -60,10 +60,9 @@ pub fn Town.new(seed: Int, taste_at: fn(Vec2) -> Subject) -> Town {
 // Each subject is shuffled, and shared out in proportion to the room that the branches have.
 fn deal_books(edit rng: Rng) -> List<Branch> {
   slots = Branch.all.flat_map(branch => List.filled(branch.room, branch))
-  per_subject = catalog.book_count / catalog.subject_count
   var homes = List<Branch>()
   for _ in Subject.all {
-    var share = List.filled_by(per_subject, k => slots[k * slots.size / per_subject])
+    var share = List.filled_by(books_per_subject, k => slots[k * slots.size / books_per_subject])
     rng.shuffle(edit share)
     homes.extend(share)
   }

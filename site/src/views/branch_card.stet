@@ -5,7 +5,7 @@ import ../rules/network { Branch }
 import ../state/world
 import ../town/census { percent }
 import ./goals { Goals }
-import ./swatch { Swatch }
+import ./swatch { Swatch, css_color }
 import ./wording
 
 pub view BranchCard(branch: Branch) {
@@ -71,8 +71,7 @@ view History(branch: Branch) {
     aria-label="The branch's stock by subject, over time"
   >
     for subject in Subject.all.reversed() {
-      hex = colors.subject_hex(subject)
-      <path d={layer(@stocks, subject)} fill="rgb({hex >> 16} {(hex >> 8) & 255} {hex & 255})"/>
+      <path d={layer(@stocks, subject)} fill="{css_color(colors.subject_hex(subject))}"/>
     }
     <path class="room" d="M0 {-branch.room} H{@stocks.size}"/>
   </svg>
