@@ -1,5 +1,5 @@
 import shading { Vec2, vec2 }
-import test_tabs { TestColor }
+import test_tabs { TestColor, css, wait }
 import ./city/plan
 import ./layout/layout { Layout }
 import ./layout/rack { cart_stance }
@@ -7,7 +7,10 @@ import ./rules/catalog { Subject, subject_of, title_of }
 import ./rules/network { Branch }
 import ./city/streets { gate_of }
 import ./layout/traffic { lane_of }
-import ./helpers { brightness, color_on_map, desktop, is_blue, is_green, is_red, laptop, open_page }
+import ./helpers {
+  brightness, color_on_map, desktop, drag, is_blue, is_green, is_red, laptop, on_name, open_page,
+  play, stops, tab_to, tap_map,
+}
 import ./town/opening
 
 with test_tabs
@@ -120,4 +123,28 @@ test "a bridge that a round crosses has a line along it, and one that none cross
   bridge = town.map.streets.filter(street => street.kind == :bridge)[0]
   unused = town.map.places[bridge.from].mix(town.map.places[bridge.to], 0.5)
   expect brightness(color_on_map(tab, on_round)) > brightness(color_on_map(tab, unused)) + 60
+}
+
+// A visitor takes a while to press Pause, so this does too.
+test "the example in README.md works as shown" {
+  set_time_limit(300s)
+  tab = open_page(laptop, :paused)
+  play(tab, 50)
+  tab.click("Draw rounds")
+  drag(tab, :mouse, [on_name(tab, "Central"), on_name(tab, "Foundry")])
+  expect stops(tab) == ["Central stop 1", "Foundry stop 2"]
+  expect tab.has_text("Dumas", "2 stops")
+
+  tab.click("Paint tastes")
+  tab_to(tab, "Foundry")
+  tab.press("enter")
+  tab.click("Look")
+  tap_map(tab, :mouse, on_name(tab, "Foundry"))
+  shares = css(".inspector h3 small", showing: "%")
+  expect tab.texts(shares) is [books, "48% poetry"] and not books.ends_with("poetry")
+
+  tab.set_frame_rate(5)
+  tab.click("Sixteen times as fast")
+  wait(30s)
+  expect tab.is_visible("Day 24") and tab.texts(shares) == ["30% poetry", "48% poetry"]
 }
